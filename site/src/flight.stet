@@ -1,0 +1,83 @@
+// How the dart flies. Nothing here is random, so the same throw always gives the same flight.
+import ./curve { ticks_per_second }
+import ./square { Awning, Perch }
+import ./vector { Vector }
+
+// The whistle runs out of breath after six seconds.
+pub const most_ticks = 6 * ticks_per_second
+
+const tick = 1.0 / F64(ticks_per_second)
+
+// Foam is floaty, so this is less than the real thing.
+const gravity = Vector { y: -7.0 }
+const drag = 0.012
+
+// An awning gives back this share of the speed that hits it, and its top adds a kick in m/s.
+const springiness = 0.85
+const kick = 3.0
+
+// In degrees above the level.
+pub type Angle = Int where -80 <= it <= 85
+
+// In tenths of a meter a second.
+pub type Speed = Int where 30 <= it <= 180
+
+pub data Aim { angle: Angle, speed: Speed }
+
+// Where a throw is made from, and the wind, in meters a second toward the right.
+pub data Setting { perch: Perch, wind: Int = 0 }
+
+// The dart at one tick. `bounce` is the index of the awning that it has just hit, if any.
+pub data Dart { position: Vector, velocity: Vector, bounce: Int? = none }
+
+pub fn launch(perch: Perch, aim: Aim) -> Dart {
+  forward = Vector.toward(F64(aim.angle)) * (F64(aim.speed) / 10.0)
+  Dart { position: perch.hand(), velocity: Vector { x: forward.x * perch.facing, y: forward.y } }
+}
+
+// The dart's velocity through the air, which is what the whistle feels.
+pub fn Dart.through_air(self, wind: Int) -> Vector { @velocity - Vector { x: F64(wind) } }
+
+// The dart at each tick, until it lands, leaves the square or runs out of breath.
+pub fn fly(setting: Setting, aim: Aim) -> List<Dart> {
+  claim 1 <= result.size <= most_ticks
+
+  var dart = launch(setting.perch, aim)
+  var path: List<Dart> = [dart]
+  while path.size < most_ticks {
+    dart = dart.advanced(setting.wind)
+    if not dart.is_in_play() { break }
+    path.push(dart)
+  }
+
+  path
+}
+
+fn Dart.is_in_play(self) -> Bool { @position.y > 0.0 and 0.0 <= @position.x <= square.width }
+
+fn Dart.advanced(self, wind: Int) -> Dart {
+  air = @through_air(wind)
+  velocity = @velocity + (gravity - air * (drag * air.length())) * tick
+  step = velocity * tick
+
+  // The awnings are further apart than one step, so it can meet at most one.
+  for index, awning in square.awnings {
+    fraction = awning.crossing(@position, @position + step) else continue
+
+    // Stopping just short keeps the dart on the side that it came from.
+    return Dart {
+      position: @position + step * (fraction * 0.9),
+      velocity: rebound(velocity, awning),
+      bounce: index,
+    }
+  }
+
+  Dart { position: @position + step, velocity }
+}
+
+fn rebound(velocity: Vector, awning: Awning) -> Vector {
+  normal = awning.normal()
+  outward = velocity.dot(normal)
+  push = if outward < 0.0 { kick } else { 0.0 }
+  velocity + normal * (push - outward * (1.0 + springiness))
+}

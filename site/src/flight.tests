@@ -1,0 +1,56 @@
+const balcony = Setting { perch: :balcony }
+
+type Wind = Int where -6 <= it <= 6
+
+test "the dart leaves the hand at the angle and speed of the aim, the way the thrower faces" {
+  aim = Aim { angle: 30, speed: 100 }
+  rightward = launch(:balcony, aim).velocity
+  expect rightward.x.is_near(8.66, 0.01) and rightward.y.is_near(5.0, 0.01)
+  leftward = launch(:tower, aim).velocity
+  expect leftward.x.is_near(-8.66, 0.01) and leftward.y.is_near(5.0, 0.01)
+}
+
+test "a level toss lands about when and where a falling thing would" {
+  // With no air, it would fall 2.2 m in 0.79 s, and go 2.4 m along.
+  path = fly(Setting { perch: :barrel }, Aim { angle: 0, speed: 30 })
+  expect path.size == 40
+  expect path[39].position.x.is_near(2.2 + 2.3, 0.05)
+}
+
+test "a headwind adds to the airspeed, and shortens the throw" {
+  aim = Aim { angle: 0, speed: 50 }
+  expect launch(:barrel, aim).through_air(-3).length() == 8.0
+  calm = fly(Setting { perch: :barrel }, aim)
+  windy = fly(Setting { perch: :barrel, wind: -3 }, aim)
+  expect windy[30].position.x < calm[30].position.x - 0.05
+}
+
+test "the top of an awning adds a kick, and its underside doesn't" {
+  level = square.awnings[1]
+  expect rebound(Vector { x: 2.0, y: -10.0 }, level) == Vector { x: 2.0, y: 11.5 }
+  expect rebound(Vector { x: 2.0, y: 10.0 }, level) == Vector { x: 2.0, y: -8.5 }
+}
+
+test "a dart that falls on an awning bounces off that one" {
+  path = fly(balcony, Aim { angle: 0, speed: 90 })
+  expect path.filter_map(dart => dart.bounce).first() == 1
+}
+
+// This takes the sides from cross products, so that it shares nothing with Awning.crossing.
+fn side(from: Vector, to: Vector, point: Vector) -> F64 {
+  (to.x - from.x) * (point.y - from.y) - (to.y - from.y) * (point.x - from.x)
+}
+
+fn goes_through(awning: Awning, from: Vector, to: Vector) -> Bool {
+  side(awning.left, awning.right, from) * side(awning.left, awning.right, to) < 0.0
+    and side(from, to, awning.left) * side(from, to, awning.right) < 0.0
+}
+
+test "no dart goes through an awning or the ground" (perch: Perch, wind: Wind, aim: Aim) {
+  path = fly(Setting { perch, wind }, aim)
+  for i in 1..path.size {
+    (from, to) = (path[i - 1].position, path[i].position)
+    expect to.y > 0.0 and (to - from).length() < 0.5
+    expect not square.awnings.any(awning => goes_through(awning, from, to))
+  }
+}
