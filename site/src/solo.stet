@@ -1,0 +1,66 @@
+// A throw, and the solo that it sings to its listener.
+import ./curve { Loudness, Motion, Note }
+import ./flight { Aim, Dart, Setting }
+import ./vector { Vector }
+
+// The listener is placed in tenths of a meter, and stays in sight.
+pub type Across = Int where 10 <= it <= 230
+pub type Up = Int where 8 <= it <= 100
+
+pub data Spot { across: Across, up: Up }
+
+pub fn Spot.position(self) -> Vector { Vector { x: F64(@across), y: F64(@up) } / 10.0 }
+
+pub fn Spot.nearest(point: Vector) -> Spot {
+  Spot {
+    across: (point.x * 10.0).round().to_int_clamped(10, 230),
+    up: (point.y * 10.0).round().to_int_clamped(8, 100),
+  }
+}
+
+// All that the player chooses.
+pub data Throw { aim: Aim, listener: Spot }
+
+// `path` and `notes` both have an item for each tick.
+pub type Solo {
+  pub readonly setting: Setting,
+  pub readonly throw: Throw,
+  pub readonly path: List<Dart>,
+  pub readonly notes: List<Note>,
+}
+  claim @notes.size == @path.size and @path.size >= 1
+
+pub fn Solo.new(setting: Setting, throw: Throw) -> Solo {
+  claim result.setting == setting and result.throw == throw
+
+  path = flight.fly(setting, throw.aim)
+  listener = throw.listener.position()
+  notes = curve.sing(path.map(dart => motion_of(dart, setting.wind, listener)))
+  Solo { setting, throw, path, notes }
+}
+
+pub fn Solo.seconds(self) -> F64 { curve.seconds(@notes.size) }
+
+// The listener has some size, in meters. So a dart that flies right through them slides quickly
+// from sharp to flat, and nothing is divided by zero.
+const ear_size = 0.5
+
+fn motion_of(dart: Dart, wind: Int, listener: Vector) -> Motion {
+  offset = listener - dart.position
+  distance = offset.length().hypot(ear_size)
+  airspeed = dart.through_air(wind).length()
+  closing = dart.velocity.dot(offset) / distance
+  Motion {
+    airspeed: (airspeed * 100.0).round().to_int_clamped(0),
+    closing: i32((closing * 100.0).round().to_int_clamped(-100_000, 100_000)),
+    loudness: loudness_at(airspeed, distance),
+    is_bounce: dart.bounce is not none,
+  }
+}
+
+// Faster and nearer are louder, but the whole solo can always be heard.
+fn loudness_at(airspeed: F64, distance: F64) -> Loudness {
+  breath = min(0.55 + airspeed / 30.0, 1.0)
+  nearness = 0.45 + 0.55 / (1.0 + distance / 5.0)
+  (100.0 * breath * nearness).to_int_clamped(0, 100)
+}

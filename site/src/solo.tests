@@ -1,0 +1,43 @@
+import ./square { Perch }
+
+const balcony = Setting { perch: :balcony }
+const level = Aim { angle: 0, speed: 120 }
+
+fn heard_from(across: Across, up: Up) -> Solo {
+  Solo(balcony, Throw { aim: level, listener: Spot { across, up } })
+}
+
+test "12 m/s straight at the listener is 240 cents sharp" {
+  note = heard_from(230, 66).notes[0]
+  expect note.register == :head and note.cents == 7700 + 240
+}
+
+test "a dart that passes the listener slides from sharp to flat" {
+  notes = heard_from(60, 50).notes
+  expect notes[0].bend() > 200 and notes[40].bend() < -180
+}
+
+test "a dart that crosses the listener's line of sight isn't bent" {
+  expect heard_from(19, 10).notes[0].bend() == 0
+}
+
+test "a headwind raises the register, and doesn't bend the pitch" {
+  throw = Throw { aim: level, listener: Spot { across: 230, up: 66 } }
+  note = Solo(Setting { perch: :balcony, wind: -3 }, throw).notes[0]
+  expect note.register == :squeak and note.bend() == 240
+}
+
+test "a listener at the thrower's hand hears a plain note" {
+  expect heard_from(19, 66).notes[0].bend() == 0
+}
+
+test "moving the listener never changes the registers" (perch: Perch, throw: Throw, other: Spot) {
+  first = Solo(Setting { perch }, throw)
+  second = Solo(Setting { perch }, Throw { ..throw, listener: other })
+  expect first.notes.map(note => note.register) == second.notes.map(note => note.register)
+}
+
+test "a point outside the square puts the listener at its edge" {
+  expect Spot.nearest(Vector { x: -5.0, y: 40.0 }) == Spot { across: 10, up: 100 }
+  expect Spot.nearest(Vector { x: 12.26, y: 3.01 }) == Spot { across: 123, up: 30 }
+}
