@@ -1,0 +1,91 @@
+// How well a solo matches a phrase.
+import ./curve { Note, route, route_of }
+
+// A note may come this many ticks early or late, which is 0.16 s, at no cost.
+pub const slack = 8
+
+// A note this near in cents gets full credit, which falls to none at `out_of_tune`.
+pub const in_tune = 20
+pub const out_of_tune = 120
+
+pub type Percent = Int where 0 <= it <= 100
+pub type Verdict = out_of_order | matched(Percent)
+
+pub table stars_for(percent: Percent) -> Int {
+  0..=69  => 0
+  70..=84 => 1
+  85..=94 => 2
+  else    => 3
+}
+
+pub fn Verdict.stars(self) -> Int {
+  match self {
+    :out_of_order => 0
+    :matched(percent) => stars_for(percent)
+  }
+}
+
+// Each curve is checked against the other, so it costs as much to sing on after the phrase has
+// ended as it does to stop short.
+pub fn judge(phrase: [Note], solo: [Note]) -> Verdict {
+  require not phrase.is_empty()
+
+  // There's no score unless the registers change in the same order.
+  claim (result == :out_of_order) == (route_of(phrase) != route_of(solo))
+
+  // If they do, it's a full match just when the curves differ by no more than a little timing and
+  // tuning.
+  claim (result == :matched(100))
+    == (route_of(phrase) == route_of(solo) and follows(phrase, solo) and follows(solo, phrase))
+
+  if route(phrase) != route(solo) { return :out_of_order }
+  total = total_credit(phrase, solo) + total_credit(solo, phrase)
+  :matched(total / (phrase.size + solo.size))
+}
+
+// Each of `notes` has one in `others` that's within 0.16 s and 20 cents, in the same register.
+spec fn follows(notes: [Note], others: [Note]) -> Bool {
+  every tick in 0..notes.size { is_echoed(notes[tick], tick, others) }
+}
+
+spec fn is_echoed(note: Note, tick: Int, others: [Note]) -> Bool {
+  any i in 0..others.size {
+    (i - tick).abs() <= 8
+      and others[i].register == note.register
+      and (Int(others[i].cents) - note.cents).abs() <= 20
+  }
+}
+
+fn total_credit(notes: [Note], others: [Note]) -> Int {
+  claim 0 <= result <= 100 * notes.size
+  claim (result == 100 * notes.size) == follows(notes, others)
+
+  var total = 0
+  for tick, note in notes { total += credit(note, tick, others) }
+  total
+}
+
+// The credit that a note gets from the best of the `others` that sound at about the same time.
+pub fn credit(note: Note, tick: Size, others: [Note]) -> Percent {
+  claim (result == 100) == is_echoed(note, tick, others)
+
+  // Nothing is earned from another register, another moment or a pitch that's far off.
+  claim (result > 0) == any i in 0..others.size {
+    (i - tick).abs() <= 8
+      and others[i].register == note.register
+      and (Int(others[i].cents) - note.cents).abs() < 120
+  }
+
+  var best: Percent = 0
+  for i in max(tick - slack, 0)..min(tick + slack + 1, others.size) {
+    best = max(best, likeness(note, others[i]))
+  }
+
+  best
+}
+
+fn likeness(note: Note, other: Note) -> Percent {
+  if note.register != other.register { return 0 }
+  gap = (Int(note.cents) - other.cents).abs()
+  ((out_of_tune - gap) * 100 / (out_of_tune - in_tune)).clamp(0, 100)
+}
