@@ -12,9 +12,9 @@ pub type Percent = Int where 0 <= it <= 100
 pub type Verdict = out_of_order | matched(Percent)
 
 pub table stars_for(percent: Percent) -> Int {
-  0..=69  => 0
-  70..=84 => 1
-  85..=94 => 2
+  0..=79  => 0
+  80..=89 => 1
+  90..=96 => 2
   else    => 3
 }
 

@@ -42,7 +42,7 @@ test "bending to the right pitch doesn't stand in for the right register" {
   expect judge(phrase(), held(:chest, 50) + held(:chest, 50, bend: 500)) == :out_of_order
 }
 
-test "stars come at 70, 85 and 95 percent" {
-  expect [69, 70, 84, 85, 94, 95].map(n => Verdict.matched(n).stars()) == [0, 1, 1, 2, 2, 3]
+test "stars come at 80, 90 and 97 percent" {
+  expect [79, 80, 89, 90, 96, 97].map(n => Verdict.matched(n).stars()) == [0, 1, 1, 2, 2, 3]
   expect Verdict.out_of_order.stars() == 0
 }

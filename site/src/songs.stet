@@ -1,0 +1,39 @@
+// The phrases that the player is asked for. Each is the solo of a model throw, so each can be sung.
+import ./flight { Aim, Angle, Setting, Speed }
+import ./solo { Across, Solo, Spot, Throw, Up }
+import ./square { Perch }
+
+pub table Song   | title: Str       | perch: Perch | wind: Int | model: Throw {
+  first_flight   | "First Flight"   | :barrel      | 0         | throw(41, 166, 90, 70)
+  boing          | "Boing"          | :balcony     | 0         | throw(-26, 91, 130, 40)
+  long_sigh      | "Long Sigh"      | :barrel      | 0         | throw(49, 128, 130, 45)
+  hiccup         | "Hiccup"         | :tower       | 0         | throw(-47, 120, 95, 50)
+  downstairs     | "Downstairs"     | :balcony     | 0         | throw(13, 117, 135, 90)
+  headwind       | "Headwind"       | :balcony     | -4        | throw(28, 77, 70, 45)
+  there_and_back | "There and Back" | :tower       | -4        | throw(-17, 90, 115, 80)
+  encore         | "Encore"         | :tower       | 4         | throw(-73, 58, 75, 75)
+}
+
+fn throw(angle: Angle, speed: Speed, across: Across, up: Up) -> Throw {
+  Throw { aim: Aim { angle, speed }, listener: Spot { across, up } }
+}
+
+// What the player starts each song with.
+pub const first_throw = throw(10, 70, 185, 80)
+
+pub fn Song.setting(self) -> Setting { Setting { perch: @perch, wind: @wind } }
+
+pub fn Song.phrase(self) -> Solo { Solo(@setting(), @model) }
+
+pub fn Song.next(self) -> Song? { Song.all.get(Int(self) + 1) }
+
+pub table tip_for(song: Song) -> Str {
+  :first_flight   => "A hard throw squeaks until it slows down, and slides flat as it passes the listener."
+  :boing          => "An awning kicks the dart back faster than it came. A triangle on the chart marks each bounce."
+  :long_sigh      => "The dart is slowest at the top of its arc, and drops a register there."
+  :hiccup         => "Dive at an awning, and let the kick squeeze out a squeak."
+  :downstairs     => "Bounce off the far stall, and climb until there's hardly any breath left."
+  :headwind       => "The whistle feels the air, so a gentle throw into the wind sings high. Undersides bounce too."
+  :there_and_back => "With the wind at its back, the dart barely hums until it falls."
+  :encore         => "Nearly straight down, two bounces, and all the way home against the wind."
+}
