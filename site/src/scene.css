@@ -1,0 +1,2 @@
+.scene { position: relative; border-radius: 14px; overflow: hidden }
+svg { display: block; width: 100% }
