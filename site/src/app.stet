@@ -1,6 +1,8 @@
 // A game in which the player throws a whistling dart, so that it sings a phrase.
 import widgets/tabs
+import ./controls { Controls }
 import ./game
+import ./grip
 import ./scene { Scene }
 import ./songs { Song }
 
@@ -17,9 +19,15 @@ view Page() {
           <h2>{game.song.title}</h2>
           <p class="tip">{songs.tip_for(game.song)}</p>
         </section>
+        <Controls/>
       </div>
     </tabs.Panel>
   </main>
+}
+
+fn choose(song: Song) {
+  grip.call_off()
+  game.choose(song)
 }
 
 view SongTabs() {
@@ -29,7 +37,7 @@ view SongTabs() {
     aria-label="Songs"
     items={Song.all}
     selected={game.song}
-    on.select={game.choose(value)}
+    on.select={choose(value)}
   >
     view label(song) { {song.title} }
   </tabs.Tabs>

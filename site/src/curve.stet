@@ -69,3 +69,19 @@ pub spec fn route_of(notes: [Note]) -> [Register] {
     route_of(earlier) + [last.register]
   }
 }
+
+// A run of notes in one register, from the tick `from` up to but not including `to`.
+pub data Stretch { register: Register, from: Size, to: Size }
+
+pub fn stretches(notes: [Note]) -> List<Stretch> {
+  var found = List<Stretch>()
+  for tick, note in notes {
+    if found.last()?.register == note.register {
+      found[found.size - 1].to = tick + 1
+    } else {
+      found.push(Stretch { register: note.register, from: tick, to: tick + 1 })
+    }
+  }
+
+  found
+}

@@ -18,3 +18,10 @@ test "a route lists each stretch once, including a return to an earlier register
 }
 
 test "silence has no route" { expect route([]).is_empty() }
+
+test "the stretches follow the route, and cover each note once" (notes: List<Note>) {
+  expect stretches(notes).map(stretch => stretch.register) == route(notes)
+  covered =
+    stretches(notes).flat_map(stretch => List.filled(stretch.to - stretch.from, stretch.register))
+  expect covered == notes.map(note => note.register)
+}

@@ -5,6 +5,8 @@
 .skin { fill: #f2c09a }
 .cap { fill: #e8544f }
 .eye { fill: #2a1c33 }
+.reach { fill: transparent; transition: fill 0.15s }
+.listener:hover .reach { fill: #ffffff14 }
 .ropes { stroke: #d9c7b0 }
 .balloon { fill: #36b3a8 }
 .gore { fill: #ffeccf }

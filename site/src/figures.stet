@@ -1,5 +1,5 @@
 // The thrower and the listener.
-import ./picture { point }
+import ./picture { per_meter, point }
 import ./square { Perch }
 import ./vector { Vector }
 
@@ -19,6 +19,11 @@ pub view Thrower(perch: Perch) {
 // to `source`.
 pub view Listener(position: Vector, source: Vector) {
   <g class="listener" transform="translate({point(position)})">
+    <circle
+      class="reach"
+      cy={-picture.balloon_rise * per_meter}
+      r={picture.balloon_reach * per_meter}
+    />
     <path class="ropes" d="M -11 8 L -13 -28 M 11 8 L 13 -28"/>
     <path class="balloon" d="M -8 -22 C -42 -48 -26 -76 0 -76 S 42 -48 8 -22 Z"/>
     <path class="gore" d="M -3 -22 C -16 -48 -11 -76 0 -76 S 16 -48 3 -22 Z"/>

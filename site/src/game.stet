@@ -1,13 +1,36 @@
-// The song that's being practiced, and what the player has set up for it.
-import ./solo { Throw }
+// The song that's being practiced, and what the player has set up and thrown for it.
+import ./flight { Aim }
+import ./solo { Solo, Spot, Throw }
 import ./songs { Song }
+import ./stage
 
-// Each song keeps its own setup, so coming back to one carries on where it was left.
-data Practice { throw: Throw = songs.first_throw }
+// Each song keeps its own, so coming back to one carries on where it was left.
+data Practice { throw: Throw = songs.first_throw, last: Solo? = none }
 
 pub var song = Song.first_flight
 var practices = List.filled(Song.all.size, Practice {})
 
+// The throw that's set up, and the last one that was made.
 pub live throw = @practices[Int(@song)].throw
+pub live last = @practices[Int(@song)].last
 
-pub fn choose(choice: Song) { @song = choice }
+// The solo that the throw which is set up would sing.
+pub live rehearsal = Solo(@song.setting(), @throw)
+
+pub live is_flying = stage.show == :throw
+
+pub fn choose(choice: Song) {
+  if choice == @song { return }
+  stage.stop()
+  @song = choice
+}
+
+pub fn set_up(choice: Throw) { @practices[Int(@song)].throw = choice }
+pub fn set_aim(aim: Aim) { set_up(Throw { ..@throw, aim }) }
+pub fn place_listener(listener: Spot) { set_up(Throw { ..@throw, listener }) }
+
+pub fn throw_dart() {
+  solo = Solo(@song.setting(), @throw)
+  @practices[Int(@song)].last = solo
+  stage.perform(:throw, solo)
+}

@@ -1,2 +1,10 @@
 .scene { position: relative; border-radius: 14px; overflow: hidden }
-svg { display: block; width: 100% }
+svg { display: block; width: 100%; cursor: crosshair; touch-action: none; user-select: none }
+svg :global(.listener) { cursor: grab }
+.held:not(.aiming) svg { cursor: grabbing }
+
+.arrow { fill: none; stroke: var(--voice); stroke-linecap: round; stroke-linejoin: round }
+.shaft { stroke-width: 1.5; opacity: 0.55 }
+.preview { stroke: var(--cream); stroke-width: 3.5; stroke-dasharray: 0 13; opacity: 0.7 }
+.tip { stroke-width: 2.5 }
+.tip circle { fill: var(--night) }

@@ -41,6 +41,33 @@ pub fn Solo.new(setting: Setting, throw: Throw) -> Solo {
 
 pub fn Solo.seconds(self) -> F64 { curve.seconds(@notes.size) }
 
+// The dart at `playhead`, which may be between two ticks. It's none before and after the flight.
+pub fn Solo.dart_at(self, playhead: F64) -> Dart? {
+  tick = try playhead.floor().to_int(0, @path.size - 1)
+  next = @path.get(tick + 1) else return @path[tick]
+  dart = @path[tick]
+  Dart {
+    ..dart,
+    position: dart.position + (next.position - dart.position) * (playhead - F64(tick)),
+  }
+}
+
+// An awning wobbles for this many ticks after it's hit. That's only for show, and doesn't change
+// the flight.
+const wobble_ticks = 30
+
+// How far the middle of an awning is pressed in at `playhead`, in meters.
+pub fn Solo.sag_at(self, awning: Int, playhead: F64) -> F64 {
+  now = playhead.floor().to_int_clamped(-1)
+  for tick in reverse max(now - wobble_ticks + 1, 0)..min(now + 1, @path.size) {
+    if @path[tick].bounce != awning { continue }
+    age = playhead - F64(tick)
+    return 0.4 * (1.0 - age / F64(wobble_ticks)).powi(2) * (age * 0.6).cos()
+  }
+
+  0.0
+}
+
 // The listener has some size, in meters. So a dart that flies right through them slides quickly
 // from sharp to flat, and nothing is divided by zero.
 const ear_size = 0.5

@@ -1,0 +1,67 @@
+// The throw as four sliders, for fine changes and for the keyboard.
+import icons { Icon }
+import ./flight { Aim }
+import ./game
+import ./solo { Spot }
+
+pub view Controls() {
+  (aim, spot) = (game.throw.aim, game.throw.listener)
+  register = game.rehearsal.notes[0].register
+
+  <section class="panel" aria-label="Your throw">
+    <Slider
+      label="Angle"
+      reading="{aim.angle}°"
+      low={-80}
+      high={85}
+      number={aim.angle}
+      on.slide={game.set_aim(Aim { ..aim, angle: value })}
+    />
+    <Slider
+      label="Speed"
+      reading="{tenths(aim.speed)} m/s"
+      low={30}
+      high={180}
+      number={aim.speed}
+      on.slide={game.set_aim(Aim { ..aim, speed: value })}
+    />
+    <Slider
+      label="Listener across"
+      reading="{tenths(spot.across)} m"
+      low={10}
+      high={230}
+      number={spot.across}
+      on.slide={game.place_listener(Spot { ..spot, across: value })}
+    />
+    <Slider
+      label="Listener up"
+      reading="{tenths(spot.up)} m"
+      low={8}
+      high={100}
+      number={spot.up}
+      on.slide={game.place_listener(Spot { ..spot, up: value })}
+    />
+    <footer>
+      <span class="start">"Starts in " <b class="in-{register.name}">{register.label}</b></span>
+      <button class="primary" on.click={game.throw_dart()}><Icon name={icons.send}/>"Throw"</button>
+    </footer>
+  </section>
+}
+
+fn tenths(number: Int) -> Text { (F64(number) / 10.0).to_fixed(1) }
+
+view Slider(label: Str, reading: Str, low: Int, high: Int, number: Int, on.slide: Int) {
+  <div class="slider">
+    <span aria-hidden="true">{label}</span>
+    <input
+      type="range"
+      aria-label={label}
+      aria-valuetext={reading}
+      min={low}
+      max={high}
+      value={number}
+      on.input={on.slide(value.clamp(low, high))}
+    />
+    <span class="reading" aria-hidden="true">{reading}</span>
+  </div>
+}

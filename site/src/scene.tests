@@ -1,0 +1,72 @@
+import test_tabs { css, open_tab, role, wait }
+import ./helpers { choose_song, point_to, readings, set_up, throw_and_wait }
+
+with test_tabs
+
+const untouched: List<Text> = ["10°", "7.0 m/s", "18.5 m", "8.0 m"]
+
+test "a drag aims, and letting go throws" {
+  tab = open_tab("/")
+  point_to(tab, 5.0, 5.0)
+  tab.pointer_down()
+
+  // That's 4 m along and 3 m up from the hand, so 5 m away.
+  point_to(tab, 6.2, 5.2)
+  expect readings(tab) == ["37°", "10.0 m/s", "18.5 m", "8.0 m"]
+  expect tab.count(css(".trail")) == 0
+  tab.pointer_up()
+  expect tab.count(css(".trail")) == 1
+}
+
+test "dragging the balloon carries the listener, and throws nothing" {
+  tab = open_tab("/")
+  point_to(tab, 18.5, 9.0)
+  tab.pointer_down()
+  point_to(tab, 10.0, 6.0)
+  tab.pointer_up()
+  expect readings(tab) == ["10°", "7.0 m/s", "10.0 m", "5.0 m"]
+  expect tab.attribute(css(".listener"), "transform") == "translate(400 280)"
+  expect tab.count(css(".trail")) == 0
+}
+
+test "a touch that's interrupted puts the aim back, and throws nothing" {
+  tab = open_tab("/")
+  tab.finger_down(role(:img, "The square"), 300.0, 100.0)
+  expect readings(tab) != untouched
+  tab.cancel_touch()
+  expect readings(tab) == untouched and tab.count(css(".trail")) == 0
+}
+
+test "a second finger neither moves the aim nor throws" {
+  tab = open_tab("/")
+  tab.finger_down(role(:img, "The square"), 300.0, 100.0)
+  aimed = readings(tab)
+  tab.finger_down(role(:img, "The square"), 200.0, 300.0, finger: 2)
+  tab.finger_move(role(:img, "The square"), 220.0, 300.0, finger: 2)
+  tab.finger_up(finger: 2)
+  expect readings(tab) == aimed and tab.count(css(".trail")) == 0
+  tab.finger_up()
+  expect tab.count(css(".trail")) == 1
+}
+
+test "the trail grows behind the dart, in the colors of its registers" {
+  tab = open_tab("/")
+  set_up(tab, 41, 166, 90, 70)
+  expect tab.texts(css(".start")) == ["Starts in Squeak"]
+  tab.click("Throw")
+  wait(300ms)
+  expect tab.count(css(".trail .in-squeak")) == 1 and tab.count(css(".trail .in-head")) == 0
+  expect tab.count(css(".dart.in-squeak")) == 1
+  wait(700ms)
+  expect tab.count(css(".trail .in-head")) == 1 and tab.count(css(".dart.in-head")) == 1
+}
+
+test "each song keeps its own setup and its own last throw" {
+  tab = open_tab("/")
+  set_up(tab, 41, 166, 90, 70)
+  throw_and_wait(tab)
+  choose_song(tab, "Boing")
+  expect readings(tab) == untouched and tab.count(css(".trail")) == 0
+  choose_song(tab, "First Flight")
+  expect readings(tab) == ["41°", "16.6 m/s", "9.0 m", "7.0 m"] and tab.count(css(".trail")) == 1
+}

@@ -1,0 +1,34 @@
+// What's being performed, and how far it has got. Only one thing is performed at a time.
+import ./curve { ticks_per_second }
+import ./solo { Solo }
+
+pub type Show = throw
+
+pub var show: Show? = none
+
+// The ticks since the show began, with a fraction.
+pub var playhead = 0.0
+
+// The show goes on for this many ticks after its last note, while the awnings settle.
+const settling_ticks = 15
+
+pub action perform(kind: Show, solo: Solo) {
+  restart if running
+
+  @show = kind
+  @playhead = 0.0
+
+  // Long gaps between frames count in full, since the sound won't wait for a slow or hidden tab.
+  start = await Window.next_frame()
+  while @playhead < F64(solo.notes.size + settling_ticks) {
+    now = await Window.next_frame()
+    @playhead = (now - start) / 1000.0 * F64(ticks_per_second)
+  }
+
+  @show = none
+}
+
+pub fn stop() {
+  perform.stop()
+  @show = none
+}
