@@ -1,5 +1,5 @@
 /* The page is no wider than lets the square and the chart share one screen. */
-.page { max-width: max(1100px, calc((100dvh - 290px) * 1.92 + 360px)); margin: 0 auto; padding: 8px 16px 32px }
+.page { max-width: max(1100px, calc((100dvh - 305px) * 1.92 + 360px)); margin: 0 auto; padding: 8px 16px 32px }
 
 header { display: flex; flex-wrap: wrap; align-items: center; justify-content: space-between; gap: 0 16px }
 h1 { margin: 0; font-size: 1.4rem; font-weight: 600; white-space: nowrap }
@@ -7,9 +7,6 @@ h1 em { color: var(--gold) }
 
 .game { display: grid; grid-template-columns: minmax(0, 1fr) 316px; gap: 12px; margin-top: 8px; padding: 0 }
 .stage, .desk { display: flex; flex-direction: column; gap: 10px; min-width: 0 }
-
-h2 { margin: 0; font-size: 1.25rem }
-.tip { margin: 4px 0 0; color: var(--faint); font-size: 0.875rem }
 
 @media (max-width: 860px) {
   .page { padding-inline: 8px }

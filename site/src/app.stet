@@ -1,8 +1,10 @@
 // A game in which the player throws a whistling dart, so that it sings a phrase.
 import widgets/tabs
+import ./chart { Chart }
 import ./controls { Controls }
 import ./game
 import ./grip
+import ./result { Result }
 import ./scene { Scene }
 import ./songs { Song }
 
@@ -13,12 +15,12 @@ view Page() {
       <SongTabs/>
     </header>
     <tabs.Panel id="songs" class="game">
-      <div class="stage"><Scene/></div>
+      <div class="stage">
+        <Scene/>
+        <Chart/>
+      </div>
       <div class="desk">
-        <section class="panel">
-          <h2>{game.song.title}</h2>
-          <p class="tip">{songs.tip_for(game.song)}</p>
-        </section>
+        <Result/>
         <Controls/>
       </div>
     </tabs.Panel>

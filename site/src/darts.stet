@@ -14,7 +14,7 @@ const ring_growth = 15.0
 pub view FoamDart(dart: Dart, register: Register) {
   <g
     class="dart in-{register.name}"
-    transform="translate({point(dart.position)}) rotate({-dart.velocity.degrees().round()})"
+    transform="translate({point(dart.position)}) rotate({-dart.velocity.degrees().round()}) translate(6 0)"
   >
     <path class="fins" d="M -8 0 L -22 -8 L -19 0 L -22 8 Z"/>
     <path class="body" d="M -12 0 Q -2 -9 8 -4.5 Q 14 0 8 4.5 Q -2 9 -12 0 Z"/>

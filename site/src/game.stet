@@ -1,5 +1,7 @@
 // The song that's being practiced, and what the player has set up and thrown for it.
+import ./curve { Note }
 import ./flight { Aim }
+import ./judging
 import ./solo { Solo, Spot, Throw }
 import ./songs { Song }
 import ./stage
@@ -10,6 +12,8 @@ data Practice { throw: Throw = songs.first_throw, last: Solo? = none }
 pub var song = Song.first_flight
 var practices = List.filled(Song.all.size, Practice {})
 
+pub live phrase = @song.phrase()
+
 // The throw that's set up, and the last one that was made.
 pub live throw = @practices[Int(@song)].throw
 pub live last = @practices[Int(@song)].last
@@ -18,6 +22,21 @@ pub live last = @practices[Int(@song)].last
 pub live rehearsal = Solo(@song.setting(), @throw)
 
 pub live is_flying = stage.show == :throw
+
+pub live verdict = @last.map(solo => judging.judge(@phrase.notes, solo.notes))
+
+// Whether the last throw's aim is still set up, with the listener somewhere else.
+pub live has_moved_listener =
+  @last is some(solo) and solo.throw.aim == @throw.aim and solo.throw.listener != @throw.listener
+
+// As much of the last solo as has been sung so far.
+pub live sung = sung_so_far()
+
+fn sung_so_far() -> List<Note> {
+  solo = @last else return []
+  if not @is_flying { return solo.notes }
+  solo.notes[..min(stage.playhead.to_int_clamped(0) + 1, solo.notes.size)]
+}
 
 pub fn choose(choice: Song) {
   if choice == @song { return }

@@ -7,4 +7,5 @@ svg :global(.listener) { cursor: grab }
 .shaft { stroke-width: 1.5; opacity: 0.55 }
 .preview { stroke: var(--cream); stroke-width: 3.5; stroke-dasharray: 0 13; opacity: 0.7 }
 .tip { stroke-width: 2.5 }
+.tip path { fill: var(--voice); stroke-width: 1 }
 .tip circle { fill: var(--night) }

@@ -67,7 +67,7 @@ view Arrow() {
     <path class="shaft" d="M {point(dart.position)} L {point(tip)}"/>
     <g class="tip" transform="translate({point(tip)}) rotate({-dart.velocity.degrees().round()})">
       <circle r="13"/>
-      <path d="M -3 -6 L 4 0 L -3 6"/>
+      <path d="M -5 -6 L 7 0 L -5 6 L -2 0 Z"/>
     </g>
   </g>
   <FoamDart dart={dart} register={register}/>

@@ -1,0 +1,70 @@
+// The chart of pitch against time, with the solo drawn over the phrase.
+import ./curve { Note, ticks_per_second }
+import ./game
+import ./plot { Plot }
+import ./stage
+
+live span = Plot.fitting(game.phrase.notes, game.last?.notes else List<Note>())
+
+pub view Chart() {
+  <section class="panel" aria-label="Pitch chart">
+    <header>
+      <ul class="legend">
+        <li class="phrase">"The phrase"</li>
+        if game.last is not none { <li class="solo">"Your solo"</li> }
+        if game.has_moved_listener { <li class="preview">"Heard from the new spot"</li> }
+      </ul>
+    </header>
+    <div class="plot">
+      <Axes span={@span}/>
+      <svg
+        viewBox="0 0 100 100"
+        preserveAspectRatio="none"
+        role="img"
+        aria-label="Pitch against time"
+      >
+        <Curve class="phrase" notes={game.phrase.notes} span={@span}/>
+        if game.has_moved_listener {
+          <Curve class="preview" notes={game.rehearsal.notes} span={@span}/>
+        }
+        <Curve class="solo" notes={game.sung} span={@span}/>
+      </svg>
+      <Bounces kind="phrase" notes={game.phrase.notes} span={@span}/>
+      <Bounces kind="solo" notes={game.sung} span={@span}/>
+      if stage.show is not none {
+        <div class="playhead" style.left="{min(@span.x(stage.playhead), 100.0)}%"></div>
+      }
+    </div>
+  </section>
+}
+
+view Axes(span: Plot) {
+  for register in span.registers() {
+    <div class="level in-{register.name}" style.top="{span.y(register.cents)}%">
+      <span>{register.label} <small>" {register.note}"</small></span>
+    </div>
+  }
+  for second in 0..span.ticks.ceil_div(ticks_per_second) {
+    <div class="second" style.left="{span.x(F64(second * ticks_per_second))}%">
+      <span>"{second} s"</span>
+    </div>
+  }
+}
+
+view Curve(notes: [Note], span: Plot, ...g) {
+  <g ...>
+    for stretch in curve.stretches(notes) key stretch.from {
+      if stretch.from > 0 {
+        (before, after) = (notes[stretch.from - 1].cents, notes[stretch.from].cents)
+        <path class="crack" d="M {span.x(F64(stretch.from))} {span.y(before)} V {span.y(after)}"/>
+      }
+      <polyline class="in-{stretch.register.name}" points={span.line(notes, stretch)}/>
+    }
+  </g>
+}
+
+view Bounces(kind: Literal, notes: [Note], span: Plot) {
+  for tick in plot.bounces(notes) {
+    <div class="bounce of-{kind}" style.left="{span.x(F64(tick))}%"></div>
+  }
+}

@@ -1,0 +1,54 @@
+import test_tabs { BrowserTab, css, open_tab }
+import ./helpers { choose_song, set_up, throw_and_wait }
+
+with test_tabs
+
+fn points(tab: BrowserTab, line: Str) -> Text {
+  tab.attribute(css(".plot {line}"), "points") else panic("there's no such line")
+}
+
+test "the model throw is drawn exactly over the phrase" {
+  tab = open_tab("/")
+  expect tab.count(css("g.solo polyline")) == 0
+  set_up(tab, 41, 166, 90, 70)
+  throw_and_wait(tab)
+  expect points(tab, ".solo .in-squeak") == points(tab, ".phrase .in-squeak")
+  expect points(tab, ".solo .in-head") == points(tab, ".phrase .in-head")
+}
+
+test "the solo is drawn at the pitch that the listener hears" {
+  tab = open_tab("/")
+
+  // 12.5 m/s straight at the listener is Head and 250 cents, or 7950. The chart runs from 8550
+  // down to 7300, so that's 48% from the top.
+  set_up(tab, 0, 125, 230, 22)
+  throw_and_wait(tab)
+  expect points(tab, ".solo .in-head").starts_with("0,48 ")
+}
+
+test "moving the listener previews the same flight, and leaves the solo and its score alone" {
+  tab = open_tab("/")
+  set_up(tab, 41, 166, 200, 20)
+  throw_and_wait(tab)
+  (solo, score) = (points(tab, ".solo .in-head"), tab.texts(css(".score")))
+  expect tab.count(css(".plot .preview")) == 0
+
+  set_up(tab, 41, 166, 90, 70)
+  expect points(tab, ".preview .in-head") == points(tab, ".phrase .in-head")
+  expect points(tab, ".solo .in-head") == solo and tab.texts(css(".score")) == score
+
+  // A new aim has to be thrown to be heard.
+  tab.type("Angle", "42")
+  expect tab.count(css(".plot .preview")) == 0
+}
+
+test "the chart marks each bounce, and grows to fit a long solo" {
+  tab = open_tab("/")
+  choose_song(tab, "Boing")
+  expect tab.count(css(".bounce.of-phrase")) == 1
+  expect tab.texts(css(".second")).last() == "2 s"
+  set_up(tab, 82, 163, 90, 70)
+  throw_and_wait(tab)
+  expect tab.count(css(".bounce.of-solo")) == 0
+  expect tab.texts(css(".second")).last() == "4 s"
+}

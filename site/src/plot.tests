@@ -1,0 +1,27 @@
+import ./helpers { held }
+import ./solo { Solo, Throw }
+import ./songs { Song }
+
+test "a chart is whole half seconds long, and never ends with its curve" {
+  expect [1, 95, 96, 100].map(n => Plot.fitting(held(:hum, n), []).ticks) == [25, 100, 125, 125]
+}
+
+test "a chart has the registers of both curves, and those between" {
+  expect Plot.fitting(held(:head, 9), []).registers() == [:head]
+  expect Plot.fitting(held(:head, 9), held(:hum, 9)).registers() == [:hum, :chest, :head]
+}
+
+test "a stretch's line has a point for each note, and holds the last" {
+  notes = held(:chest, 1) + held(:head, 1, bend: 100) + held(:head, 1, bend: -200)
+
+  // This chart runs from 8100 cents down to 6900.
+  span = Plot { ticks: 50, lowest: :chest, highest: :head }
+  line = span.line(notes, Stretch { register: :head, from: 1, to: 3 })
+  expect line == "2,25 4,50 6,50"
+}
+
+test "every solo fits on the chart" (song: Song, throw: Throw) {
+  notes = Solo(song.setting(), throw).notes
+  span = Plot.fitting(song.phrase().notes, notes)
+  expect notes.all(note => 0.0 <= span.y(note.cents) <= 100.0)
+}

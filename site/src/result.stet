@@ -1,0 +1,55 @@
+// What the song asks for, and how the last throw did.
+import icons { Icon }
+import ./curve
+import ./game
+import ./judging { Verdict }
+import ./register { Register }
+import ./songs
+
+pub view Result() {
+  <section class="panel">
+    <h2>{game.song.title}</h2>
+    <dl>
+      <dt>"Wanted"</dt>
+      <dd class="wanted"><Route registers={curve.route(game.phrase.notes)}/></dd>
+      <dt>"You sang"</dt>
+      <dd class="sung"><Route registers={curve.route(game.sung)}/></dd>
+    </dl>
+    <div class="outcome" role="status">
+      if game.is_flying {
+        <p>"Listening…"</p>
+      } else if game.verdict is some(verdict) {
+        <Score verdict={verdict}/>
+      } else {
+        <p>{songs.tip_for(game.song)}</p>
+      }
+    </div>
+  </section>
+}
+
+view Route(registers: [Register]) {
+  if registers.is_empty() { <span class="unsung">"Nothing yet"</span> }
+  for i, register in registers key i {
+    <span class="chip in-{register.name}">{register.label}</span>
+  }
+}
+
+view Score(verdict: Verdict) {
+  <div class="score">
+    <strong>
+      match verdict {
+        :out_of_order => "No match"
+        :matched(percent) => "{percent}% match"
+      }
+    </strong>
+    <Stars count={verdict.stars()}/>
+  </div>
+}
+
+pub view Stars(count: Int) {
+  <span class="stars" role="img" aria-label={count.with_noun("star", "stars")}>
+    for i in 0..3 {
+      <span class.earned={i < count}><Icon name={icons.star}/></span>
+    }
+  </span>
+}

@@ -1,0 +1,26 @@
+import test_tabs { css, open_tab, wait }
+import ./helpers { set_up, throw_and_wait }
+
+with test_tabs
+
+test "the model throw gets full marks, once it has landed" {
+  tab = open_tab("/")
+  expect tab.texts(css(".wanted .chip")) == ["Squeak", "Head"]
+  set_up(tab, 41, 166, 90, 70)
+  tab.click("Throw")
+  wait(300ms)
+  expect tab.texts(css(".sung .chip")) == ["Squeak"] and tab.count(css(".score")) == 0
+  wait(3s)
+  expect tab.texts(css(".sung .chip")) == ["Squeak", "Head"]
+  expect tab.texts(css(".score strong")) == ["100% match"]
+  expect tab.attribute(css(".score .stars"), "aria-label") == "3 stars"
+  expect tab.count(css(".score .earned")) == 3
+}
+
+test "the wrong registers are no match, and are listed" {
+  tab = open_tab("/")
+  set_up(tab, 56, 79, 90, 70)
+  throw_and_wait(tab)
+  expect tab.texts(css(".sung .chip")) == ["Chest", "Hum", "Chest"]
+  expect tab.texts(css(".score strong")) == ["No match"] and tab.count(css(".score .earned")) == 0
+}
