@@ -1,4 +1,5 @@
 // A game in which the player throws a whistling dart, so that it sings a phrase.
+import icons { Icon }
 import widgets/tabs
 import ./chart { Chart }
 import ./controls { Controls }
@@ -7,12 +8,17 @@ import ./grip
 import ./result { Result }
 import ./scene { Scene }
 import ./songs { Song }
+import ./speaker { BrowserSpeaker, Speaker }
+import ./stage
+
+with Speaker = BrowserSpeaker {}
 
 view Page() {
   <main class="page">
     <header>
       <h1>"The Whistle's " <em>"Flying Solo"</em></h1>
       <SongTabs/>
+      <div class="tools"><MuteButton/></div>
     </header>
     <tabs.Panel id="songs" class="game">
       <div class="stage">
@@ -25,6 +31,16 @@ view Page() {
       </div>
     </tabs.Panel>
   </main>
+}
+
+view MuteButton() {
+  <button
+    class="ghost icon"
+    aria-label={if stage.is_muted { "Unmute" } else { "Mute" }}
+    on.click={stage.toggle_mute()}
+  >
+    <Icon name={if stage.is_muted { icons.volume_x } else { icons.volume_2 }}/>
+  </button>
 }
 
 fn choose(song: Song) {

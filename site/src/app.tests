@@ -1,4 +1,4 @@
-import test_tabs { css, open_tab }
+import test_tabs { css, open_tab, wait }
 
 with test_tabs
 
@@ -9,4 +9,13 @@ test "each song puts the thrower on its own perch" {
   tab.click(css("[role=tab]", text: "Hiccup"))
   expect tab.texts(css("h2")).first() == "Hiccup"
   expect tab.attribute(css(".thrower"), "transform") == "translate(880 104) scale(-1 1)"
+}
+
+test "the browser's own audio plays the phrase and a throw without complaint" {
+  tab = open_tab("/")
+  tab.click("Hear the phrase")
+  wait(200ms)
+  tab.click("Throw")
+  wait(2s)
+  expect tab.count(css(".score")) == 1 and tab.browser_messages().is_empty()
 }

@@ -1,13 +1,13 @@
 .panel { padding: 8px 14px }
-header { display: flex; flex-wrap: wrap; align-items: center; gap: 4px 8px }
+header { display: flex; flex-wrap: wrap; align-items: center; gap: 4px 16px }
 
-.legend { display: flex; flex-wrap: wrap; gap: 0 16px; margin: 0 auto 0 0; padding: 0; list-style: none; color: var(--faint); font-size: 0.8125rem }
+.legend { display: flex; flex-wrap: wrap; gap: 0 16px; margin: 0; padding: 0; list-style: none; color: var(--faint); font-size: 0.8125rem }
 .legend li { display: flex; align-items: center; gap: 6px; margin: 0 }
 .legend li::before { content: ""; width: 22px; border-top: 2.5px solid var(--cream); border-radius: 6px }
 .legend .phrase::before { border-width: 11px; opacity: 0.35 }
 .legend .preview::before { border-top-style: dotted; border-radius: 0 }
 
-.plot { position: relative; height: 160px; margin: 0 4px 18px 70px; font-size: 0.75rem }
+.plot { position: relative; height: 150px; margin: 6px 4px 18px 70px; font-size: 0.75rem }
 .plot > * { position: absolute }
 svg { inset: 0; width: 100%; height: 100%; overflow: visible }
 

@@ -1,4 +1,5 @@
 // The chart of pitch against time, with the solo drawn over the phrase.
+import icons { Icon }
 import ./curve { Note, ticks_per_second }
 import ./game
 import ./plot { Plot }
@@ -9,6 +10,9 @@ live span = Plot.fitting(game.phrase.notes, game.last?.notes else List<Note>())
 pub view Chart() {
   <section class="panel" aria-label="Pitch chart">
     <header>
+      <button class="small" on.click={game.hear_phrase()}>
+        <Icon name={icons.play}/>"Hear the phrase"
+      </button>
       <ul class="legend">
         <li class="phrase">"The phrase"</li>
         if game.last is not none { <li class="solo">"Your solo"</li> }

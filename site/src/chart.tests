@@ -1,7 +1,8 @@
 import test_tabs { BrowserTab, css, open_tab }
-import ./helpers { choose_song, set_up, throw_and_wait }
+import ./helpers { FakeSpeaker, choose_song, set_up, throw_and_wait }
+import ./speaker { Speaker }
 
-with test_tabs
+with test_tabs, Speaker = FakeSpeaker {}
 
 fn points(tab: BrowserTab, line: Str) -> Text {
   tab.attribute(css(".plot {line}"), "points") else panic("there's no such line")

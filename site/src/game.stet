@@ -48,6 +48,8 @@ pub fn set_up(choice: Throw) { @practices[Int(@song)].throw = choice }
 pub fn set_aim(aim: Aim) { set_up(Throw { ..@throw, aim }) }
 pub fn place_listener(listener: Spot) { set_up(Throw { ..@throw, listener }) }
 
+pub fn hear_phrase() { stage.perform(:phrase, @phrase) }
+
 pub fn throw_dart() {
   solo = Solo(@song.setting(), @throw)
   @practices[Int(@song)].last = solo

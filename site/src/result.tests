@@ -1,7 +1,8 @@
 import test_tabs { css, open_tab, wait }
-import ./helpers { set_up, throw_and_wait }
+import ./helpers { FakeSpeaker, set_up, throw_and_wait }
+import ./speaker { Speaker }
 
-with test_tabs
+with test_tabs, Speaker = FakeSpeaker {}
 
 test "the model throw gets full marks, once it has landed" {
   tab = open_tab("/")

@@ -1,7 +1,8 @@
 import test_tabs { css, open_tab, role, wait }
-import ./helpers { choose_song, point_to, readings, set_up, throw_and_wait }
+import ./helpers { FakeSpeaker, choose_song, point_to, readings, set_up, throw_and_wait }
+import ./speaker { Speaker }
 
-with test_tabs
+with test_tabs, Speaker = FakeSpeaker {}
 
 const untouched: List<Text> = ["10°", "7.0 m/s", "18.5 m", "8.0 m"]
 
