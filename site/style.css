@@ -8,7 +8,6 @@
   --radius: 12px;
   --font-heading: "Iowan Old Style", "Palatino Linotype", Palatino, Georgia, serif;
   --night: #14132b;
-  --background: var(--night);
   --panel: #1e1c3d;
   --edge: #353160;
   --cream: #fff3dc;
@@ -18,6 +17,15 @@
   --chest: #8be68b;
   --head: #ffd257;
   --squeak: #ff82b8;
+
+  /* These bring the look's own parts into the same colors. */
+  --background: var(--night);
+  --secondary: #3b3670;
+  --accent: #353160;
+  --popover: var(--panel);
+  --card: var(--panel);
+  --border: var(--edge);
+  --muted-foreground: var(--faint);
 }
 
 body { background: var(--night); color: var(--cream) }

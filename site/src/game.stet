@@ -6,8 +6,15 @@ import ./solo { Solo, Spot, Throw }
 import ./songs { Song }
 import ./stage
 
+// How much of the model throw is given away. `offer` is the button that leads on from there.
+pub table Hint  | offer: Str {
+  nothing       | "Hint"
+  path          | "Another hint"
+  path_and_spot | "Hide hints"
+}
+
 // Each song keeps its own, so coming back to one carries on where it was left.
-data Practice { throw: Throw = songs.first_throw, last: Solo? = none }
+data Practice { throw: Throw = songs.first_throw, last: Solo? = none, hint: Hint = :nothing }
 
 pub var song = Song.first_flight
 var practices = List.filled(Song.all.size, Practice {})
@@ -17,6 +24,9 @@ pub live phrase = @song.phrase()
 // The throw that's set up, and the last one that was made.
 pub live throw = @practices[Int(@song)].throw
 pub live last = @practices[Int(@song)].last
+
+pub live hint = @practices[Int(@song)].hint
+pub live has_thrown = @practices.any(practice => practice.last is not none)
 
 // The solo that the throw which is set up would sing.
 pub live rehearsal = Solo(@song.setting(), @throw)
@@ -47,6 +57,10 @@ pub fn choose(choice: Song) {
 pub fn set_up(choice: Throw) { @practices[Int(@song)].throw = choice }
 pub fn set_aim(aim: Aim) { set_up(Throw { ..@throw, aim }) }
 pub fn place_listener(listener: Spot) { set_up(Throw { ..@throw, listener }) }
+
+pub fn next_hint() {
+  @practices[Int(@song)].hint = Hint.all.get(Int(@hint) + 1) else :nothing
+}
 
 pub fn hear_phrase() { stage.perform(:phrase, @phrase) }
 

@@ -1,17 +1,19 @@
+header { display: flex; align-items: center; justify-content: space-between; margin-inline-end: -6px }
 h2 { margin: 0; font-family: var(--font-heading); font-size: 1.25rem }
 
-dl { display: grid; grid-template-columns: auto minmax(0, 1fr); gap: 5px 8px; margin: 6px 0 0; font-size: 0.8125rem }
+dl { display: block; margin: 0; font-size: 0.75rem }
 dt { color: var(--faint); line-height: 20px }
-dd { display: flex; flex-wrap: wrap; gap: 3px; margin: 0; line-height: 20px }
-.unsung { color: var(--faint) }
+dd { display: flex; flex-wrap: wrap; gap: 2px; margin: 0 0 2px; line-height: 20px }
+.unsung { color: var(--faint); font-style: italic }
 
 /* Each chip points at the next, since it's their order that counts. */
-.chip { padding: 0 12px 0 7px; border-radius: 4px; background: var(--voice); color: var(--night); font-size: 0.75rem; font-weight: 600; clip-path: polygon(0 0, calc(100% - 7px) 0, 100% 50%, calc(100% - 7px) 100%, 0 100%) }
+.chip { padding: 0 9px 0 5px; border-radius: 4px; background: var(--voice); color: var(--night); font-size: 0.72rem; font-weight: 600; clip-path: polygon(0 0, calc(100% - 7px) 0, 100% 50%, calc(100% - 7px) 100%, 0 100%) }
 
 /* This keeps its height, so that the sliders don't move between throws. */
-.outcome { min-height: 96px; margin-top: 8px }
+.outcome { min-height: 98px; margin-top: 8px }
 p { margin: 0; color: var(--faint); font-size: 0.875rem; line-height: 1.4 }
 .score { display: flex; align-items: center; justify-content: space-between; font-size: 1.4rem }
+.next { display: inline-flex; align-items: center; gap: 4px; margin-top: 2px; font-size: 0.875rem }
 strong { font-family: var(--font-heading) }
 
 .stars { display: inline-flex; color: #4b4680 }

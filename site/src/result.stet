@@ -1,5 +1,6 @@
 // What the song asks for, and how the last throw did.
 import icons { Icon }
+import ./coach
 import ./curve
 import ./game
 import ./judging { Verdict }
@@ -8,7 +9,12 @@ import ./songs
 
 pub view Result() {
   <section class="panel">
-    <h2>{game.song.title}</h2>
+    <header>
+      <h2>{game.song.title}</h2>
+      <button class="ghost small" on.click={game.next_hint()}>
+        <Icon name={icons.lightbulb}/>{game.hint.offer}
+      </button>
+    </header>
     <dl>
       <dt>"Wanted"</dt>
       <dd class="wanted"><Route registers={curve.route(game.phrase.notes)}/></dd>
@@ -20,6 +26,7 @@ pub view Result() {
         <p>"Listening…"</p>
       } else if game.verdict is some(verdict) {
         <Score verdict={verdict}/>
+        <Advice is_good={verdict.stars() > 0}/>
       } else {
         <p>{songs.tip_for(game.song)}</p>
       }
@@ -44,6 +51,15 @@ view Score(verdict: Verdict) {
     </strong>
     <Stars count={verdict.stars()}/>
   </div>
+}
+
+view Advice(is_good: Bool) {
+  <p>{coach.advice(game.phrase.notes, game.sung)}</p>
+  if is_good and game.song.next() is some(next) {
+    <button class="link next" on.click={game.choose(next)}>
+      "Next song" <Icon name={icons.arrow_right}/>
+    </button>
+  }
 }
 
 pub view Stars(count: Int) {

@@ -1,5 +1,5 @@
 import test_tabs { css, open_tab, wait }
-import ./helpers { FakeSpeaker, set_up, throw_and_wait }
+import ./helpers { FakeSpeaker, choose_song, set_up, throw_and_wait }
 import ./speaker { Speaker }
 
 with test_tabs, Speaker = FakeSpeaker {}
@@ -24,4 +24,25 @@ test "the wrong registers are no match, and are listed" {
   throw_and_wait(tab)
   expect tab.texts(css(".sung .chip")) == ["Chest", "Hum", "Chest"]
   expect tab.texts(css(".score strong")) == ["No match"] and tab.count(css(".score .earned")) == 0
+}
+
+test "the coach speaks about the throw that was made, and not the one that's being set up" {
+  tab = open_tab("/")
+  throw_and_wait(tab)
+  tab.type("Speed", "180")
+  expect tab.texts(css(".outcome p")) == ["The phrase starts in Squeak, so throw harder."]
+}
+
+test "a good throw offers the next song, except after the last" {
+  tab = open_tab("/")
+  throw_and_wait(tab)
+  expect not tab.is_visible("Next song")
+  set_up(tab, 41, 166, 90, 70)
+  throw_and_wait(tab)
+  tab.click("Next song")
+  expect tab.texts(css("h2")).first() == "Boing"
+  choose_song(tab, "Encore")
+  set_up(tab, -73, 58, 75, 75)
+  throw_and_wait(tab)
+  expect tab.texts(css(".score strong")) == ["100% match"] and not tab.is_visible("Next song")
 }

@@ -5,6 +5,7 @@ import ./darts { Flier, FoamDart, Rings, Trail }
 import ./figures { Listener, Thrower }
 import ./game
 import ./grip
+import ./guides { Gusts, Hints, Instructions, WindSign }
 import ./picture { line_through, point }
 import ./scenery { Scenery }
 import ./square
@@ -28,6 +29,8 @@ pub view Scene() {
       for i, awning in square.awnings key i { <Canopy awning={awning} sag={sag_of(i)}/> }
       <Practice/>
     </svg>
+    if game.song.wind != 0 { <WindSign wind={game.song.wind}/> }
+    if not game.has_thrown { <Instructions/> }
   </div>
 }
 
@@ -39,7 +42,8 @@ fn sag_of(awning: Int) -> F64 {
 view Practice() {
   live flying = if game.is_flying { game.last?.dart_at(stage.playhead) } else { none }
 
-  <Thrower perch={game.song.perch}/>
+  if game.song.wind != 0 { <Gusts wind={game.song.wind}/> }
+  <Hints/>
   if game.last is some(solo) {
     if game.is_flying {
       <Rings solo={solo} playhead={stage.playhead}/>
@@ -53,6 +57,7 @@ view Practice() {
     source={@flying?.position else game.song.perch.hand()}
   />
   if not game.is_flying or grip.is_aiming { <Arrow/> }
+  <Thrower perch={game.song.perch}/>
   if game.is_flying and game.last is some(solo) { <Flier solo={solo} playhead={stage.playhead}/> }
 }
 

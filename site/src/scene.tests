@@ -4,7 +4,7 @@ import ./speaker { Speaker }
 
 with test_tabs, Speaker = FakeSpeaker {}
 
-const untouched: List<Text> = ["10°", "7.0 m/s", "18.5 m", "8.0 m"]
+const untouched: List<Text> = ["40°", "6.0 m/s", "18.5 m", "8.0 m"]
 
 test "a drag aims, and letting go throws" {
   tab = open_tab("/")
@@ -25,7 +25,7 @@ test "dragging the balloon carries the listener, and throws nothing" {
   tab.pointer_down()
   point_to(tab, 10.0, 6.0)
   tab.pointer_up()
-  expect readings(tab) == ["10°", "7.0 m/s", "10.0 m", "5.0 m"]
+  expect readings(tab) == ["40°", "6.0 m/s", "10.0 m", "5.0 m"]
   expect tab.attribute(css(".listener"), "transform") == "translate(400 280)"
   expect tab.count(css(".trail")) == 0
 }

@@ -19,7 +19,7 @@ fn throw(angle: Angle, speed: Speed, across: Across, up: Up) -> Throw {
 }
 
 // What the player starts each song with.
-pub const first_throw = throw(10, 70, 185, 80)
+pub const first_throw = throw(40, 60, 185, 80)
 
 pub fn Song.setting(self) -> Setting { Setting { perch: @perch, wind: @wind } }
 

@@ -1,0 +1,21 @@
+.gusts path { fill: none; stroke: #fff; stroke-width: 1.5; stroke-linecap: round; stroke-dasharray: 5 45; opacity: 0.22; animation: blow 4.2s linear infinite }
+.leftward path { animation-direction: reverse }
+@keyframes blow { to { stroke-dashoffset: -50 } }
+@media (prefers-reduced-motion: reduce) { .gusts path { animation: none } }
+
+.wind, .instructions { position: absolute; margin: 0; padding: 5px 14px; border-radius: 99px; background: #14132bcc; font-size: 0.8125rem; pointer-events: none; white-space: nowrap }
+.wind { bottom: 2px; left: 50%; translate: -50% 0; display: flex; align-items: center; gap: 6px; padding-block: 2px }
+
+.instructions { top: 10px; left: 50%; translate: -50% 0; display: flex; gap: 18px; list-style: none; counter-reset: step }
+.instructions li { margin: 0 }
+.instructions li::before { counter-increment: step; content: counter(step); margin-inline-end: 6px; color: var(--gold); font-weight: 700 }
+
+.hinted-path, .hinted-spot circle { fill: none; stroke: var(--cream); stroke-linejoin: round }
+.hinted-path { stroke-width: 12; stroke-linecap: round; opacity: 0.2 }
+.hinted-spot circle { stroke-width: 2; stroke-dasharray: 5 4 }
+.hinted-spot text { fill: var(--cream); stroke: var(--night); stroke-width: 3; paint-order: stroke; font-size: 14px; text-anchor: middle }
+
+@media (max-width: 860px) {
+  .instructions { position: static; translate: none; flex-wrap: wrap; gap: 0 14px; padding: 8px 12px; border-radius: 0; background: var(--panel); white-space: normal }
+  .wind { top: 4px; bottom: auto; font-size: 0.6875rem }
+}

@@ -1,0 +1,45 @@
+// What's drawn over the square to help the player: the wind, the hints and the first instructions.
+import icons { Icon }
+import ./game
+import ./picture { line_through, x, y }
+
+pub view Gusts(wind: Int) {
+  <g class="gusts" class.leftward={wind < 0}>
+    for i in 0..7 {
+      <path
+        d="M -200 {30 + i * 47} q 170 -22 340 0 t 340 0 t 340 0 t 340 0"
+        pathLength="100"
+        style.animation-delay="{-(i * i * 1300 % 6800)}ms"
+      />
+    }
+  </g>
+}
+
+pub view WindSign(wind: Int) {
+  <p class="wind">
+    <Icon name={icons.wind}/>
+    "Wind {wind.abs()} m/s to the {if wind < 0 { "left" } else { "right" }}"
+  </p>
+}
+
+pub view Hints() {
+  spot = game.phrase.throw.listener.position()
+
+  if game.hint != :nothing {
+    <polyline class="hinted-path" points={line_through(game.phrase.path)}/>
+  }
+  if game.hint == :path_and_spot {
+    <g class="hinted-spot" transform="translate({x(spot)} {y(spot)})">
+      <circle r="17"/>
+      <text y="36">"Listen here"</text>
+    </g>
+  }
+}
+
+pub view Instructions() {
+  <ol class="instructions">
+    <li>"Hear the phrase"</li>
+    <li>"Drag the listener's balloon"</li>
+    <li>"Drag anywhere else to aim, and let go to throw"</li>
+  </ol>
+}
