@@ -17,8 +17,11 @@
   --chest: #8be68b;
   --head: #ffd257;
   --squeak: #ff82b8;
+  background: var(--night);
+}
 
-  /* These bring the look's own parts into the same colors. */
+/* These bring the look's own parts into the same colors. */
+body {
   --background: var(--night);
   --secondary: #3b3670;
   --accent: #353160;
@@ -26,9 +29,9 @@
   --card: var(--panel);
   --border: var(--edge);
   --muted-foreground: var(--faint);
+  background: var(--night);
+  color: var(--cream);
 }
-
-body { background: var(--night); color: var(--cream) }
 
 /* Whatever belongs to a register takes its color from --voice. */
 .in-hum { --voice: var(--hum) }
@@ -39,4 +42,5 @@ body { background: var(--night); color: var(--cream) }
 .panel { background: var(--panel); border: 1px solid var(--edge); border-radius: 14px; padding: 12px 14px }
 
 .songs { overflow-x: auto; border: 0; box-shadow: none; gap: 18px }
-.songs [role=tab] { white-space: nowrap }
+.songs [role=tab] { flex-direction: column; gap: 1px; padding-block: 2px 5px; white-space: nowrap }
+.songs .stars { font-size: 0.625rem }

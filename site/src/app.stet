@@ -5,7 +5,8 @@ import ./chart { Chart }
 import ./controls { Controls }
 import ./game
 import ./grip
-import ./result { Result }
+import ./result { Result, Stars }
+import ./roster
 import ./scene { Scene }
 import ./songs { Song }
 import ./speaker { BrowserSpeaker, Speaker }
@@ -57,6 +58,9 @@ view SongTabs() {
     selected={game.song}
     on.select={choose(value)}
   >
-    view label(song) { {song.title} }
+    view label(song) {
+      {song.title}
+      <Stars count={roster.shown.section(song).stars()}/>
+    }
   </tabs.Tabs>
 }

@@ -1,4 +1,5 @@
 // How the dart flies. Nothing here is random, so the same throw always gives the same flight.
+import json { Json }
 import ./curve { ticks_per_second }
 import ./square { Awning, Perch }
 import ./vector { Vector }
@@ -22,7 +23,7 @@ pub type Angle = Int where -80 <= it <= 85
 // In tenths of a meter a second.
 pub type Speed = Int where 30 <= it <= 180
 
-pub data Aim { angle: Angle, speed: Speed }
+pub data Aim is Json { angle: Angle, speed: Speed }
 
 // Where a throw is made from, and the wind, in meters a second toward the right.
 pub data Setting { perch: Perch, wind: Int = 0 }

@@ -1,7 +1,9 @@
 // The song that's being practiced, and what the player has set up and thrown for it.
+import ./choir { Entry }
 import ./curve { Note }
 import ./flight { Aim }
 import ./judging
+import ./roster
 import ./solo { Solo, Spot, Throw }
 import ./songs { Song }
 import ./stage
@@ -35,6 +37,8 @@ pub live is_flying = stage.show == :throw
 
 pub live verdict = @last.map(solo => judging.judge(@phrase.notes, solo.notes))
 
+pub live is_in_choir = @last is some(solo) and roster.shown.section(@song).has(solo.throw)
+
 // Whether the last throw's aim is still set up, with the listener somewhere else.
 pub live has_moved_listener =
   @last is some(solo) and solo.throw.aim == @throw.aim and solo.throw.listener != @throw.listener
@@ -67,5 +71,6 @@ pub fn hear_phrase() { stage.perform(:phrase, @phrase) }
 pub fn throw_dart() {
   solo = Solo(@song.setting(), @throw)
   @practices[Int(@song)].last = solo
+  roster.audition(Entry { song: @song, throw: @throw })
   stage.perform(:throw, solo)
 }

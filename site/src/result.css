@@ -13,7 +13,8 @@ dd { display: flex; flex-wrap: wrap; gap: 2px; margin: 0 0 2px; line-height: 20p
 .outcome { min-height: 98px; margin-top: 8px }
 p { margin: 0; color: var(--faint); font-size: 0.875rem; line-height: 1.4 }
 .score { display: flex; align-items: center; justify-content: space-between; font-size: 1.4rem }
-.next { display: inline-flex; align-items: center; gap: 4px; margin-top: 2px; font-size: 0.875rem }
+footer { display: flex; align-items: center; justify-content: space-between; margin-top: 4px; font-size: 0.875rem }
+.next { display: inline-flex; align-items: center; gap: 4px }
 strong { font-family: var(--font-heading) }
 
 .stars { display: inline-flex; color: #4b4680 }

@@ -55,11 +55,17 @@ view Score(verdict: Verdict) {
 
 view Advice(is_good: Bool) {
   <p>{coach.advice(game.phrase.notes, game.sung)}</p>
-  if is_good and game.song.next() is some(next) {
-    <button class="link next" on.click={game.choose(next)}>
-      "Next song" <Icon name={icons.arrow_right}/>
-    </button>
-  }
+  if not is_good { return }
+  <footer>
+    <span>
+      if game.is_in_choir { "In the choir" } else { "The choir has three as good" }
+    </span>
+    if game.song.next() is some(next) {
+      <button class="link next" on.click={game.choose(next)}>
+        "Next song" <Icon name={icons.arrow_right}/>
+      </button>
+    }
+  </footer>
 }
 
 pub view Stars(count: Int) {

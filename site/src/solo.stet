@@ -1,4 +1,5 @@
 // A throw, and the solo that it sings to its listener.
+import json { Json }
 import ./curve { Loudness, Motion, Note }
 import ./flight { Aim, Dart, Setting }
 import ./vector { Vector }
@@ -7,7 +8,7 @@ import ./vector { Vector }
 pub type Across = Int where 10 <= it <= 230
 pub type Up = Int where 8 <= it <= 100
 
-pub data Spot { across: Across, up: Up }
+pub data Spot is Json { across: Across, up: Up }
 
 pub fn Spot.position(self) -> Vector { Vector { x: F64(@across), y: F64(@up) } / 10.0 }
 
@@ -19,7 +20,7 @@ pub fn Spot.nearest(point: Vector) -> Spot {
 }
 
 // All that the player chooses.
-pub data Throw { aim: Aim, listener: Spot }
+pub data Throw is Json { aim: Aim, listener: Spot }
 
 // `path` and `notes` both have an item for each tick.
 pub type Solo {

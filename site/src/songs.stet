@@ -1,4 +1,5 @@
 // The phrases that the player is asked for. Each is the solo of a model throw, so each can be sung.
+import json { Json }
 import ./flight { Aim, Angle, Setting, Speed }
 import ./solo { Across, Solo, Spot, Throw, Up }
 import ./square { Perch }
@@ -13,6 +14,8 @@ pub table Song   | title: Str       | perch: Perch | wind: Int | model: Throw {
   there_and_back | "There and Back" | :tower       | -4        | throw(-17, 90, 115, 80)
   encore         | "Encore"         | :tower       | 4         | throw(-73, 58, 75, 75)
 }
+
+pub Song is Json
 
 fn throw(angle: Angle, speed: Speed, across: Across, up: Up) -> Throw {
   Throw { aim: Aim { angle, speed }, listener: Spot { across, up } }

@@ -1,0 +1,62 @@
+import test_tabs { BrowserTab, css, open_tab, wait }
+import ./helpers { FakeSpeaker, choose_song, set_up, throw_and_wait }
+import ./speaker { Speaker }
+
+with test_tabs, Speaker = FakeSpeaker {}
+
+fn stars_on(tab: BrowserTab, title: Str) -> Text {
+  position = tab.texts(css("[role=tab]")).find(title) else panic("there's no such song")
+  tab.attribute(css("[role=tab]:nth-child({position + 1}) .stars"), "aria-label") else ""
+}
+
+test "a song's stars appear when the dart lands, and outlast a worse throw and a reload" {
+  tab = open_tab("/")
+  set_up(tab, 41, 166, 90, 70)
+  tab.click("Throw")
+  wait(1s)
+  expect stars_on(tab, "First Flight") == "0 stars"
+  wait(2s)
+  expect stars_on(tab, "First Flight") == "3 stars" and tab.is_visible("In the choir")
+  tab.type("Speed", "50")
+  throw_and_wait(tab)
+  expect not tab.is_visible("In the choir")
+  tab.reload()
+  expect stars_on(tab, "First Flight") == "3 stars" and stars_on(tab, "Boing") == "0 stars"
+}
+
+test "a good throw counts for its own song, even if the player leaves while it's in the air" {
+  tab = open_tab("/")
+  set_up(tab, 41, 166, 90, 70)
+  tab.click("Throw")
+  choose_song(tab, "Boing")
+  expect stars_on(tab, "First Flight") == "3 stars" and stars_on(tab, "Boing") == "0 stars"
+}
+
+test "two tabs that throw at the same time both keep their singers" {
+  (first, second) = (open_tab("/"), open_tab("/"))
+  set_up(first, 41, 166, 90, 70)
+  choose_song(second, "Boing")
+  set_up(second, -26, 91, 130, 40)
+  first.click("Throw")
+  second.click("Throw")
+  wait(4s)
+  expect stars_on(first, "First Flight") == "3 stars" and stars_on(first, "Boing") == "3 stars"
+}
+
+test "a save that's damaged doesn't stop the game" {
+  tab = open_tab("/")
+  tab.store(:local, "choir", `{"entries":[{"song":"boing","throw":{"aim":{"angle":900}}}]}`)
+  tab.reload()
+  set_up(tab, 41, 166, 90, 70)
+  throw_and_wait(tab)
+  expect stars_on(tab, "First Flight") == "3 stars"
+}
+
+test "with no room to save, a throw still flies and is scored" {
+  tab = open_tab("/")
+  tab.set_storage_full(true)
+  set_up(tab, 41, 166, 90, 70)
+  throw_and_wait(tab)
+  expect tab.texts(css(".score strong")) == ["100% match"]
+  expect stars_on(tab, "First Flight") == "3 stars"
+}
