@@ -2,6 +2,7 @@
 import icons { Icon }
 import widgets/tabs
 import ./chart { Chart }
+import ./choir_panel { ChoirPanel }
 import ./controls { Controls }
 import ./game
 import ./grip
@@ -29,6 +30,7 @@ view Page() {
       <div class="desk">
         <Result/>
         <Controls/>
+        <ChoirPanel/>
       </div>
     </tabs.Panel>
   </main>

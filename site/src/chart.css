@@ -20,6 +20,8 @@ svg { inset: 0; width: 100%; height: 100%; overflow: visible }
 polyline, path { fill: none; stroke: var(--voice, var(--cream)); stroke-linecap: round; stroke-linejoin: round; vector-effect: non-scaling-stroke }
 g.phrase { opacity: 0.5; stroke-width: 12 }
 g.solo { stroke-width: 2.5; filter: drop-shadow(0 0 1.5px var(--night)) }
+g.chorister { stroke-width: 2; filter: none; opacity: 0.85 }
+g.chorister .crack { opacity: 0.25 }
 g.preview polyline { stroke: var(--cream); stroke-width: 2.5; stroke-dasharray: 0 5 }
 .crack { stroke-width: 1; stroke-dasharray: 2 3; opacity: 0.7 }
 g.preview .crack { display: none }

@@ -1,11 +1,19 @@
 // The chart of pitch against time, with the solo drawn over the phrase.
 import icons { Icon }
+import ./concert
 import ./curve { Note, ticks_per_second }
 import ./game
+import ./part { Part }
 import ./plot { Plot }
 import ./stage
 
-live span = Plot.fitting(game.phrase.notes, game.last?.notes else List<Note>())
+live span = Plot.of(charted_parts())
+
+fn charted_parts() -> List<Part> {
+  if concert.is_on { return stage.parts }
+  solo = game.last else return [Part { solo: game.phrase }]
+  [Part { solo: game.phrase }, Part { solo }]
+}
 
 pub view Chart() {
   <section class="panel" aria-label="Pitch chart">
@@ -13,11 +21,7 @@ pub view Chart() {
       <button class="small" on.click={game.hear_phrase()}>
         <Icon name={icons.play}/>"Hear the phrase"
       </button>
-      <ul class="legend">
-        <li class="phrase">"The phrase"</li>
-        if game.last is not none { <li class="solo">"Your solo"</li> }
-        if game.has_moved_listener { <li class="preview">"Heard from the new spot"</li> }
-      </ul>
+      <Legend/>
     </header>
     <div class="plot">
       <Axes span={@span}/>
@@ -27,19 +31,49 @@ pub view Chart() {
         role="img"
         aria-label="Pitch against time"
       >
-        <Curve class="phrase" notes={game.phrase.notes} span={@span}/>
-        if game.has_moved_listener {
-          <Curve class="preview" notes={game.rehearsal.notes} span={@span}/>
-        }
-        <Curve class="solo" notes={game.sung} span={@span}/>
+        if concert.is_on { <ChoirCurves/> } else { <PracticeCurves/> }
       </svg>
-      <Bounces kind="phrase" notes={game.phrase.notes} span={@span}/>
-      <Bounces kind="solo" notes={game.sung} span={@span}/>
+      if not concert.is_on {
+        <Bounces kind="phrase" notes={game.phrase.notes} span={@span}/>
+        <Bounces kind="solo" notes={game.sung} span={@span}/>
+      }
       if stage.show is not none {
         <div class="playhead" style.left="{min(@span.x(stage.playhead), 100.0)}%"></div>
       }
     </div>
   </section>
+}
+
+view Legend() {
+  <ul class="legend">
+    if concert.is_on {
+      <li class="solo">"The choir"</li>
+    } else {
+      <li class="phrase">"The phrase"</li>
+      if game.last is not none { <li class="solo">"Your solo"</li> }
+      if game.has_moved_listener { <li class="preview">"Heard from the new spot"</li> }
+    }
+  </ul>
+}
+
+view PracticeCurves() {
+  <Curve class="phrase" notes={game.phrase.notes} span={@span}/>
+  if game.has_moved_listener {
+    <Curve class="preview" notes={game.rehearsal.notes} span={@span}/>
+  }
+  <Curve class="solo" notes={game.sung} span={@span}/>
+}
+
+// These are drawn whole from the start, as a score for the playhead to run along.
+view ChoirCurves() {
+  for i, singer in stage.parts key i {
+    <Curve
+      class="solo chorister"
+      transform="translate({@span.x(F64(singer.entrance))} 0)"
+      notes={singer.solo.notes}
+      span={@span}
+    />
+  }
 }
 
 view Axes(span: Plot) {
@@ -48,7 +82,7 @@ view Axes(span: Plot) {
       <span>{register.label} <small>" {register.note}"</small></span>
     </div>
   }
-  for second in 0..span.ticks.ceil_div(ticks_per_second) {
+  for second in span.marked_seconds() {
     <div class="second" style.left="{span.x(F64(second * ticks_per_second))}%">
       <span>"{second} s"</span>
     </div>

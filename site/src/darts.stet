@@ -22,15 +22,17 @@ pub view FoamDart(dart: Dart, register: Register) {
   </g>
 }
 
-// The solo's path up to `tick`, colored by register, with a dot at each crack.
-pub view Trail(solo: Solo, tick: Int, ...g) {
+// The solo's path up to `playhead`, colored by register, with a dot at each crack.
+pub view Trail(solo: Solo, playhead: F64, ...g) {
+  live sung = solo.ticks_sung(playhead)
+
   <g class="trail" ...>
     for stretch in curve.stretches(solo.notes) key stretch.from {
-      if stretch.from > tick { continue }
+      if stretch.from >= @sung { continue }
       start = solo.path[stretch.from].position
 
       // Each stretch runs on to the start of the next, so that there's no gap.
-      end = min(min(stretch.to, tick) + 1, solo.path.size)
+      end = min(stretch.to + 1, @sung)
       <g class="in-{stretch.register.name}">
         <polyline points={line_through(solo.path[stretch.from..end])}/>
         if stretch.from > 0 { <circle cx={x(start)} cy={y(start)} r="5"/> }

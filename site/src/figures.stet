@@ -17,8 +17,8 @@ pub view Thrower(perch: Perch) {
 
 // The listener rides a small balloon, with their head at `position` and their ear trumpet turned
 // to `source`.
-pub view Listener(position: Vector, source: Vector) {
-  <g class="listener" transform="translate({point(position)})">
+pub view Listener(position: Vector, source: Vector, size: F64 = 1.0, ...g) {
+  <g class="listener" transform="translate({point(position)}) scale({size})" ...>
     <circle
       class="reach"
       cy={-picture.balloon_rise * per_meter}

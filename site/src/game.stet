@@ -1,8 +1,10 @@
 // The song that's being practiced, and what the player has set up and thrown for it.
 import ./choir { Entry }
+import ./concert
 import ./curve { Note }
 import ./flight { Aim }
 import ./judging
+import ./part { Part }
 import ./roster
 import ./solo { Solo, Spot, Throw }
 import ./songs { Song }
@@ -49,7 +51,7 @@ pub live sung = sung_so_far()
 fn sung_so_far() -> List<Note> {
   solo = @last else return []
   if not @is_flying { return solo.notes }
-  solo.notes[..min(stage.playhead.to_int_clamped(0) + 1, solo.notes.size)]
+  solo.notes[..solo.ticks_sung(stage.playhead)]
 }
 
 pub fn choose(choice: Song) {
@@ -58,19 +60,25 @@ pub fn choose(choice: Song) {
   @song = choice
 }
 
-pub fn set_up(choice: Throw) { @practices[Int(@song)].throw = choice }
+// The choir has the square while it sings, and gives way as soon as the player wants it back.
+pub fn set_up(choice: Throw) {
+  concert.stop()
+  @practices[Int(@song)].throw = choice
+}
+
 pub fn set_aim(aim: Aim) { set_up(Throw { ..@throw, aim }) }
 pub fn place_listener(listener: Spot) { set_up(Throw { ..@throw, listener }) }
 
 pub fn next_hint() {
+  concert.stop()
   @practices[Int(@song)].hint = Hint.all.get(Int(@hint) + 1) else :nothing
 }
 
-pub fn hear_phrase() { stage.perform(:phrase, @phrase) }
+pub fn hear_phrase() { stage.perform(:phrase, [Part { solo: @phrase }]) }
 
 pub fn throw_dart() {
   solo = Solo(@song.setting(), @throw)
   @practices[Int(@song)].last = solo
   roster.audition(Entry { song: @song, throw: @throw })
-  stage.perform(:throw, solo)
+  stage.perform(:throw, [Part { solo }])
 }

@@ -1,6 +1,7 @@
 // Dragging in the square. A drag that starts on the balloon carries the listener. Any other aims,
 // and throws when it's let go.
 import ./aiming
+import ./concert
 import ./game
 import ./picture
 import ./solo { Spot, Throw }
@@ -20,6 +21,7 @@ pub live is_aiming = @grip?.hold == :aiming
 
 pub fn press(event: PointerEvent) {
   if event.button != 0 or @is_held { return }
+  if concert.is_on { return concert.stop() }
   offset = game.throw.listener.position() - position_of(event)
   hold = if is_on_balloon(event) { Hold.carrying(offset) } else { Hold.aiming }
   @grip = Grip { pointer: event.id, hold, before: game.throw }

@@ -1,24 +1,35 @@
 // Where time and pitch go on the chart. It's 100 units each way, and is stretched to fit.
 import ./curve { Note, Stretch, ticks_per_second }
+import ./part { Part }
 import ./register { Register }
 
 // The chart is `ticks` long, and has room for the registers from `lowest` to `highest`.
 pub data Plot { ticks: Int, lowest: Register, highest: Register }
 
-// A chart of whole half seconds, with a little room after the longer curve. It zooms in on the
-// registers that are sung, so that small bends can be seen.
-pub fn Plot.fitting(phrase: [Note], solo: [Note]) -> Plot {
+// A chart of whole half seconds, with a little room after the `ending` of its curves. It zooms in
+// on the registers that they use, so that small bends can be seen.
+fn Plot.fitting(ending: Size, registers: [Register]) -> Plot {
   half_second = ticks_per_second / 2
-  registers = curve.route(phrase) + curve.route(solo)
   Plot {
-    ticks: (max(phrase.size, solo.size) + 5).ceil_div(half_second) * half_second,
+    ticks: (ending + 5).ceil_div(half_second) * half_second,
     lowest: registers.min_by(register => register.cents) else :hum,
     highest: registers.max_by(register => register.cents) else :squeak,
   }
 }
 
+pub fn Plot.of(parts: [Part]) -> Plot {
+  Plot.fitting(part.ending(parts), parts.flat_map(singer => curve.route(singer.solo.notes)))
+}
+
 pub fn Plot.registers(self) -> List<Register> {
   Register.all.filter(register => @lowest.cents <= register.cents <= @highest.cents)
+}
+
+// The seconds to label, of which there are few enough to fit a phone.
+pub fn Plot.marked_seconds(self) -> List<Int> {
+  seconds = @ticks.ceil_div(ticks_per_second)
+  step = seconds.ceil_div(7)
+  List.filled_by(seconds.ceil_div(step), i => i * step)
 }
 
 pub fn Plot.x(self, tick: F64) -> F64 { (100.0 * tick / F64(@ticks)).round_to(2) }

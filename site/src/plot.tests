@@ -3,12 +3,17 @@ import ./solo { Solo, Throw }
 import ./songs { Song }
 
 test "a chart is whole half seconds long, and never ends with its curve" {
-  expect [1, 95, 96, 100].map(n => Plot.fitting(held(:hum, n), []).ticks) == [25, 100, 125, 125]
+  expect [1, 95, 96, 100].map(n => Plot.fitting(n, [:hum]).ticks) == [25, 100, 125, 125]
 }
 
-test "a chart has the registers of both curves, and those between" {
-  expect Plot.fitting(held(:head, 9), []).registers() == [:head]
-  expect Plot.fitting(held(:head, 9), held(:hum, 9)).registers() == [:hum, :chest, :head]
+test "a long chart labels fewer of its seconds" {
+  expect Plot.fitting(120, []).marked_seconds() == [0, 1, 2]
+  expect Plot.fitting(960, []).marked_seconds() == [0, 3, 6, 9, 12, 15, 18]
+}
+
+test "a chart has the registers of its curves, and those between" {
+  expect Plot.fitting(9, [:head]).registers() == [:head]
+  expect Plot.fitting(9, [:head, :hum]).registers() == [:hum, :chest, :head]
 }
 
 test "a stretch's line has a point for each note, and holds the last" {
@@ -21,7 +26,7 @@ test "a stretch's line has a point for each note, and holds the last" {
 }
 
 test "every solo fits on the chart" (song: Song, throw: Throw) {
-  notes = Solo(song.setting(), throw).notes
-  span = Plot.fitting(song.phrase().notes, notes)
-  expect notes.all(note => 0.0 <= span.y(note.cents) <= 100.0)
+  solo = Solo(song.setting(), throw)
+  span = Plot.of([Part { solo: song.phrase() }, Part { solo }])
+  expect solo.notes.all(note => 0.0 <= span.y(note.cents) <= 100.0)
 }

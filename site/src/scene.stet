@@ -1,6 +1,8 @@
 // The square, with everyone in it.
+import math
 import ./aiming
 import ./awnings { Canopy }
+import ./concert
 import ./darts { Flier, FoamDart, Rings, Trail }
 import ./figures { Listener, Thrower }
 import ./game
@@ -8,7 +10,7 @@ import ./grip
 import ./guides { Gusts, Hints, Instructions, WindSign }
 import ./picture { line_through, point }
 import ./scenery { Scenery }
-import ./square
+import ./square { Perch }
 import ./stage
 
 // How much of the coming flight is shown while aiming.
@@ -27,16 +29,41 @@ pub view Scene() {
     >
       <Scenery/>
       for i, awning in square.awnings key i { <Canopy awning={awning} sag={sag_of(i)}/> }
-      <Practice/>
+      if concert.is_on { <Concert/> } else { <Practice/> }
     </svg>
-    if game.song.wind != 0 { <WindSign wind={game.song.wind}/> }
-    if not game.has_thrown { <Instructions/> }
+    if not concert.is_on {
+      if game.song.wind != 0 { <WindSign wind={game.song.wind}/> }
+      if not game.has_thrown { <Instructions/> }
+    }
   </div>
 }
 
+// The phrase is heard without its flight, and a wobble would give that away.
 fn sag_of(awning: Int) -> F64 {
-  solo = game.last else return 0.0
-  if game.is_flying { solo.sag_at(awning, stage.playhead) } else { 0.0 }
+  if stage.show != :throw and stage.show != :choir { return 0.0 }
+  sags = stage.parts.map(part => part.solo.sag_at(awning, part.progress(stage.playhead)))
+  math.sum(sags).clamp(-0.6, 0.6)
+}
+
+view Concert() {
+  for perch in Perch.all {
+    if stage.parts.any(part => part.solo.setting.perch == perch) { <Thrower perch={perch}/> }
+  }
+  for i, part in stage.parts key i {
+    dart = part.solo.dart_at(part.progress(stage.playhead))
+    <Listener
+      position={part.solo.throw.listener.position()}
+      source={dart?.position else part.solo.setting.perch.hand()}
+      size={if stage.parts.size > 4 { 0.55 } else { 0.8 }}
+      opacity={if dart is none { 0.3 } else { 1.0 }}
+    />
+  }
+  for i, part in stage.parts key i {
+    <Trail solo={part.solo} playhead={part.progress(stage.playhead)} opacity="0.7"/>
+  }
+  for i, part in stage.parts key i {
+    <Flier solo={part.solo} playhead={part.progress(stage.playhead)}/>
+  }
 }
 
 view Practice() {
@@ -47,9 +74,9 @@ view Practice() {
   if game.last is some(solo) {
     if game.is_flying {
       <Rings solo={solo} playhead={stage.playhead}/>
-      <Trail solo={solo} tick={stage.playhead.to_int_clamped(0)}/>
+      <Trail solo={solo} playhead={stage.playhead}/>
     } else {
-      <Trail solo={solo} tick={solo.path.size} opacity="0.75"/>
+      <Trail solo={solo} playhead={F64(solo.path.size)} opacity="0.75"/>
     }
   }
   <Listener

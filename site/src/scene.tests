@@ -26,7 +26,7 @@ test "dragging the balloon carries the listener, and throws nothing" {
   point_to(tab, 10.0, 6.0)
   tab.pointer_up()
   expect readings(tab) == ["40°", "6.0 m/s", "10.0 m", "5.0 m"]
-  expect tab.attribute(css(".listener"), "transform") == "translate(400 280)"
+  expect tab.attribute(css(".listener"), "transform") == "translate(400 280) scale(1)"
   expect tab.count(css(".trail")) == 0
 }
 

@@ -42,6 +42,11 @@ pub fn Solo.new(setting: Setting, throw: Throw) -> Solo {
 
 pub fn Solo.seconds(self) -> F64 { curve.seconds(@notes.size) }
 
+// How many of its notes have begun by `playhead`.
+pub fn Solo.ticks_sung(self, playhead: F64) -> Int {
+  (playhead.floor() + 1.0).to_int_clamped(0, @notes.size)
+}
+
 // The dart at `playhead`, which may be between two ticks. It's none before and after the flight.
 pub fn Solo.dart_at(self, playhead: F64) -> Dart? {
   tick = try playhead.floor().to_int(0, @path.size - 1)

@@ -1,13 +1,17 @@
 // What's being performed, and how far it has got. Only one thing is performed at a time.
 import storage
 import ./curve { ticks_per_second }
-import ./solo { Solo }
+import ./part { Part }
 import ./speaker { Speaker, Track }
+import ./square
 import ./synth
 
-pub type Show = phrase | throw
+pub type Show = phrase | throw | choir
 
 pub var show: Show? = none
+
+// These are left from the last show until the next begins.
+pub var parts = List<Part>()
 
 // The ticks since the show began, with a fraction.
 pub var playhead = 0.0
@@ -18,22 +22,32 @@ pub live is_muted = @muting.value
 // The show goes on for this many ticks after its last note, while the awnings settle.
 const settling_ticks = 15
 
-pub action perform(kind: Show, solo: Solo) {
+pub action perform(kind: Show, cast: List<Part>) {
   restart if running
 
   @show = kind
+  @parts = cast
   @playhead = 0.0
   Speaker.hush()
-  if not @is_muted { Speaker.play([Track { samples: synth.render(solo.notes) }]) }
+  if not @is_muted { Speaker.play(cast.map(track_for)) }
 
   // Long gaps between frames count in full, since the sound won't wait for a slow or hidden tab.
   start = await Window.next_frame()
-  while @playhead < F64(solo.notes.size + settling_ticks) {
+  while @playhead < F64(part.ending(cast) + settling_ticks) {
     now = await Window.next_frame()
     @playhead = (now - start) / 1000.0 * F64(ticks_per_second)
   }
 
   @show = none
+}
+
+// Each part is heard a little to the side where its listener is.
+fn track_for(singer: Part) -> Track {
+  Track {
+    samples: synth.render(singer.solo.notes),
+    delay: curve.seconds(singer.entrance),
+    pan: singer.solo.throw.listener.position().x / square.width - 0.5,
+  }
 }
 
 pub fn stop() {

@@ -9,7 +9,7 @@ test "the phrase that's heard is the song's own" {
   choose_song(tab, "Boing")
   expect Speaker.playing.is_empty()
   tab.click("Hear the phrase")
-  expect Speaker.playing == [Track { samples: synth.render(Song.boing.phrase().notes) }]
+  expect Speaker.playing.map(track => track.samples) == [synth.render(Song.boing.phrase().notes)]
   expect tab.count(css(".playhead")) == 1 and tab.count(css(".trail")) == 0
   wait(3s)
   expect tab.count(css(".playhead")) == 0

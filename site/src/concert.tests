@@ -1,0 +1,84 @@
+import json
+import test_tabs { BrowserTab, css, open_tab, role, wait }
+import ./choir { Entry }
+import ./helpers { FakeSpeaker, set_up }
+import ./speaker { Speaker }
+import ./synth
+
+with test_tabs, Speaker = FakeSpeaker {}
+
+// A page whose choir has the model throws of Boing, which lasts 2.42 s, and Hiccup, 2.2 s.
+fn open_with_duet() -> BrowserTab {
+  entries = [Song.boing, Song.hiccup].map(song => Entry { song, throw: song.model })
+  tab = open_tab("/")
+  tab.store(:local, "choir", "\{\"entries\":{json.encode(entries)}}")
+  tab
+}
+
+test "an empty choir says how to join, and can't be asked to sing" {
+  tab = open_tab("/")
+  expect tab.texts(css(".voices")) == ["0 voices"] and tab.has_text(css(".choir"), "80% or more")
+  expect tab.is_disabled("Together") and tab.is_disabled("In a round")
+}
+
+test "the choir lists each singer's score as it was given, with the best first" {
+  tab = open_tab("/")
+  var given = List<Text>()
+  for across in [125, 90, 90] {
+    set_up(tab, 41, 166, across, 70)
+    tab.click("Throw")
+    wait(3s)
+    given.extend(tab.texts(css(".score strong")).map(score => score.replace(" match", "")))
+  }
+
+  expect given[0] != "100%"
+  expect tab.texts(css(".scores")) == ["100% · {given[0]}"]
+  expect tab.texts(css(".voices")) == ["2 voices"]
+}
+
+test "together, every singer flies at once and sings the solo that was scored" {
+  tab = open_with_duet()
+  tab.click("Together")
+  expect Speaker.playing.map(track => track.samples)
+    == [synth.render(Song.boing.phrase().notes), synth.render(Song.hiccup.phrase().notes)]
+  expect Speaker.playing.map(track => track.delay) == [0.0, 0.0]
+  wait(300ms)
+  expect tab.count(css(".dart")) == 2 and tab.count(css(".listener")) == 2
+  expect tab.count(css(".thrower")) == 2 and tab.count(css("g.solo")) == 2
+  wait(3s)
+  expect tab.count(css(".listener")) == 1 and tab.is_disabled("Stop the choir")
+}
+
+test "in a round, each singer waits its turn, and the last is heard to its end" {
+  tab = open_with_duet()
+  tab.click("In a round")
+  expect Speaker.playing.map(track => track.delay) == [0.0, 0.6]
+  wait(300ms)
+  expect tab.count(css(".dart")) == 1
+  wait(600ms)
+  expect tab.count(css(".dart")) == 2
+  wait(1800ms)
+  expect tab.count(css(".dart")) == 1 and tab.is_enabled("Stop the choir")
+}
+
+test "a section that's resting doesn't sing" {
+  tab = open_with_duet()
+  tab.click("Boing sings")
+  tab.click("Together")
+  expect tab.texts(css(".voices")) == ["1 voice"]
+  expect Speaker.playing.map(track => track.samples) == [synth.render(Song.hiccup.phrase().notes)]
+  tab.click("Hiccup sings")
+  expect Speaker.playing.is_empty() and tab.is_disabled("Together")
+}
+
+test "the choir stops for its button, a slider or a press in the square, and nothing is thrown" {
+  tab = open_with_duet()
+  tab.click("Together")
+  match each("button", "slider", "square") {
+    "button" => tab.click("Stop the choir")
+    "slider" => tab.type("Angle", "5")
+    else => tab.click(role(:img, "The square"))
+  }
+
+  expect Speaker.playing.is_empty() and tab.count(css(".trail")) == 0
+}

@@ -1,0 +1,25 @@
+// A performance is a list of parts. A throw or a phrase has one, and the choir has many.
+import ./solo { Solo }
+
+// `entrance` is the tick at which its dart is thrown.
+pub data Part { solo: Solo, entrance: Size = 0 }
+
+// The ticks between one singer's entrance and the next.
+pub table Arrangement | label: Str   | gap: Size {
+  together            | "Together"   | 0
+  round               | "In a round" | 30
+}
+
+pub fn arrange(solos: [Solo], arrangement: Arrangement) -> List<Part> {
+  var parts = List<Part>()
+  for i, solo in solos { parts.push(Part { solo, entrance: i * arrangement.gap }) }
+  parts
+}
+
+// The tick at which the last part to finish has done so.
+pub fn ending(parts: [Part]) -> Size {
+  parts.map(part => part.entrance + part.solo.notes.size).max() else 0
+}
+
+// How far the part has got, when the whole performance is at `playhead`.
+pub fn Part.progress(self, playhead: F64) -> F64 { playhead - F64(@entrance) }
