@@ -3,6 +3,7 @@
 
 header { display: flex; flex-wrap: wrap; align-items: center; justify-content: space-between; gap: 0 16px }
 h1 { margin: 0; font-size: 1.4rem; font-weight: 600; white-space: nowrap }
+.tools { display: flex }
 h1 em { color: var(--gold) }
 
 .game { display: grid; grid-template-columns: minmax(0, 1fr) 316px; gap: 12px; margin-top: 8px; padding: 0 }

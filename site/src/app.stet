@@ -3,9 +3,11 @@ import icons { Icon }
 import widgets/tabs
 import ./chart { Chart }
 import ./choir_panel { ChoirPanel }
+import ./commands
 import ./controls { Controls }
 import ./game
 import ./grip
+import ./help { Help }
 import ./result { Result, Stars }
 import ./roster
 import ./scene { Scene }
@@ -16,11 +18,16 @@ import ./stage
 with Speaker = BrowserSpeaker {}
 
 view Page() {
-  <main class="page">
+  <main class="page" on.keydown={commands.press(event)}>
     <header>
       <h1>"The Whistle's " <em>"Flying Solo"</em></h1>
       <SongTabs/>
-      <div class="tools"><MuteButton/></div>
+      <div class="tools">
+        <MuteButton/>
+        <button class="ghost icon" aria-label="How to play" on.click={commands.show_help(true)}>
+          <Icon name={icons.circle_help}/>
+        </button>
+      </div>
     </header>
     <tabs.Panel id="songs" class="game">
       <div class="stage">
@@ -33,6 +40,7 @@ view Page() {
         <ChoirPanel/>
       </div>
     </tabs.Panel>
+    if commands.shows_help { <Help on.close={commands.show_help(false)}/> }
   </main>
 }
 
