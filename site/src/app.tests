@@ -19,3 +19,23 @@ test "the browser's own audio plays the phrase and a throw without complaint" {
   wait(2s)
   expect tab.count(css(".score")) == 1 and tab.browser_messages().is_empty()
 }
+
+test "the page fits a phone, and the square stays in sight of the choir's buttons" {
+  tab = open_tab("/")
+  tab.resize(each(320, 390), 700)
+  expect not tab.overflows_horizontally(css("html"))
+  tab.scroll_by(css(".choir"), 0.0, 2000.0)
+  expect tab.bounding_box(css(".choir")).y < 700.0 and tab.bounding_box(css(".scene")).y == 0.0
+}
+
+test "the square and the chart share a laptop's screen" {
+  tab = open_tab("/")
+  tab.resize(1280, 720)
+  plot = tab.bounding_box(css(".plot"))
+  expect plot.y + plot.height < 720.0
+}
+
+test "nothing that's clicked or typed at random breaks the page" {
+  set_time_limit(120s)
+  open_tab("/").run_random_steps(60)
+}

@@ -30,3 +30,10 @@ g.preview .crack { display: none }
 .bounce.of-phrase { opacity: 0.35 }
 .bounce.of-solo { width: 8px; height: 7px }
 .playhead { top: 0; bottom: 0; border-left: 1.5px solid var(--cream); opacity: 0.6 }
+
+/* The legend has its own line, so that the sliders don't move when it grows. */
+@media (max-width: 860px) {
+  .legend { flex-basis: 100%; order: 1; gap: 0 10px; font-size: 0.6875rem }
+  .legend li::before { width: 14px }
+  .plot { height: 130px }
+}

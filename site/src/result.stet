@@ -15,6 +15,7 @@ pub view Result() {
         <Icon name={icons.lightbulb}/>{game.hint.offer}
       </button>
     </header>
+    <p class="tip">{songs.tip_for(game.song)}</p>
     <dl>
       <dt>"Wanted"</dt>
       <dd class="wanted"><Route registers={curve.route(game.phrase.notes)}/></dd>
@@ -23,12 +24,12 @@ pub view Result() {
     </dl>
     <div class="outcome" role="status">
       if game.is_flying {
-        <p>"Listening…"</p>
+        <p class="waiting">"Listening…"</p>
       } else if game.verdict is some(verdict) {
         <Score verdict={verdict}/>
         <Advice is_good={verdict.stars() > 0}/>
       } else {
-        <p>{songs.tip_for(game.song)}</p>
+        <p class="waiting">"Throw the dart to see how well it matches."</p>
       }
     </div>
   </section>

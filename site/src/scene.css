@@ -9,3 +9,8 @@ svg :global(.listener) { cursor: grab }
 .tip { stroke-width: 2.5 }
 .tip path { fill: var(--voice); stroke-width: 1 }
 .tip circle { fill: var(--night) }
+
+/* On a phone the buttons are further down, so the square stays in sight while they're used. */
+@media (max-width: 860px) and (orientation: portrait) {
+  .scene { position: sticky; top: 0; z-index: 1; box-shadow: 0 4px 12px var(--night) }
+}

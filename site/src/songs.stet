@@ -32,11 +32,11 @@ pub fn Song.next(self) -> Song? { Song.all.get(Int(self) + 1) }
 
 pub table tip_for(song: Song) -> Str {
   :first_flight   => "A hard throw squeaks until it slows down, and slides flat as it passes the listener."
-  :boing          => "An awning kicks the dart back faster than it came. A triangle on the chart marks each bounce."
+  :boing          => "An awning kicks the dart back. A triangle on the chart marks each bounce."
   :long_sigh      => "The dart is slowest at the top of its arc, and drops a register there."
   :hiccup         => "Dive at an awning, and let the kick squeeze out a squeak."
   :downstairs     => "Bounce off the far stall, and climb until there's hardly any breath left."
-  :headwind       => "The whistle feels the air, so a gentle throw into the wind sings high. Undersides bounce too."
+  :headwind       => "A gentle throw into the wind sings high. The undersides of awnings bounce too."
   :there_and_back => "With the wind at its back, the dart barely hums until it falls."
   :encore         => "Nearly straight down, two bounces, and all the way home against the wind."
 }
