@@ -1,13 +1,14 @@
 // A game in which the player throws a whistling dart, so that it sings a phrase.
 import icons { Icon }
 import widgets/tabs
+import widgets/toasts
 import ./chart { Chart }
 import ./choir_panel { ChoirPanel }
 import ./commands
 import ./controls { Controls }
 import ./game
-import ./grip
 import ./help { Help }
+import ./piece { Piece }
 import ./result { Result, Stars }
 import ./roster
 import ./scene { Scene }
@@ -41,6 +42,7 @@ view Page() {
       </div>
     </tabs.Panel>
     if commands.shows_help { <Help on.close={commands.show_help(false)}/> }
+    <toasts.ToastList/>
   </main>
 }
 
@@ -54,23 +56,20 @@ view MuteButton() {
   </button>
 }
 
-fn choose(song: Song) {
-  grip.call_off()
-  game.choose(song)
-}
-
 view SongTabs() {
+  live pieces = [game.dare].filter_map(dare => dare) + Song.all.map(song => Piece.song(song))
+
   <tabs.Tabs
     id="songs"
     class="songs"
     aria-label="Songs"
-    items={Song.all}
-    selected={game.song}
-    on.select={choose(value)}
+    items={@pieces}
+    selected={game.current}
+    on.select={commands.choose(value)}
   >
-    view label(song) {
-      {song.title}
-      <Stars count={roster.shown.section(song).stars()}/>
+    view label(item) {
+      {piece.title_of(item)}
+      if item is :song(song) { <Stars count={roster.shown.section(song).stars()}/> }
     }
   </tabs.Tabs>
 }

@@ -5,6 +5,7 @@ import ./curve { Note, ticks_per_second }
 import ./game
 import ./part { Part }
 import ./plot { Plot }
+import ./sharing { DareButton }
 import ./stage
 
 live span = Plot.of(charted_parts())
@@ -22,6 +23,7 @@ pub view Chart() {
         <Icon name={icons.play}/>"Hear the phrase"
       </button>
       <Legend/>
+      <span class="dare"><DareButton/></span>
     </header>
     <div class="plot">
       <Axes span={@span}/>

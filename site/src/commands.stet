@@ -1,8 +1,9 @@
-// The keyboard's shortcuts.
+// The keyboard's shortcuts, and the commands that have to call off a drag first.
 import widgets/shortcuts { Command }
 import ./concert
 import ./game
 import ./grip
+import ./piece { Piece }
 import ./stage
 
 pub type Shortcut = hear | throw | choir | mute | stop | help
@@ -19,7 +20,15 @@ pub const commands: List<Command<Shortcut>> = [
 var listener = shortcuts.Listener()
 pub var shows_help = false
 
-pub fn show_help(is_shown: Bool) { @shows_help = is_shown }
+pub fn show_help(is_shown: Bool) {
+  grip.call_off()
+  @shows_help = is_shown
+}
+
+pub fn choose(choice: Piece) {
+  grip.call_off()
+  game.choose(choice)
+}
 
 pub fn press(event: KeyEvent) {
   shortcut = @listener.press(event, commands) else return
@@ -35,9 +44,6 @@ pub fn press(event: KeyEvent) {
     }
     :mute => stage.toggle_mute()
     :stop => if grip.is_held { grip.call_off() } else { stage.stop() }
-    :help => {
-      grip.call_off()
-      @shows_help = true
-    }
+    :help => show_help(true)
   }
 }

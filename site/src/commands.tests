@@ -55,3 +55,15 @@ test "the help gives each register's speeds, and keeps its keys from the game" {
   tab.press("?")
   expect tab.count(role(:dialog)) == 1
 }
+
+test "changing songs during a drag leaves both as they were" {
+  tab = open_tab("/")
+  set_up(tab, 41, 166, 200, 20)
+  point_to(tab, 9.0, 9.0)
+  tab.pointer_down()
+  tab.press_in(css("[role=tab]", text: "First Flight"), "right")
+  tab.pointer_up()
+  expect readings(tab) == ["40°", "6.0 m/s", "18.5 m", "8.0 m"] and tab.count(css(".trail")) == 0
+  tab.press_in(css("[role=tab]", text: "Boing"), "left")
+  expect readings(tab) == ["41°", "16.6 m/s", "20.0 m", "2.0 m"]
+}

@@ -1,13 +1,15 @@
-// The song that's being practiced, and what the player has set up and thrown for it.
+// The piece that's being practiced, and what the player has set up and thrown for it.
+import router
 import ./choir { Entry }
 import ./concert
 import ./curve { Note }
 import ./flight { Aim }
 import ./judging
 import ./part { Part }
+import ./piece { Piece }
 import ./roster
 import ./solo { Solo, Spot, Throw }
-import ./songs { Song }
+import ./songs
 import ./stage
 
 // How much of the model throw is given away. `offer` is the button that leads on from there.
@@ -17,29 +19,33 @@ pub table Hint  | offer: Str {
   path_and_spot | "Hide hints"
 }
 
-// Each song keeps its own, so coming back to one carries on where it was left.
+// Each piece keeps its own, so coming back to one carries on where it was left.
 data Practice { throw: Throw = songs.first_throw, last: Solo? = none, hint: Hint = :nothing }
 
-pub var song = Song.first_flight
-var practices = List.filled(Song.all.size, Practice {})
+// The dare that the page was opened with, if any.
+pub var dare = piece.read_dare(router.query("dare") else "").map(entry => Piece.dare(entry))
 
-pub live phrase = @song.phrase()
+pub var current = @dare else Piece.song(:first_flight)
+var practices = Map<Piece, Practice>()
+
+live practice = @practices.get(@current) else Practice {}
+
+pub live phrase = @current.phrase()
+pub live setting = @phrase.setting
 
 // The throw that's set up, and the last one that was made.
-pub live throw = @practices[Int(@song)].throw
-pub live last = @practices[Int(@song)].last
+pub live throw = @practice.throw
+pub live last = @practice.last
 
-pub live hint = @practices[Int(@song)].hint
-pub live has_thrown = @practices.any(practice => practice.last is not none)
+pub live hint = @practice.hint
+pub live has_thrown = @practices.any((_, other) => other.last is not none)
 
 // The solo that the throw which is set up would sing.
-pub live rehearsal = Solo(@song.setting(), @throw)
+pub live rehearsal = Solo(@setting, @throw)
 
 pub live is_flying = stage.show == :throw
 
 pub live verdict = @last.map(solo => judging.judge(@phrase.notes, solo.notes))
-
-pub live is_in_choir = @last is some(solo) and roster.shown.section(@song).has(solo.throw)
 
 // Whether the last throw's aim is still set up, with the listener somewhere else.
 pub live has_moved_listener =
@@ -54,16 +60,16 @@ fn sung_so_far() -> List<Note> {
   solo.notes[..solo.ticks_sung(stage.playhead)]
 }
 
-pub fn choose(choice: Song) {
-  if choice == @song { return }
+pub fn choose(choice: Piece) {
+  if choice == @current { return }
   stage.stop()
-  @song = choice
+  @current = choice
 }
 
 // The choir has the square while it sings, and gives way as soon as the player wants it back.
 pub fn set_up(choice: Throw) {
   concert.stop()
-  @practices[Int(@song)].throw = choice
+  @practices[@current] = Practice { ..@practice, throw: choice }
 }
 
 pub fn set_aim(aim: Aim) { set_up(Throw { ..@throw, aim }) }
@@ -71,14 +77,14 @@ pub fn place_listener(listener: Spot) { set_up(Throw { ..@throw, listener }) }
 
 pub fn next_hint() {
   concert.stop()
-  @practices[Int(@song)].hint = Hint.all.get(Int(@hint) + 1) else :nothing
+  @practices[@current] = Practice { ..@practice, hint: Hint.all.get(Int(@hint) + 1) else :nothing }
 }
 
 pub fn hear_phrase() { stage.perform(:phrase, [Part { solo: @phrase }]) }
 
 pub fn throw_dart() {
-  solo = Solo(@song.setting(), @throw)
-  @practices[Int(@song)].last = solo
-  roster.audition(Entry { song: @song, throw: @throw })
+  solo = Solo(@setting, @throw)
+  @practices[@current] = Practice { ..@practice, last: solo }
+  roster.audition(if @current is :song(song) { Entry { song, throw: @throw } } else { none })
   stage.perform(:throw, [Part { solo }])
 }

@@ -1,21 +1,24 @@
 // What the song asks for, and how the last throw did.
 import icons { Icon }
 import ./coach
+import ./commands
 import ./curve
 import ./game
 import ./judging { Verdict }
+import ./piece
 import ./register { Register }
-import ./songs
+import ./roster
+import ./songs { Song }
 
 pub view Result() {
   <section class="panel">
     <header>
-      <h2>{game.song.title}</h2>
+      <h2>{piece.title_of(game.current)}</h2>
       <button class="ghost small" on.click={game.next_hint()}>
         <Icon name={icons.lightbulb}/>{game.hint.offer}
       </button>
     </header>
-    <p class="tip">{songs.tip_for(game.song)}</p>
+    <p class="tip">{piece.tip_for(game.current)}</p>
     <dl>
       <dt>"Wanted"</dt>
       <dd class="wanted"><Route registers={curve.route(game.phrase.notes)}/></dd>
@@ -27,7 +30,8 @@ pub view Result() {
         <p class="waiting">"Listening…"</p>
       } else if game.verdict is some(verdict) {
         <Score verdict={verdict}/>
-        <Advice is_good={verdict.stars() > 0}/>
+        <p>{coach.advice(game.phrase.notes, game.sung)}</p>
+        if verdict.stars() > 0 and game.current is :song(song) { <Reward song={song}/> }
       } else {
         <p class="waiting">"Throw the dart to see how well it matches."</p>
       }
@@ -54,15 +58,20 @@ view Score(verdict: Verdict) {
   </div>
 }
 
-view Advice(is_good: Bool) {
-  <p>{coach.advice(game.phrase.notes, game.sung)}</p>
-  if not is_good { return }
+// What a good throw leads to.
+view Reward(song: Song) {
+  solo = game.last else return
+
   <footer>
     <span>
-      if game.is_in_choir { "In the choir" } else { "The choir has three as good" }
+      if roster.shown.section(song).has(solo.throw) {
+        "In the choir"
+      } else {
+        "The choir has three as good"
+      }
     </span>
-    if game.song.next() is some(next) {
-      <button class="link next" on.click={game.choose(next)}>
+    if song.next() is some(next) {
+      <button class="link next" on.click={commands.choose(:song(next))}>
         "Next song" <Icon name={icons.arrow_right}/>
       </button>
     }

@@ -14,7 +14,9 @@ live current = Choir.of(@saved.value.entries)
 var before_throw = Choir.of([])
 pub live shown = if stage.show == :throw { @before_throw } else { @current }
 
-pub fn audition(entry: Entry) {
+// Call this for every throw. One that's for a dare has no entry.
+pub fn audition(candidate: Entry?) {
   @before_throw = @current
+  entry = candidate else return
   @saved.change(it => it.entries = Choir.of(it.entries + [entry]).entries())
 }

@@ -32,7 +32,7 @@ pub view Scene() {
       if concert.is_on { <Concert/> } else { <Practice/> }
     </svg>
     if not concert.is_on {
-      if game.song.wind != 0 { <WindSign wind={game.song.wind}/> }
+      if game.setting.wind != 0 { <WindSign wind={game.setting.wind}/> }
       if not game.has_thrown { <Instructions/> }
     }
   </div>
@@ -69,7 +69,7 @@ view Concert() {
 view Practice() {
   live flying = if game.is_flying { game.last?.dart_at(stage.playhead) } else { none }
 
-  if game.song.wind != 0 { <Gusts wind={game.song.wind}/> }
+  if game.setting.wind != 0 { <Gusts wind={game.setting.wind}/> }
   <Hints/>
   if game.last is some(solo) {
     if game.is_flying {
@@ -81,17 +81,17 @@ view Practice() {
   }
   <Listener
     position={game.throw.listener.position()}
-    source={@flying?.position else game.song.perch.hand()}
+    source={@flying?.position else game.setting.perch.hand()}
   />
   if not game.is_flying or grip.is_aiming { <Arrow/> }
-  <Thrower perch={game.song.perch}/>
+  <Thrower perch={game.setting.perch}/>
   if game.is_flying and game.last is some(solo) { <Flier solo={solo} playhead={stage.playhead}/> }
 }
 
 // The aim, in the color of the register that the dart would leave the hand in.
 view Arrow() {
   (dart, register) = (game.rehearsal.path[0], game.rehearsal.notes[0].register)
-  tip = aiming.point_for(game.song.perch, game.throw.aim)
+  tip = aiming.point_for(game.setting.perch, game.throw.aim)
   preview = game.rehearsal.path[..min(previewed_ticks, game.rehearsal.path.size)]
 
   <g class="arrow in-{register.name}">

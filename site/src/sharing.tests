@@ -1,0 +1,42 @@
+import test_tabs { css, open_tab }
+import ./helpers { FakeSpeaker, choose_song, set_up, throw_and_wait }
+import ./speaker { Speaker }
+
+with test_tabs, Speaker = FakeSpeaker {}
+
+test "a dare's link makes the throw that was made into a friend's phrase" {
+  mine = open_tab("/")
+  choose_song(mine, "Headwind")
+  expect not mine.is_visible("Dare a friend")
+  set_up(mine, 22, 36, 60, 50)
+  throw_and_wait(mine)
+  mine.type("Angle", "70")
+  mine.click("Dare a friend")
+  link = mine.copied() else ""
+  expect link.starts_with("http") and link.ends_with("/?dare=headwind.22.36.60.50")
+
+  theirs = open_tab("/?dare=headwind.22.36.60.50", browser: "friend")
+  expect theirs.texts(css("h2")).first() == "A Dare"
+  expect theirs.texts(css(".wanted .chip")) == mine.texts(css(".sung .chip"))
+  expect theirs.texts(css(".wind")) == ["Wind 4 m/s to the left"]
+  set_up(theirs, 22, 36, 60, 50)
+  throw_and_wait(theirs)
+  expect theirs.texts(css(".score strong")) == ["100% match"]
+}
+
+test "a dare is practiced apart from its song, and seats nobody in the choir" {
+  tab = open_tab("/?dare=boing.-26.91.130.40")
+  set_up(tab, -26, 91, 130, 40)
+  throw_and_wait(tab)
+  expect tab.texts(css(".voices")) == ["0 voices"] and tab.count(css(".outcome footer")) == 0
+  choose_song(tab, "Boing")
+  expect tab.count(css(".score")) == 0
+  choose_song(tab, "A Dare")
+  expect tab.texts(css(".score strong")) == ["100% match"]
+}
+
+test "a broken dare says so, and opens the first song" {
+  tab = open_tab("/?dare=boing.-26")
+  expect tab.is_visible("The dare in this link couldn't be read. Ask for it again.")
+  expect tab.texts(css("h2")).first() == "First Flight" and tab.count(css("[role=tab]")) == 8
+}
