@@ -1,6 +1,7 @@
-.gusts path { fill: none; stroke: #fff; stroke-width: 1.5; stroke-linecap: round; stroke-dasharray: 5 45; opacity: 0.22; animation: blow 4.2s linear infinite }
+/* A gust crosses the square at the wind's own speed. */
+.gusts path { fill: none; stroke: #fff; stroke-width: 1.5; stroke-linecap: round; opacity: 0.25; animation: blow 6.7s linear infinite }
 .leftward path { animation-direction: reverse }
-@keyframes blow { to { stroke-dashoffset: -50 } }
+@keyframes blow { to { transform: translateX(1070px) } }
 @media (prefers-reduced-motion: reduce) { .gusts path { animation: none } }
 
 .wind, .instructions { position: absolute; margin: 0; padding: 5px 14px; border-radius: 99px; background: #14132bcc; font-size: 0.8125rem; pointer-events: none; white-space: nowrap }

@@ -5,11 +5,10 @@ import ./picture { line_through, x, y }
 
 pub view Gusts(wind: Int) {
   <g class="gusts" class.leftward={wind < 0}>
-    for i in 0..7 {
+    for i in 0..9 {
       <path
-        d="M -200 {30 + i * 47} q 170 -22 340 0 t 340 0 t 340 0 t 340 0"
-        pathLength="100"
-        style.animation-delay="{-(i * i * 1300 % 6800)}ms"
+        d="M -110 {28 + i * 38} q 28 -7 55 0 t 55 0"
+        style.animation-delay="{-(i * i * 1700 % 6700)}ms"
       />
     }
   </g>
