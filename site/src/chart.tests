@@ -1,4 +1,4 @@
-import test_tabs { BrowserTab, css, open_tab }
+import test_tabs { BrowserTab, css, open_tab, wait }
 import ./helpers { FakeSpeaker, choose_song, set_up, throw_and_wait }
 import ./speaker { Speaker }
 
@@ -52,4 +52,22 @@ test "the chart marks each bounce, and grows to fit a long solo" {
   throw_and_wait(tab)
   expect tab.count(css(".bounce.of-solo")) == 0
   expect tab.texts(css(".second")).last() == "4 s"
+}
+
+// How far across the chart's three seconds an element is, as a time.
+fn seconds_at(tab: BrowserTab, target: Str) -> F64 {
+  (box, whole) = (tab.bounding_box(css(target)), tab.bounding_box(css(".plot")))
+  3.0 * (box.x + box.width / 2.0 - whole.x) / whole.width
+}
+
+test "the playhead, the labels and a bounce are at their times" {
+  tab = open_tab("/")
+  choose_song(tab, "Boing")
+  tab.click("Hear the phrase")
+  wait(1500ms)
+  expect seconds_at(tab, ".playhead").is_near(1.5, 0.05)
+  expect seconds_at(tab, ":nth-child(3 of .second)").is_near(2.0, 0.01)
+
+  // The dart falls 3.8 m to the awning, starting at 4 m/s, which takes about 0.63 s.
+  expect seconds_at(tab, ".bounce.of-phrase").is_near(0.63, 0.03)
 }

@@ -8,7 +8,7 @@ pub view Gusts(wind: Int) {
     for i in 0..9 {
       <path
         d="M -110 {28 + i * 38} q 28 -7 55 0 t 55 0"
-        style.animation-delay="{-(i * i * 1700 % 6700)}ms"
+        style.animation-delay="{-(i * 2900 % 6700)}ms"
       />
     }
   </g>

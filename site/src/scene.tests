@@ -1,4 +1,4 @@
-import test_tabs { css, open_tab, role, wait }
+import test_tabs { BrowserTab, css, open_tab, role, wait }
 import ./helpers { FakeSpeaker, choose_song, point_to, readings, set_up, throw_and_wait }
 import ./speaker { Speaker }
 
@@ -70,4 +70,25 @@ test "each song keeps its own setup and its own last throw" {
   expect readings(tab) == untouched and tab.count(css(".trail")) == 0
   choose_song(tab, "First Flight")
   expect readings(tab) == ["41°", "16.6 m/s", "9.0 m", "7.0 m"] and tab.count(css(".trail")) == 1
+}
+
+test "only the awning that's hit wobbles, and hearing the phrase doesn't give it away" {
+  tab = open_tab("/")
+  choose_song(tab, "Boing")
+  at_rest = cloths(tab)
+  tab.click("Hear the phrase")
+  wait(700ms)
+  expect cloths(tab) == at_rest
+
+  // This hits the first awning after about 0.64 s.
+  set_up(tab, -26, 91, 130, 40)
+  tab.click("Throw")
+  wait(700ms)
+  expect cloths(tab)[0] != at_rest[0] and cloths(tab)[1..] == at_rest[1..]
+  wait(1s)
+  expect cloths(tab) == at_rest
+}
+
+fn cloths(tab: BrowserTab) -> List<Text> {
+  List.filled_by(5, i => tab.attribute(css(":nth-child({i + 1} of .awning) .cloth"), "d") else "")
 }

@@ -41,3 +41,11 @@ test "a point outside the square puts the listener at its edge" {
   expect Spot.nearest(Vector { x: -5.0, y: 40.0 }) == Spot { across: 10, up: 100 }
   expect Spot.nearest(Vector { x: 12.26, y: 3.01 }) == Spot { across: 123, up: 30 }
 }
+
+test "between ticks the dart is between its places, and it's nowhere before or after its flight" {
+  solo = heard_from(100, 50)
+  halfway = (solo.path[3].position + solo.path[4].position) / 2.0
+  expect ((solo.dart_at(3.5)?.position else Vector {}) - halfway).length() < 0.001
+  expect solo.dart_at(-0.5) is none and solo.dart_at(F64(solo.path.size)) is none
+  expect [-0.5, 0.0, 3.5, 999.0].map(at => solo.ticks_sung(at)) == [0, 1, 4, solo.notes.size]
+}
