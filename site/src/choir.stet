@@ -42,6 +42,10 @@ pub fn Section.audition(edit self, throw: Throw, verdict: Verdict) {
     @singers == old @singers
   }
 
+  claim every singer in @singers {
+    (old @singers).has(singer) or (singer.throw == throw and verdict == :matched(singer.percent))
+  }
+
   // No throw ever costs the player a singer, or makes any seat's score worse.
   claim @singers.size >= (old @singers).size
   claim every i, singer in old @singers { @singers[i].percent >= singer.percent }

@@ -5,7 +5,7 @@ import ./square { Awning, Perch }
 import ./vector { Vector }
 
 // The whistle runs out of breath after six seconds.
-pub const most_ticks = 6 * ticks_per_second
+const most_ticks = 6 * ticks_per_second
 
 const tick = 1.0 / F64(ticks_per_second)
 
@@ -41,7 +41,7 @@ pub fn Dart.through_air(self, wind: Int) -> Vector { @velocity - Vector { x: F64
 
 // The dart at each tick, until it lands, leaves the square or runs out of breath.
 pub fn fly(setting: Setting, aim: Aim) -> List<Dart> {
-  claim 1 <= result.size <= most_ticks
+  claim 1 <= result.size <= 6 * ticks_per_second
 
   var dart = launch(setting.perch, aim)
   var path: List<Dart> = [dart]
