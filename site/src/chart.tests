@@ -71,3 +71,13 @@ test "the playhead, the labels and a bounce are at their times" {
   // The dart falls 3.8 m to the awning, starting at 4 m/s, which takes about 0.63 s.
   expect seconds_at(tab, ".bounce.of-phrase").is_near(0.63, 0.03)
 }
+
+test "each register's line is at its own pitch" {
+  tab = open_tab("/")
+  whole = tab.bounding_box(css(".plot"))
+  downs =
+    tab.bounding_boxes(css(".level")).map(box => ((box.y - whole.y) / whole.height).round_to(2))
+
+  // From 8550 cents down to 7300, Head's 7700 is 68% of the way, and Squeak's 8100 is 36%.
+  expect tab.texts(css(".level")) == ["Head F5", "Squeak A5"] and downs == [0.68, 0.36]
+}

@@ -53,6 +53,9 @@ test "in a round, each singer waits its turn, and the last is heard to its end" 
   tab = open_with_duet()
   tab.click("In a round")
   expect Speaker.playing.map(track => track.delay) == [0.0, 0.6]
+
+  // The chart is three seconds long, so the second curve starts a fifth of the way along.
+  expect tab.attribute(css(".chorister:last-child"), "transform") == "translate(20 0)"
   wait(300ms)
   expect tab.count(css(".dart")) == 1
   wait(600ms)

@@ -92,3 +92,18 @@ test "only the awning that's hit wobbles, and hearing the phrase doesn't give it
 fn cloths(tab: BrowserTab) -> List<Text> {
   List.filled_by(5, i => tab.attribute(css(":nth-child({i + 1} of .awning) .cloth"), "d") else "")
 }
+
+test "the dart is drawn at the end of its trail, which starts at the hand" {
+  tab = open_tab("/")
+  set_up(tab, 0, 100, 90, 70)
+  expect (tab.attribute(css(".dart"), "transform") else "").starts_with("translate(88 392) ")
+  tab.click("Throw")
+  wait(500ms)
+
+  // Half a second at nearly 10 m/s takes it about 4.8 m, or 190 units.
+  trail = (tab.attribute(css(".trail polyline"), "points") else "").split(' ').list()
+  expect trail[..2] == ["88", "392"]
+  expect (trail[trail.size - 2].to_float() else 0.0).is_near(88.0 + 190.0, 12.0)
+  (x, _) = (tab.attribute(css(".dart"), "transform") else "").replace("translate(", "").cut(' ')
+  expect (x.to_float() else 0.0).is_near(88.0 + 190.0, 12.0)
+}
