@@ -50,6 +50,7 @@ pub fn route(notes: [Note]) -> List<Register> {
 
   var registers = List<Register>()
   for i, note in notes {
+    // So far, this is the route of the notes that have been read.
     invariant registers == route_of(notes[..i])
     invariant registers.last() == notes[..i].last()?.register
 
