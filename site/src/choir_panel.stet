@@ -22,6 +22,13 @@ pub view ChoirPanel() {
         for song in @seated { <Section song={song}/> }
       </ul>
     }
+    if roster.is_unreadable {
+      <p class="unread">"Your saved choir couldn't be read."</p>
+    } else if roster.unread_singers > 0 {
+      <p class="unread">
+        "{roster.unread_singers.with_noun("saved singer", "saved singers")} couldn't be read."
+      </p>
+    }
     <footer>
       for arrangement in Arrangement.all {
         <button

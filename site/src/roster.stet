@@ -1,13 +1,15 @@
 // The player's choir, which is kept in the browser.
-import json { Json }
 import storage
 import ./choir { Choir, Entry }
+import ./save { Saved }
 import ./stage
 
-data Saved is Json { entries: List<Entry> = [] }
-
-live saved = storage.slot("choir", Saved {})
+live saved = storage.slot("choir", Saved {}, from_text: save.read, to_text: save.write)
 live current = Choir.of(@saved.value.entries)
+
+// Whether none of the save could be read, and otherwise how many of its singers couldn't.
+pub live is_unreadable = @saved.is_unreadable
+pub live unread_singers = @saved.value.unread.size
 
 // A throw is saved as it leaves the hand, so that nothing can interrupt that. The choir is shown as
 // it was until the dart lands, so as not to give the result away.

@@ -52,6 +52,39 @@ test "a save that's damaged doesn't stop the game" {
   expect stars_on(tab, "First Flight") == "3 stars"
 }
 
+const boing =
+  `{"song":"boing","throw":{"aim":{"angle":-26,"speed":91},"listener":{"across":130,"up":40}}}`
+
+test "a singer that can't be read is reported, and neither it nor a good one is lost" {
+  tab = open_tab("/")
+  stranger = boing.replace("boing", "lullaby")
+  tab.store(:local, "choir", "\{\"entries\":[{stranger},{boing}]}")
+  tab.reload()
+  expect tab.texts(css(".voices")) == ["1 voice"] and stars_on(tab, "Boing") == "3 stars"
+  expect tab.texts(css(".unread")) == ["1 saved singer couldn't be read."]
+
+  set_up(tab, 41, 166, 90, 70)
+  throw_and_wait(tab)
+  tab.reload()
+  expect tab.texts(css(".voices")) == ["2 voices"]
+  expect stars_on(tab, "First Flight") == "3 stars" and stars_on(tab, "Boing") == "3 stars"
+  expect (tab.stored(:local, "choir") else "").contains(stranger)
+}
+
+test "a save that can't be read at all is reported, and set aside by the next throw" {
+  tab = open_tab("/")
+  expect tab.count(css(".unread")) == 0
+  cut_short = "\{\"entries\":[{boing}"
+  tab.store(:local, "choir", cut_short)
+  tab.reload()
+  expect tab.texts(css(".unread")) == ["Your saved choir couldn't be read."]
+
+  set_up(tab, 41, 166, 90, 70)
+  throw_and_wait(tab)
+  expect tab.texts(css(".voices")) == ["1 voice"] and tab.count(css(".unread")) == 0
+  expect tab.stored(:local, "choir.unread") == cut_short
+}
+
 test "with no room to save, a throw still flies and is scored" {
   tab = open_tab("/")
   tab.set_storage_full(true)

@@ -1,0 +1,39 @@
+// The choir as the browser keeps it. An entry that can't be read costs no other its seat.
+import json { Json, RawJson }
+import ./choir { Entry }
+
+// `unread` has the entries that are damaged, or that a newer page wrote for a song of its own.
+// They're written back as they were, among the others, for a page that can read them.
+pub data Saved { entries: List<Entry> = [], unread: List<RawJson> = [] }
+
+pub Saved is Json {
+  is_saved = true
+  skip unread
+}
+
+data Written is Json { entries: List<RawJson> = [] }
+
+// It's none if the text doesn't even have a list of entries.
+pub fn read(text: Str) -> Saved? {
+  // Reading a sound save as a Saved is what has `stet check` guard its layout.
+  json.try_decode<Saved>(text) else salvage(text)
+}
+
+fn salvage(text: Str) -> Saved? {
+  written = try json.try_decode<Written>(text)
+  var saved = Saved {}
+  for raw in written.entries {
+    match json.try_decode<Entry>(raw.text()) {
+      some(entry) => saved.entries.push(entry)
+      none => saved.unread.push(raw)
+    }
+  }
+
+  saved
+}
+
+pub fn write(saved: Saved) -> Text {
+  json.encode(Written {
+    entries: saved.entries.map(entry => json.encode_raw(entry)) + saved.unread,
+  })
+}
