@@ -31,8 +31,12 @@ pub fn sing(motions: [Motion]) -> List<Note> {
       == (if i == 0 { Register.hum } else { result[i - 1].register }).at(motions[i].airspeed)
   }
 
-  // Motion toward or away from the listener alone bends the pitch.
-  claim every i, note in result { note.bend() == Int(motions[i].closing) / closing_per_cent }
+  // Motion toward or away from the listener alone bends the pitch, by 20 cents for each m/s.
+  claim every i, note in result { note.bend() == Int(motions[i].closing) / 5 }
+
+  claim every i, note in result {
+    note.loudness == motions[i].loudness and note.is_bounce == motions[i].is_bounce
+  }
 
   var notes = List<Note>(), register = Register.hum
   for motion in motions {
@@ -75,6 +79,21 @@ pub spec fn route_of(notes: [Note]) -> [Register] {
 pub data Stretch { register: Register, from: Size, to: Size }
 
 pub fn stretches(notes: [Note]) -> List<Stretch> {
+  // They run end to end over all of the notes, so the chart leaves none out and draws none twice.
+  claim every i, stretch in result {
+    stretch.from == (if i == 0 { 0 } else { result[i - 1].to })
+      and stretch.from < stretch.to <= notes.size
+  }
+
+  claim (result.last()?.to else 0) == notes.size
+
+  // Each has its notes' register, and a new one starts only at a crack.
+  claim every stretch in result {
+    every tick in stretch.from..stretch.to { notes[tick].register == stretch.register }
+  }
+
+  claim every i in 1..result.size { result[i].register != result[i - 1].register }
+
   var found = List<Stretch>()
   for tick, note in notes {
     if found.last()?.register == note.register {

@@ -43,6 +43,11 @@ pub fn Dart.through_air(self, wind: Int) -> Vector { @velocity - Vector { x: F64
 pub fn fly(setting: Setting, aim: Aim) -> List<Dart> {
   claim 1 <= result.size <= 6 * ticks_per_second
 
+  // It starts at the thrower's hand, and no note is sung from under the ground or outside the
+  // square.
+  claim identical(result[0], launch(setting.perch, aim))
+  claim every dart in result { dart.position.y > 0.0 and 0.0 <= dart.position.x <= 24.0 }
+
   var dart = launch(setting.perch, aim)
   var path: List<Dart> = [dart]
   while path.size < most_ticks {

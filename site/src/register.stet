@@ -18,6 +18,10 @@ pub table Register | label: Str | note: Str | cents: Int | jumps_at: Int | holds
 // The whistle drops back at a lower speed than it jumped.
 claim every register: Register { register == :hum or register.holds_to < register.jumps_at }
 
+// There are four, and these are the speeds that the player is told.
+claim Register.all.map(register => (register.jumps_at, register.holds_to))
+  == [(0, 0), (650, 500), (1050, 900), (1450, 1300)]
+
 // A higher register has a higher note, and takes more speed both to reach and to hold.
 claim every low: Register {
   every high: Register {

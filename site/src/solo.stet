@@ -2,6 +2,7 @@
 import json { Json }
 import ./curve { Loudness, Motion, Note }
 import ./flight { Aim, Dart, Setting }
+import ./register { Airspeed, Register }
 import ./vector { Vector }
 
 // The listener is placed in tenths of a meter, and stays in sight.
@@ -30,14 +31,47 @@ pub type Solo {
   pub readonly notes: List<Note>,
 }
   claim @notes.size == @path.size and @path.size >= 1
+  // The dart's speed through the air chooses each register, starting from the lowest.
+  claim every i, note in @notes {
+    note.register == (if i == 0 { Register.hum } else { @notes[i - 1].register }).at(
+      airspeed_of(@path[i], @setting.wind)
+    )
+  }
+  // Its speed toward the listener bends the pitch, by a cent for each 5 cm/s.
+  claim every i, note in @notes { note.bend() == closing_of(@path[i], @throw.listener) / 5 }
+  claim every i, note in @notes { note.is_bounce == (@path[i].bounce is not none) }
+
+// In centimeters a second. The wind is level.
+spec fn airspeed_of(dart: Dart, wind: Int) -> Airspeed {
+  air = dart.velocity - Vector { x: F64(wind), y: 0.0 }
+  ((air.x * air.x + air.y * air.y).sqrt() * 100.0).round().to_int_clamped(0)
+}
+
+// In centimeters a second, toward a listener who's half a meter to one side of the dart's plane.
+spec fn closing_of(dart: Dart, listener: Spot) -> Int {
+  x = F64(listener.across) / 10.0 - dart.position.x
+  y = F64(listener.up) / 10.0 - dart.position.y
+  speed = (dart.velocity.x * x + dart.velocity.y * y) / (x * x + y * y).sqrt().hypot(0.5)
+  (speed * 100.0).round().to_int_clamped(-100_000, 100_000)
+}
 
 pub fn Solo.new(setting: Setting, throw: Throw) -> Solo {
   claim result.setting == setting and result.throw == throw
+  claim identical(result.path, flight.fly(setting, throw.aim))
 
   path = flight.fly(setting, throw.aim)
   listener = throw.listener.position()
   notes = curve.sing(path.map(dart => motion_of(dart, setting.wind, listener)))
   Solo { setting, throw, path, notes }
+}
+
+// Carrying the listener about can't spoil the registers that a player has got right.
+pub proof fn listener_never_changes_register(first: Solo, second: Solo, tick: Size) {
+  require first.setting == second.setting and identical(first.path, second.path)
+  require tick < first.notes.size
+  claim first.notes[tick].register == second.notes[tick].register
+
+  if tick > 0 { listener_never_changes_register(first, second, tick - 1) }
 }
 
 pub fn Solo.seconds(self) -> F64 { curve.seconds(@notes.size) }

@@ -1,3 +1,4 @@
+import ./songs { Song }
 import ./square { Perch }
 
 const balcony = Setting { perch: :balcony }
@@ -48,4 +49,38 @@ test "between ticks the dart is between its places, and it's nowhere before or a
   expect ((solo.dart_at(3.5)?.position else Vector {}) - halfway).length() < 0.001
   expect solo.dart_at(-0.5) is none and solo.dart_at(F64(solo.path.size)) is none
   expect [-0.5, 0.0, 3.5, 999.0].map(at => solo.ticks_sung(at)) == [0, 1, 4, solo.notes.size]
+}
+
+// These two go by where the dart is drawn from tick to tick, and not by the velocity that it holds.
+test "the pitch bends by how fast the dart is seen to near the listener" (
+  song: Song,
+  throw: Throw,
+) {
+  solo = Solo(song.setting(), throw)
+  distances = solo.path.map(dart => (throw.listener.position() - dart.position).length())
+  for tick in 1..solo.path.size {
+    // A bounce cuts a step short, and close by, the listener's size softens the bend.
+    if solo.notes[tick].is_bounce or distances[tick] < 5.0 { continue }
+    nearing = (distances[tick - 1] - distances[tick]) * 50.0
+
+    // The step's direction from the listener turns a little as it's taken, which is worth 16 cents
+    // at the most.
+    expect F64(solo.notes[tick].bend()).is_near(20.0 * nearing, 20.0)
+  }
+}
+
+test "a register is only sung at speeds that it can be seen to fly at" (song: Song, throw: Throw) {
+  solo = Solo(song.setting(), throw)
+  for tick in 1..solo.path.size {
+    if solo.notes[tick].is_bounce { continue }
+    step = (solo.path[tick].position - solo.path[tick - 1].position) * 50.0
+    (slowest, fastest) = match solo.notes[tick].register {
+      :hum => (0.0, 6.5)
+      :chest => (5.0, 10.5)
+      :head => (9.0, 14.5)
+      :squeak => (13.0, 99.0)
+    }
+
+    expect slowest - 0.01 <= (step.x - F64(song.wind)).hypot(step.y) <= fastest
+  }
 }
