@@ -11,12 +11,14 @@ pub data Entry is Json { song: Song, throw: Throw }
 
 pub fn Entry.solo(self) -> Solo { Solo(@song.setting(), @throw) }
 
+fn Entry.verdict(self) -> Verdict { judging.judge(@song.phrase().notes, @solo().notes) }
+
 pub data Singer { throw: Throw, percent: Percent }
 
 pub type Section { pub readonly singers: List<Singer> }
-  claim @singers.size <= seats
+  claim @singers.size <= 3
   // Only good throws sing, the best comes first, and none has two seats.
-  claim every singer in @singers { judging.stars_for(singer.percent) >= 1 }
+  claim every singer in @singers { singer.percent >= 80 }
   claim every later in 0..@singers.size {
     every earlier in 0..later {
       @singers[earlier].percent >= @singers[later].percent
@@ -50,6 +52,12 @@ pub fn Section.audition(edit self, throw: Throw, verdict: Verdict) {
   claim @singers.size >= (old @singers).size
   claim every i, singer in old @singers { @singers[i].percent >= singer.percent }
 
+  // Only the third singer can lose a seat, and nobody gives way to a throw that's no better.
+  claim every i, singer in old @singers { i == 2 or @singers.has(singer) }
+  claim every i, singer in old @singers {
+    if verdict is :matched(percent) and singer.percent >= percent { @singers[i] == singer }
+  }
+
   :matched(percent) = verdict else return
   if judging.stars_for(percent) == 0 or @has(throw) { return }
   place = @singers.find_where(singer => singer.percent < percent) else @singers.size
@@ -57,14 +65,40 @@ pub fn Section.audition(edit self, throw: Throw, verdict: Verdict) {
   if @singers.size > seats { _ = @singers.pop() }
 }
 
+spec fn Section.does_justice_to(self, entry: Entry) -> Bool {
+  :matched(percent) = entry.verdict() else return true
+  percent < 80
+    or @singers.has(Singer { throw: entry.throw, percent })
+    or (@singers.size == 3 and @singers[2].percent >= percent)
+}
+
 pub type Choir { sections: List<Section> } where sections.size == Song.all.size
 
 // The choir that these throws would make, if they were thrown in this order.
 pub fn Choir.of(entries: [Entry]) -> Choir {
+  // Each singer was thrown for its own song, and has the score that it earned against that phrase.
+  claim every song: Song {
+    every singer in result.section(song).singers {
+      entries.has(Entry { song, throw: singer.throw })
+        and Entry { song, throw: singer.throw }.verdict() == :matched(singer.percent)
+    }
+  }
+
+  // A good throw is left out only for three that are at least as good.
+  claim every entry in entries { result.section(entry.song).does_justice_to(entry) }
+
   var sections = List.filled(Song.all.size, Section())
-  for entry in entries {
-    verdict = judging.judge(entry.song.phrase().notes, entry.solo().notes)
-    sections[Int(entry.song)].audition(entry.throw, verdict)
+  for i, entry in entries {
+    invariant sections.size == Song.all.size
+    invariant every song: Song {
+      every singer in sections[Int(song)].singers {
+        Entry { song, throw: singer.throw }.verdict() == :matched(singer.percent)
+      }
+    }
+
+    invariant every heard in entries[..i] { sections[Int(heard.song)].does_justice_to(heard) }
+
+    sections[Int(entry.song)].audition(entry.throw, entry.verdict())
   }
 
   Choir { sections }
@@ -73,6 +107,9 @@ pub fn Choir.of(entries: [Entry]) -> Choir {
 pub fn Choir.section(self, song: Song) -> read Section { @sections[Int(song)] }
 
 pub fn Choir.entries(self) -> List<Entry> {
+  // What's saved and replayed is every singer, and nobody else.
+  claim every entry: Entry { result.has(entry) == @section(entry.song).has(entry.throw) }
+
   Song.all.flat_map(song => @section(song).singers
     .map(singer => Entry { song, throw: singer.throw }))
 }
