@@ -4,6 +4,9 @@ import ./register { Airspeed, Register }
 // A flight and its curve both advance in ticks.
 pub const ticks_per_second = 50
 
+// The judge's claims count in ticks, and eight of them have to be 0.16 s.
+claim 8 * 1000 / ticks_per_second == 160
+
 // The pitch bends by a cent for each 5 cm/s toward the listener. That's the Doppler shift in air
 // where sound travels at about 87 m/s, which makes a toy's speed easy to hear.
 const closing_per_cent = 5

@@ -19,6 +19,8 @@ pub table stars_for(percent: Percent) -> Int {
 }
 
 pub fn Verdict.stars(self) -> Int {
+  claim result == [80, 90, 97].count(bar => self is :matched(percent) and percent >= bar)
+
   match self {
     :out_of_order => 0
     :matched(percent) => stars_for(percent)
@@ -38,9 +40,23 @@ pub fn judge(phrase: [Note], solo: [Note]) -> Verdict {
   claim (result == :matched(100))
     == (route_of(phrase) == route_of(solo) and follows(phrase, solo) and follows(solo, phrase))
 
+  // In between, the score is at least the share of notes that are matched like that, and at most
+  // the share that have anything within 120 cents.
+  claim if result is :matched(percent) {
+    100 * (echoed(phrase, solo) + echoed(solo, phrase)) / (phrase.size + solo.size)
+      <= percent
+      <= 100 * (answered(phrase, solo) + answered(solo, phrase)) / (phrase.size + solo.size)
+  }
+
   if route(phrase) != route(solo) { return :out_of_order }
   total = total_credit(phrase, solo) + total_credit(solo, phrase)
   :matched(total / (phrase.size + solo.size))
+}
+
+// No phrase is impossible: whoever sings it exactly gets full marks.
+pub proof fn an_exact_copy_is_a_full_match(phrase: [Note]) {
+  require not phrase.is_empty()
+  claim judge(phrase, phrase) == :matched(100)
 }
 
 // Each of `notes` has one in `others` that's within 0.16 s and 20 cents, in the same register.
@@ -56,8 +72,25 @@ spec fn is_echoed(note: Note, tick: Int, others: [Note]) -> Bool {
   }
 }
 
+spec fn is_answered(note: Note, tick: Int, others: [Note]) -> Bool {
+  any i in 0..others.size {
+    (i - tick).abs() <= 8
+      and others[i].register == note.register
+      and (Int(others[i].cents) - note.cents).abs() < 120
+  }
+}
+
+spec fn echoed(notes: [Note], others: [Note]) -> Int {
+  range_list(0, notes.size).count(tick => is_echoed(notes[tick], tick, others))
+}
+
+spec fn answered(notes: [Note], others: [Note]) -> Int {
+  range_list(0, notes.size).count(tick => is_answered(notes[tick], tick, others))
+}
+
 fn total_credit(notes: [Note], others: [Note]) -> Int {
   claim 0 <= result <= 100 * notes.size
+  claim 100 * echoed(notes, others) <= result <= 100 * answered(notes, others)
   claim (result == 100 * notes.size) == follows(notes, others)
 
   var total = 0
@@ -70,11 +103,7 @@ pub fn credit(note: Note, tick: Size, others: [Note]) -> Percent {
   claim (result == 100) == is_echoed(note, tick, others)
 
   // Nothing is earned from another register, another moment or a pitch that's far off.
-  claim (result > 0) == any i in 0..others.size {
-    (i - tick).abs() <= 8
-      and others[i].register == note.register
-      and (Int(others[i].cents) - note.cents).abs() < 120
-  }
+  claim (result > 0) == is_answered(note, tick, others)
 
   var best: Percent = 0
   for i in max(tick - slack, 0)..min(tick + slack + 1, others.size) {

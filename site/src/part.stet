@@ -11,6 +11,13 @@ pub table Arrangement | label: Str   | gap: Size {
 }
 
 pub fn arrange(solos: [Solo], arrangement: Arrangement) -> List<Part> {
+  // Everyone sings their own solo, and in a round each comes in 30 ticks after the one before.
+  claim result.size == solos.size
+  claim every i, part in result {
+    identical(part.solo, solos[i])
+      and part.entrance == (if arrangement == :round { 30 * i } else { 0 })
+  }
+
   var parts = List<Part>()
   for i, solo in solos { parts.push(Part { solo, entrance: i * arrangement.gap }) }
   parts
@@ -18,6 +25,9 @@ pub fn arrange(solos: [Solo], arrangement: Arrangement) -> List<Part> {
 
 // The tick at which the last part to finish has done so.
 pub fn ending(parts: [Part]) -> Size {
+  claim every part in parts { part.entrance + part.solo.notes.size <= result }
+  claim result == 0 or any part in parts { part.entrance + part.solo.notes.size == result }
+
   parts.map(part => part.entrance + part.solo.notes.size).max() else 0
 }
 

@@ -40,3 +40,6 @@ pub fn read_dare(text: Str) -> Entry? {
   listener = Spot { across: try Across.of(try across.to_int()), up: try Up.of(try up.to_int()) }
   Entry { song: try Song.from_name(name), throw: Throw { aim, listener } }
 }
+
+// A friend is dared to match the very throw that was made.
+pub proof fn a_dare_reads_back(entry: Entry) { claim read_dare(write_dare(entry)) == entry }

@@ -38,7 +38,8 @@ type Voice {
 }
 
 pub fn render(notes: [Note]) -> List<F32> {
-  claim result.size == notes.size * samples_per_tick
+  // At the rate that it's played at, the sound lasts exactly as long as the curve.
+  claim result.size * ticks_per_second == notes.size * sample_rate
 
   var voice = Voice {}, samples = List<F32>()
   for tick, note in notes {
