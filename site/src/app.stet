@@ -15,8 +15,14 @@ import ./scene { Scene }
 import ./songs { Song }
 import ./speaker { BrowserSpeaker, Speaker }
 import ./stage
+import ./synth
 
 with Speaker = BrowserSpeaker {}
+
+// Nothing sounds but a show, which is where muting is heeded, and nothing is synthesized but a
+// performer's own curve.
+claim never uses Speaker.play except [stage.perform]
+claim never uses synth.render except [stage.track_for]
 
 view Page() {
   <main class="page" on.keydown={commands.press(event)}>

@@ -43,6 +43,8 @@ pub action perform(kind: Show, cast: List<Part>) {
 
 // Each part is heard a little to the side where its listener is.
 fn track_for(singer: Part) -> Track {
+  claim identical(result.samples, synth.render(singer.solo.notes))
+
   Track {
     samples: synth.render(singer.solo.notes),
     delay: curve.seconds(singer.entrance),
