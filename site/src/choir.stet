@@ -30,7 +30,13 @@ pub fn Section.new() -> Section { Section { singers: [] } }
 
 pub fn Section.has(self, throw: Throw) -> Bool { @singers.any(singer => singer.throw == throw) }
 
-pub fn Section.stars(self) -> Int { judging.stars_for(@singers.first()?.percent else 0) }
+pub fn Section.stars(self) -> Int {
+  // A song has the stars of its best throw.
+  claim every singer in @singers { judging.stars_for(singer.percent) <= result }
+  claim result == 0 or any singer in @singers { judging.stars_for(singer.percent) == result }
+
+  judging.stars_for(@singers.first()?.percent else 0)
+}
 
 pub fn Section.audition(edit self, throw: Throw, verdict: Verdict) {
   // A good throw that's new gets a free seat, or the seat of a worse one. Nothing else changes who

@@ -2,6 +2,7 @@ import json
 import test_tabs { BrowserTab, css, open_tab, role, wait }
 import ./choir { Entry }
 import ./helpers { FakeSpeaker, set_up }
+import ./register { Register }
 import ./speaker { Speaker }
 import ./synth
 
@@ -74,14 +75,60 @@ test "a section that's resting doesn't sing" {
   expect Speaker.playing.is_empty() and tab.is_disabled("Together")
 }
 
-test "the choir stops for its button, a slider or a press in the square, and nothing is thrown" {
+test "the choir stops for its button, a slider, a hint or a press in the square, and nothing is thrown" {
   tab = open_with_duet()
   tab.click("Together")
-  match each("button", "slider", "square") {
+  match each("button", "slider", "hint", "square") {
     "button" => tab.click("Stop the choir")
     "slider" => tab.type("Angle", "5")
+    "hint" => tab.click("Hint")
     else => tab.click(role(:img, "The square"))
   }
 
   expect Speaker.playing.is_empty() and tab.count(css(".trail")) == 0
+}
+
+test "a section that has rested can sing again" {
+  tab = open_with_duet()
+  tab.click("Boing sings")
+  tab.click("Boing sings")
+  tab.click("Together")
+  expect tab.is_checked("Boing sings") and Speaker.playing.size == 2
+}
+
+test "a good throw that's still in the air joins the choir when that starts" {
+  tab = open_with_duet()
+  set_up(tab, 41, 166, 90, 70)
+  tab.click("Throw")
+  tab.click("Together")
+  expect Speaker.playing.size == 3
+}
+
+test "the choir's key does nothing if there's no choir" {
+  tab = open_tab("/")
+  tab.press("c")
+  expect tab.is_disabled("Stop the choir") and tab.count(css(".listener")) == 1
+}
+
+test "a muted choir flies in silence" {
+  tab = open_with_duet()
+  tab.click("Mute")
+  tab.click("Together")
+  wait(300ms)
+  expect Speaker.playing.is_empty() and tab.count(css(".dart")) == 2
+}
+
+test "in a round, each singer's own curve is charted, and its trail waits for its entrance" {
+  tab = open_with_duet()
+  tab.click("In a round")
+  lines = [1, 2].map(
+    i => Register.all.map(
+      register => tab.count(css(".chorister:nth-child({i}) polyline.in-{register.name}"))
+    )
+  )
+
+  // Boing is Chest and Head, and Hiccup is Head, Squeak and Head.
+  expect lines == [[0, 1, 1, 0], [0, 0, 2, 1]]
+  wait(300ms)
+  expect tab.count(css(".trail polyline")) == 1
 }

@@ -93,3 +93,33 @@ test "with no room to save, a throw still flies and is scored" {
   expect tab.texts(css(".score strong")) == ["100% match"]
   expect stars_on(tab, "First Flight") == "3 stars"
 }
+
+test "a fourth throw that ties is told so, and only the first three are saved" {
+  tab = open_tab("/")
+  choose_song(tab, "Boing")
+  var rewards = List<Text>()
+  for across in [131, 129, 132, 130] {
+    set_up(tab, -26, 91, across, 40)
+    tab.click("Throw")
+    wait(3s)
+    expect tab.texts(css(".score strong")) == ["100% match"]
+    rewards.extend(tab.texts(css(".outcome footer > span")))
+  }
+
+  expect rewards == ["In the choir", "In the choir", "In the choir", "The choir has three as good"]
+  seated = ["131", "129", "132"].map(across => boing.replace("130", across))
+  expect tab.stored(:local, "choir") == "\{\"entries\":[{seated.join(",")}]}"
+
+  // It's still about the throw that was made, when one of the singers is set up again.
+  tab.type("Listener across", "131")
+  expect tab.is_visible("The choir has three as good")
+}
+
+test "the singers stay in sight while another throw, or one at a dare, is in the air" {
+  tab = open_tab(each("/", "/?dare=hiccup.10.100.50.50"))
+  tab.store(:local, "choir", "\{\"entries\":[{boing}]}")
+  tab.click("Throw")
+  wait(100ms)
+  expect tab.is_visible("Listening…")
+  expect tab.texts(css(".voices")) == ["1 voice"] and stars_on(tab, "Boing") == "3 stars"
+}
