@@ -81,3 +81,14 @@ test "each register's line is at its own pitch" {
   // From 8550 cents down to 7300, Head's 7700 is 68% of the way, and Squeak's 8100 is 36%.
   expect tab.texts(css(".level")) == ["Head F5", "Squeak A5"] and downs == [0.68, 0.36]
 }
+
+test "a solo's bounce is marked once it has been sung" {
+  tab = open_tab("/")
+  choose_song(tab, "Boing")
+  set_up(tab, -26, 91, 130, 40)
+  tab.click("Throw")
+  wait(400ms)
+  expect tab.count(css(".bounce.of-solo")) == 0
+  wait(400ms)
+  expect tab.count(css(".bounce.of-solo")) == 1
+}

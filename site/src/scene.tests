@@ -107,3 +107,42 @@ test "the dart is drawn at the end of its trail, which starts at the hand" {
   (x, _) = (tab.attribute(css(".dart"), "transform") else "").replace("translate(", "").cut(' ')
   expect (x.to_float() else 0.0).is_near(88.0 + 190.0, 12.0)
 }
+
+test "a drag aims from the song's own perch, the way its thrower faces" {
+  tab = open_tab("/")
+  choose_song(tab, "Hiccup")
+
+  // That's 4 m to the left of the tower and 3 m down.
+  point_to(tab, 18.0, 6.4)
+  tab.pointer_down()
+  expect readings(tab) == ["-37°", "10.0 m/s", "18.5 m", "8.0 m"]
+}
+
+test "a right click neither aims nor throws" {
+  tab = open_tab("/")
+  tab.right_click(role(:img, "The square"))
+  expect readings(tab) == untouched and tab.count(css(".trail")) == 0
+}
+
+test "leaving the window calls off a drag" {
+  tab = open_tab("/")
+  point_to(tab, 9.0, 9.0)
+  tab.pointer_down()
+  expect readings(tab) != untouched
+  tab.hide()
+  tab.show()
+  expect readings(tab) == untouched
+}
+
+test "the sliders reach every throw that a drag or a dare can make, and no other" {
+  tab = open_tab("/")
+  ends = ["Angle", "Speed", "Listener across", "Listener up"].map(
+    label => ["min", "max"].filter_map(end => tab.attribute(label, end)).join(" to ")
+  )
+
+  expect ends == ["-80 to 85", "30 to 180", "10 to 230", "8 to 100"]
+  set_up(tab, -80, 30, 10, 8)
+  expect readings(tab) == ["-80°", "3.0 m/s", "1.0 m", "0.8 m"]
+  set_up(tab, 85, 180, 230, 100)
+  expect readings(tab) == ["85°", "18.0 m/s", "23.0 m", "10.0 m"]
+}

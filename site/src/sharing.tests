@@ -40,3 +40,10 @@ test "a broken dare says so, and opens the first song" {
   expect tab.is_visible("The dare in this link couldn't be read. Ask for it again.")
   expect tab.texts(css("h2")).first() == "First Flight" and tab.count(css("[role=tab]")) == 8
 }
+
+test "a dare that's sent back keeps its perch and its wind" {
+  tab = open_tab("/?dare=headwind.22.36.60.50")
+  throw_and_wait(tab)
+  tab.click("Dare a friend")
+  expect (tab.copied() else "").ends_with("/?dare=headwind.40.60.185.80")
+}

@@ -84,3 +84,7 @@ test "a register is only sung at speeds that it can be seen to fly at" (song: So
     expect slowest - 0.01 <= (step.x - F64(song.wind)).hypot(step.y) <= fastest
   }
 }
+
+test "a nearer listener hears it louder" {
+  expect heard_from(30, 66).notes[0].loudness > heard_from(230, 66).notes[0].loudness + 20
+}

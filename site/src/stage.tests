@@ -1,5 +1,6 @@
 import test_tabs { css, open_tab, wait }
 import ./helpers { FakeSpeaker, choose_song, pitch_at, set_up }
+import ./piece
 import ./songs { Song }
 
 with test_tabs, Speaker = FakeSpeaker {}
@@ -45,4 +46,27 @@ test "muting silences the page at once, and is remembered" {
   tab.click("Unmute")
   tab.click("Throw")
   expect Speaker.playing.size == 1
+}
+
+test "in the wind, a throw at a dare sounds as it's scored, and so does the dare" {
+  tab = open_tab("/?dare=headwind.22.36.60.50")
+  dare = piece.read_dare("headwind.22.36.60.50") else panic("that's a dare")
+  tab.click("Hear the phrase")
+  expect Speaker.playing.map(track => track.samples) == [synth.render(dare.solo().notes)]
+  set_up(tab, 28, 77, 70, 45)
+  tab.click("Throw")
+  expect Speaker.playing.map(track => track.samples) == [synth.render(Song.headwind.phrase().notes)]
+}
+
+test "the dart keeps up with its sound when frames are few" {
+  tab = open_tab("/")
+  tab.set_frame_rate(4)
+
+  // This lasts 2.04 s, and settles for 0.3 s. Each end of it may wait a quarter second for a frame.
+  set_up(tab, 41, 166, 90, 70)
+  tab.click("Throw")
+  wait(2s)
+  expect tab.is_visible("Listening…")
+  wait(900ms)
+  expect tab.texts(css(".score strong")) == ["100% match"]
 }

@@ -31,3 +31,20 @@ test "a solo can be heard, never clips, and starts and ends in silence" (song: S
   expect samples.all(sample => sample.abs() < 1.0) and samples.any(sample => sample.abs() > 0.08)
   expect samples[0].abs() < 0.01 and samples[samples.size - 1].abs() < 0.01
 }
+
+fn loudest(samples: [F32], tick: Int) -> F64 {
+  F64(samples[tick * 480..(tick + 1) * 480].max_by(it => F64(it).abs().ordered_bits()) else 0.0)
+    .abs()
+}
+
+test "a note that's half as loud has half the amplitude" {
+  full = held(:head, 9)
+  half = full.map(note => Note { ..note, loudness: 50 })
+  expect (loudest(render(half), 6) / loudest(render(full), 6)).is_near(0.5, 0.01)
+}
+
+test "a bounce thumps at its own tick" {
+  var notes = held(:hum, 9).map(note => Note { ..note, loudness: 0 })
+  notes[4].is_bounce = true
+  expect loudest(render(notes), 3) == 0.0 and loudest(render(notes), 4) > 0.2
+}
