@@ -4,10 +4,11 @@ A game in a web page. You hear a short sliding phrase, place a listener in a mar
 
 It's written in Stet, whose pages are experimental. It has only been tried in Chromium.
 
-    stet run --watch    # serves it at http://127.0.0.1:8080, and needs Node 22.15 or later
-    stet prove          # proves the claims
-    stet test           # runs the tests, some of them in Chromium
-    stet release        # writes the site to site/dist
+    stet run --watch      # serves it at http://127.0.0.1:8080, and needs Node 22.15 or later
+    stet prove            # proves the claims
+    stet test             # runs the tests, some of them in Chromium
+    stet test --scripts   # also records the built page's sound, and needs Python 3.10 or later
+    stet release          # writes the site to site/dist
 
 ## How to play
 
@@ -23,15 +24,23 @@ There are eight songs. A match of 80% earns a star and a place in **the choir,**
 
 | Rule | Proved | Only tested |
 |-|-|-|
-| The whistle is always in exactly one of four registers, and airspeed chooses it | Each note has one register, which follows from the last note's and the airspeed alone. It reaches a higher one exactly at that one's jumping speed | That those speeds are 6.5, 10.5 and 14.5 m/s, and working out the airspeed from the flight and the wind |
-| It drops back at a lower speed than it jumped | It holds a register until it's below a speed that's lower than the one it jumped at. Right after a crack, a change of less than 1.5 m/s can't crack it back | That those speeds are 5, 9 and 13 m/s |
-| Motion toward or away from the listener bends the pitch | A note is its register's pitch, plus a bend in proportion to its speed toward the listener, and nothing else | That the bend is 20 cents for each m/s, and working out that speed from the flight and the listener's place |
-| Sound and score use the same pitch curve | Just that the sound lasts as long as the curve | The sound, the chart and the score all read one list of notes. Tests measure the pitch of each song's samples against it, to within 10 cents |
+| The whistle is always in exactly one of four registers, and airspeed chooses it | Each note of a solo has one register, which follows from the last note's and from the dart's speed through the wind at that tick. It reaches a higher one exactly at 6.5, 10.5 or 14.5 m/s. Moving the listener never changes it | That the dart's velocity agrees with how it moves from tick to tick |
+| It drops back at a lower speed than it jumped | It holds those registers until it's below 5, 9 or 13 m/s. Right after a crack, a change of less than 1.5 m/s can't crack it back | |
+| Motion toward or away from the listener bends the pitch | Each note of a solo is its register's pitch, plus 20 cents for each m/s of the dart's speed toward the listener, and nothing else | Each register's own pitch. That the formula for that speed agrees with how fast the dart gets nearer, since the claim has the same formula as the code |
+| Sound and score use the same pitch curve | The synthesizer is only ever given a performer's own notes, and its samples last exactly as long as they do | That the samples have those notes' pitch, that the page plays, draws and scores the same solo, and what the browser makes of the samples (see below) |
 | Matching requires the register changes in order | A solo gets a percentage exactly when it goes through the phrase's registers in order, with none added or left out | |
-| Matching forgives small timing differences | Such a solo scores 100% exactly when each note of either curve has one in the other that's in the same register, within 0.16 s and 20 cents. A note earns nothing unless there's one within 0.16 s and 120 cents | The percentages in between |
-| Good throws can be replayed as a choir | Each song seats at most three throws, all different and all with a star. A new throw of 80% or more takes a free seat or a worse throw's, and no seat's score ever falls | Saving the choir, reading it back and replaying it |
+| Matching forgives small timing differences | Such a solo scores 100% exactly when each note of either curve has one in the other that's in the same register, within 0.16 s and 20 cents. So an exact copy always does. A lower score is at least the share of notes that have such a partner, and at most the share that have one within 0.16 s and 120 cents. Stars come at 80%, 90% and 97% | Where between those two shares a score falls |
+| Good throws can be replayed as a choir | Each song seats at most three of its own throws, all different and all of 80% or more. A throw that good is left out only for three that are as good, and it never unseats one that it ties. No seat's score ever falls, and a song has its best singer's stars. The list of singers for saving and replaying has them all and nobody else. In a round, each comes in 0.6 s after the last | That the score a throw auditions with is against its own song's phrase. Saving that list, reading it back and replaying it |
+| A save's good singers outlast a bad one | | An entry that can't be read costs no other its seat, is reported, and stays in the save |
+| Saved singers, stars and dares keep their meaning | A dare's text reads back as the same throw | That a throw still sings and scores what it did (see below), and putting that text in a link |
 
-It's also proved that a flight lasts at most six seconds. The rest is only tested: the flight and its bounces, that each song can be sung in full, the advice, the dares and all that the page draws. A test checks that the browser takes the sound without an error, but none listens to what comes out of it.
+It's also proved that a solo's path is the flight of its own throw, which starts at the hand, stays above the ground and between the square's sides, and lasts at most six seconds. The stretches that the chart and the trail are drawn from are proved to cover each note once, in its own register. These proofs are about calls that return, and don't rule out a panic.
+
+The rest is only tested: the physics of the flight and its bounces, muting, the advice, the controls and all that the page draws. No rule is left to a check at run time, except the ranges of an aim and a listener's place, which are checked as a save or a link is read.
+
+**What's heard.** test/sound.py opens the built page in Chromium, and records its Web Audio output on an offline context. With the echoes off, every phrase and one throw have to be within 10 cents of the line on the chart, at every third tick but for cracks and bounces. It also checks a round's entrance, the panning, the echo, muting, and that 24 voices don't clip. No test uses a real loudspeaker, or judges the tone.
+
+**What's pinned.** site/src/pinned.tests has the recorded notes of all eight phrases and of about a thousand throws for each song, some scores, an old save and an old dare. A change to the physics, the square, a song or the judge fails there if it alters any of those, since it would change what players have earned.
 
 ## Where the brief was silent
 
@@ -41,14 +50,15 @@ It's also proved that a flight lasts at most six seconds. The rest is only teste
 - The whole solo is judged, so singing on after the phrase costs as much as stopping short. Stars come at 80%, 90% and 97%.
 - A tie for a seat in the choir goes to the earlier throw. Throws at a dare don't join it.
 - The choir and the mute button are saved in the browser. A singer is saved as its throw and flown again, so changing the square, the physics or a song can cost players their singers.
+- If some of a save's entries can't be read, the choir's panel says how many, for as long as they're there. They're kept for a page that can read them, such as a newer one with more songs. If the save can't be read at all, the panel says so, and the next throw at a song starts a new one and sets the old text aside under the key "choir.unread".
 
 ## The code
 
-It's all in site/src.
+It's all in site/src, but for the script in test/.
 
 | | Files |
 |-|-|
-| Rules, with no vars or views | register, curve, square, flight, solo, judging, songs, piece, choir, part, coach, synth, aiming, plot, picture, vector |
+| Rules, with no vars or views | register, curve, square, flight, solo, judging, songs, piece, choir, save, part, coach, synth, aiming, plot, picture, vector |
 | State | game, stage, roster, concert, grip, commands, and speaker, which is the port to Web Audio |
 | Views | app, scene, scenery, awnings, figures, darts, guides, chart, result, controls, choir_panel, sharing, help |
 

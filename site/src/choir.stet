@@ -95,7 +95,8 @@ pub fn Choir.of(entries: [Entry]) -> Choir {
 
   var sections = List.filled(Song.all.size, Section())
   for i, entry in entries {
-    invariant sections.size == Song.all.size
+    // Both claims hold of the throws so far. A throw has one score, so hearing it again changes
+    // nothing.
     invariant every song: Song {
       every singer in sections[Int(song)].singers {
         Entry { song, throw: singer.throw }.verdict() == :matched(singer.percent)
