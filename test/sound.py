@@ -130,6 +130,32 @@ class Sound(unittest.TestCase):
                 for tick in range(50, round(entrance * 50)):
                     self.assertLess(self.tab.run("recorder.strength", tick / 50, 7375), audible / 5)
 
+    def test_the_picture_waits_for_a_sound_that_is_slow_to_make(self):
+        self.open([singer("Encore")])
+
+        # While the phrase plays, the next frame is already asked for, and keeps its earlier time.
+        self.tab.click("Hear the phrase")
+        shown, heard = self.tab.run("""async () => {
+          const all = selector => [...document.querySelectorAll(selector)]
+          const left = element => parseFloat(element.style.left)
+          const start = AudioBufferSourceNode.prototype.start
+          let started
+          AudioBufferSourceNode.prototype.start = function (when) {
+            // A full choir takes about this long to synthesize on a phone.
+            for (const end = performance.now() + 600; performance.now() < end;);
+            started = performance.now()
+            start.call(this, when)
+          }
+
+          all("button").find(button => button.textContent.trim() === "Together").click()
+          for (let frame = 0; frame < 5; frame++) await new Promise(requestAnimationFrame)
+          const second = left(all(".second").find(label => label.textContent === "1 s"))
+          return [left(all(".playhead")[0]) / second, (performance.now() - started) / 1000]
+        }""")
+
+        # The playhead's place is rounded, by less than a millisecond.
+        self.assertTrue(0 < shown <= heard + 0.002, f"{shown:.3f} s shown, {heard:.3f} s heard")
+
     def test_a_singer_is_louder_on_its_listeners_side(self):
         for title, side in [("Headwind", 0), ("Downstairs", 1)]:
             with self.subTest(title):
