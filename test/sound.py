@@ -1,5 +1,6 @@
 #!/usr/bin/env python3
 """Records what the built page sends to the loudspeakers, and compares it with what the page draws."""
+import itertools
 import json
 import os
 import pathlib
@@ -130,31 +131,53 @@ class Sound(unittest.TestCase):
                 for tick in range(50, round(entrance * 50)):
                     self.assertLess(self.tab.run("recorder.strength", tick / 50, 7375), audible / 5)
 
-    def test_the_picture_waits_for_a_sound_that_is_slow_to_make(self):
-        self.open([singer("Encore")])
-
-        # While the phrase plays, the next frame is already asked for, and keeps its earlier time.
-        self.tab.click("Hear the phrase")
-        shown, heard = self.tab.run("""async () => {
+    def assert_keeps_time(self, button, before_ms=0, after_ms=0):
+        """Presses a button on a page that's busy just before its sound starts, or just after."""
+        least, shown, most = self.tab.run("""async (label, before, after) => {
           const all = selector => [...document.querySelectorAll(selector)]
           const left = element => parseFloat(element.style.left)
+          const stall = ms => { for (const end = performance.now() + ms; performance.now() < end;); }
+          const frames = async count => { while (count--) await new Promise(requestAnimationFrame) }
           const start = AudioBufferSourceNode.prototype.start
           let started
           AudioBufferSourceNode.prototype.start = function (when) {
-            // A full choir takes about this long to synthesize on a phone.
-            for (const end = performance.now() + 600; performance.now() < end;);
+            stall(before)
             started = performance.now()
             start.call(this, when)
           }
 
-          all("button").find(button => button.textContent.trim() === "Together").click()
-          for (let frame = 0; frame < 5; frame++) await new Promise(requestAnimationFrame)
+          all("button").find(button => button.textContent.trim() === label).click()
+          const pressed = performance.now()
+          stall(after)
+          await frames(2)
+          const least = performance.now() - pressed
+          await frames(3)
           const second = left(all(".second").find(label => label.textContent === "1 s"))
-          return [left(all(".playhead")[0]) / second, (performance.now() - started) / 1000]
-        }""")
+          return [least, 1000 * left(all(".playhead")[0]) / second, performance.now() - started]
+        }""", button, before_ms, after_ms)
 
-        # The playhead's place is rounded, by less than a millisecond.
-        self.assertTrue(0 < shown <= heard + 0.002, f"{shown:.3f} s shown, {heard:.3f} s heard")
+        # Both bounds are read from the clock, so they hold on any machine, but for some rounding.
+        self.assertTrue(least - 2 <= shown <= most + 2, f"{shown:.0f} ms isn't {least:.0f} to {most:.0f}")
+
+    def test_the_picture_waits_for_a_sound_that_is_slow_to_make(self):
+        self.open([singer("Encore")])
+
+        # While the phrase plays, the next frame is already asked for, and keeps its earlier time.
+        # A full choir takes about 600 ms to synthesize on a phone.
+        self.tab.click("Hear the phrase")
+        self.assert_keeps_time("Together", before_ms=600)
+
+    def test_every_show_is_drawn_at_the_moment_that_is_heard(self):
+        buttons = ["Hear the phrase", "Throw", "Together", "In a round"]
+        for button, interrupts, stall in itertools.product(buttons, [False, True], ["before_ms", "after_ms"]):
+            with self.subTest(button, interrupts=interrupts, stall=stall):
+                self.open([singer("Encore")])
+                self.tab.click("Encore")
+                self.tab.set_up(*SONGS["Encore"][1:])
+                if interrupts:
+                    self.tab.click("Hear the phrase")
+                self.assert_keeps_time(button, **{stall: 200})
+                self.doCleanups()
 
     def test_a_singer_is_louder_on_its_listeners_side(self):
         for title, side in [("Headwind", 0), ("Downstairs", 1)]:

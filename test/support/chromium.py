@@ -114,3 +114,14 @@ class Tab:
           await new Promise(requestAnimationFrame)
           await new Promise(requestAnimationFrame)
         }""", label)
+
+    def set_up(self, *numbers):
+        """Moves the sliders, in order."""
+        self.run("""async numbers => {
+          for (const [i, slider] of document.querySelectorAll("[type=range]").entries()) {
+            slider.value = numbers[i]
+            slider.dispatchEvent(new Event("input", { bubbles: true }))
+            await new Promise(requestAnimationFrame)
+            await new Promise(requestAnimationFrame)
+          }
+        }""", numbers)
