@@ -31,11 +31,12 @@ pub action perform(kind: Show, cast: List<Part>) {
   Speaker.hush()
   if not @is_muted { Speaker.play(cast.map(track_for)) }
 
-  // Long gaps between frames count in full, since the sound won't wait for a slow or hidden tab.
-  start = await Window.next_frame()
+  // The sound won't wait for a slow or hidden tab, so the picture goes by the clock from the moment
+  // that it began. A frame's own time won't do, since that can be from before the sound was made.
+  start = Clock.monotonic()
   while @playhead < F64(part.ending(cast) + settling_ticks) {
-    now = await Window.next_frame()
-    @playhead = (now - start) / 1000.0 * F64(ticks_per_second)
+    _ = await Window.next_frame()
+    @playhead = (Clock.monotonic() - start).float_seconds() * F64(ticks_per_second)
   }
 
   @show = none
