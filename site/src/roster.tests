@@ -123,3 +123,21 @@ test "the singers stay in sight while another throw, or one at a dare, is in the
   expect tab.is_visible("Listening…")
   expect tab.texts(css(".voices")) == ["1 voice"] and stars_on(tab, "Boing") == "3 stars"
 }
+
+test "a saved singer who earns no seat on this page is reported, and outlasts a throw" {
+  tab = open_tab("/")
+
+  // A page with another Boing could have written this, and so could one lost minus sign.
+  stranger = boing.replace("-26", "26")
+  tab.store(:local, "choir", "\{\"entries\":[{stranger}]}")
+  tab.click("Throw")
+  tab.reload()
+  expect (tab.stored(:local, "choir") else "").contains(stranger)
+  expect tab.texts(css(".unread")) == ["1 saved singer no longer earns a seat."]
+}
+
+test "a save whose list of entries has gone isn't taken for an empty choir" {
+  tab = open_tab("/")
+  tab.store(:local, "choir", "\{\"entrees\":[{boing}]}")
+  expect tab.texts(css(".unread")) == ["Your saved choir couldn't be read."]
+}
