@@ -13,6 +13,14 @@ pub fn Entry.solo(self) -> Solo { Solo(@song.setting(), @throw) }
 
 fn Entry.verdict(self) -> Verdict { judging.judge(@song.phrase().notes, @solo().notes) }
 
+// Both are throws at one song, and this is the better.
+pub spec fn Entry.outsings(self, other: Entry) -> Bool {
+  @song == other.song
+    and @verdict() is :matched(percent)
+    and other.verdict() is :matched(others)
+    and percent > others
+}
+
 pub data Singer { throw: Throw, percent: Percent }
 
 pub type Section { pub readonly singers: List<Singer> }
@@ -112,6 +120,8 @@ pub fn Choir.of(entries: [Entry]) -> Choir {
 }
 
 pub fn Choir.section(self, song: Song) -> read Section { @sections[Int(song)] }
+
+pub fn Choir.has(self, entry: Entry) -> Bool { @section(entry.song).has(entry.throw) }
 
 pub fn Choir.entries(self) -> List<Entry> {
   // What's saved and replayed is every singer, and nobody else.

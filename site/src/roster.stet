@@ -20,5 +20,5 @@ pub live shown = if stage.show == :throw { @before_throw } else { @current }
 pub fn audition(candidate: Entry?) {
   @before_throw = @current
   entry = candidate else return
-  @saved.change(it => it.entries = Choir.of(it.entries + [entry]).entries())
+  @saved.change(it => it.audition(entry))
 }

@@ -1,6 +1,6 @@
 // The choir as the browser keeps it. An entry that can't be read costs no other its seat.
 import json { Json, RawJson }
-import ./choir { Entry }
+import ./choir { Choir, Entry }
 
 // `unread` has the entries that are damaged, or that a newer page wrote for a song of its own.
 // They're written back as they were, among the others, for a page that can read them.
@@ -9,6 +9,18 @@ pub data Saved { entries: List<Entry> = [], unread: List<RawJson> = [] }
 pub Saved is Json {
   is_saved = true
   skip unread
+}
+
+pub fn Saved.audition(edit self, candidate: Entry) {
+  // An entry leaves the save only as it gives up its seat to a better throw at its own song.
+  claim every entry in old @entries {
+    @entries.has(entry) or (Choir.of(old @entries).has(entry) and candidate.outsings(entry))
+  }
+
+  claim every entry in @entries { entry == candidate or (old @entries).has(entry) }
+  claim identical(@unread, old @unread)
+
+  @entries = Choir.of(@entries + [candidate]).entries()
 }
 
 data Written is Json { entries: List<RawJson> = [] }
