@@ -79,7 +79,8 @@ pub fn Section.audition(edit self, throw: Throw, verdict: Verdict) {
   if @singers.size > seats { _ = @singers.pop() }
 }
 
-spec fn Section.does_justice_to(self, entry: Entry) -> Bool {
+// The throw has a seat, or doesn't deserve one.
+pub spec fn Section.does_justice_to(self, entry: Entry) -> Bool {
   :matched(percent) = entry.verdict() else return true
   percent < 80
     or @singers.has(Singer { throw: entry.throw, percent })
@@ -117,6 +118,10 @@ pub fn Choir.of(entries: [Entry]) -> Choir {
   }
 
   Choir { sections }
+}
+
+pub fn Choir.audition(edit self, entry: Entry) {
+  @sections[Int(entry.song)].audition(entry.throw, entry.verdict())
 }
 
 pub fn Choir.section(self, song: Song) -> read Section { @sections[Int(song)] }

@@ -29,6 +29,11 @@ pub view ChoirPanel() {
         "{roster.unread_singers.with_noun("saved singer", "saved singers")} couldn't be read."
       </p>
     }
+    if roster.seatless_singers > 0 {
+      <p class="unread">
+        "{roster.seatless_singers.with_noun("saved singer no longer earns", "saved singers no longer earn")} a seat."
+      </p>
+    }
     <footer>
       for arrangement in Arrangement.all {
         <button

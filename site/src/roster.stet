@@ -11,6 +11,9 @@ live current = Choir.of(@saved.value.entries)
 pub live is_unreadable = @saved.is_unreadable
 pub live unread_singers = @saved.value.unread.size
 
+// How many could be read, but earn no seat on this page.
+pub live seatless_singers = @saved.value.entries.count(entry => not @current.has(entry))
+
 // A throw is saved as it leaves the hand, so that nothing can interrupt that. The choir is shown as
 // it was until the dart lands, so as not to give the result away.
 var before_throw = Choir.of([])

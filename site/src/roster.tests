@@ -141,16 +141,3 @@ test "a save whose list of entries has gone isn't taken for an empty choir" {
   tab.store(:local, "choir", "\{\"entrees\":[{boing}]}")
   expect tab.texts(css(".unread")) == ["Your saved choir couldn't be read."]
 }
-
-test "whichever character of a save is damaged, its singer sings or is reported, and isn't erased" {
-  sound = "\{\"entries\":[{boing}]}"
-  at = each(0..sound.size)
-  damaged = sound[..at] + each("", "1") + sound[at + 1..]
-  tab = open_tab("/")
-  tab.store(:local, "choir", damaged)
-  expect tab.count(css(".scores")) + tab.count(css(".unread")) == 1
-
-  // This throw misses.
-  tab.click("Throw")
-  expect ["choir", "choir.unread"].any(key => tab.stored(:local, key) == damaged)
-}

@@ -11,28 +11,37 @@ pub Saved is Json {
   skip unread
 }
 
+// An entry that earns no seat here is kept too, since it may on the page that wrote it.
 pub fn Saved.audition(edit self, candidate: Entry) {
   // An entry leaves the save only as it gives up its seat to a better throw at its own song.
   claim every entry in old @entries {
     @entries.has(entry) or (Choir.of(old @entries).has(entry) and candidate.outsings(entry))
   }
 
+  // A good throw is saved, unless its song already has three that are as good.
+  claim @entries.has(candidate)
+    or Choir.of(old @entries).section(candidate.song).does_justice_to(candidate)
+
   claim every entry in @entries { entry == candidate or (old @entries).has(entry) }
   claim identical(@unread, old @unread)
 
-  @entries = Choir.of(@entries + [candidate]).entries()
+  var choir = Choir.of(@entries)
+  seatless = @entries.filter(entry => not choir.has(entry))
+  choir.audition(candidate)
+  @entries = choir.entries() + seatless
 }
 
-data Written is Json { entries: List<RawJson> = [] }
+data Written is Json { entries: List<RawJson> }
 
 // It's none if the text doesn't even have a list of entries.
 pub fn read(text: Str) -> Saved? {
+  written = try json.try_decode<Written>(text)
+
   // Reading a sound save as a Saved is what has `stet check` guard its layout.
-  json.try_decode<Saved>(text) else salvage(text)
+  json.try_decode<Saved>(text) else salvage(written)
 }
 
-fn salvage(text: Str) -> Saved? {
-  written = try json.try_decode<Written>(text)
+fn salvage(written: Written) -> Saved {
   var saved = Saved {}
   for raw in written.entries {
     match json.try_decode<Entry>(raw.text()) {

@@ -1,3 +1,4 @@
+import ./solo { Across, Spot, Throw }
 import ./songs { Song }
 
 const boing =
@@ -31,5 +32,26 @@ test "a bad entry costs no other, wherever it is, and is written back as it was"
 }
 
 test "a text with no list of entries isn't a save" {
-  expect read(each("", "[]", `{"entries":7}`, "\{\"entries\":[{boing}")) is none
+  expect read(each("", "[]", `{}`, `{"entries":7}`, "\{\"entries\":[{boing}")) is none
+}
+
+test "whichever character is damaged, the save is refused or still has its singer after a miss" {
+  sound = "\{\"entries\":[{boing}]}"
+  at = each(0..sound.size)
+  var saved = read(sound[..at] + each("", "1", "-", "]", `"`) + sound[at + 1..]) else return
+  before = write(saved)
+  saved.audition(Entry { song: :boing, throw: songs.first_throw })
+  expect saved.entries.size + saved.unread.size == 1 and write(saved) == before
+}
+
+test "throws that are saved one by one leave just the choir that they make" (places: List<Across>) {
+  (aim, spot) = (Song.boing.model.aim, Song.boing.model.listener)
+  throws = places.map(across => Entry {
+    song: :boing,
+    throw: Throw { aim, listener: Spot { ..spot, across } },
+  })
+
+  var saved = Saved {}
+  for entry in throws { saved.audition(entry) }
+  expect saved.entries == Choir.of(throws).entries()
 }
