@@ -46,3 +46,32 @@ test "a good throw offers the next song, except after the last" {
   throw_and_wait(tab)
   expect tab.texts(css(".score strong")) == ["100% match"] and not tab.is_visible("Next song")
 }
+
+test "the coach doesn't ask for more speed when a bounce gave too much" {
+  tab = open_tab("/")
+  choose_song(tab, "Encore")
+  set_up(tab, -80, 50, 75, 75)
+  throw_and_wait(tab)
+  expect tab.texts(css(".sung .chip"))[..2] == ["Chest", "Squeak"]
+  expect tab.texts(css(".outcome p"))
+    == ["After Chest it has to go to Head, but a bounce skipped to Squeak. Try a softer one."]
+}
+
+test "the coach doesn't move a listener who's already in the best place" {
+  tab = open_tab("/")
+  choose_song(tab, "There and Back")
+
+  // With this aim, the timing alone costs 8%.
+  set_up(tab, -8, 80, 115, 80)
+  throw_and_wait(tab)
+  expect tab.texts(css(".score strong")) == ["92% match"]
+  expect tab.has_text(css(".outcome p"), "Adjust your aim a little.")
+}
+
+test "the coach doesn't ask for a gentler throw than the gentlest" {
+  tab = open_tab("/?dare=headwind.85.30.70.45")
+  set_up(tab, 0, 30, 70, 45)
+  throw_and_wait(tab)
+  expect tab.texts(css(".outcome p"))
+    == ["The phrase starts in Hum, so in this wind throw more steeply."]
+}
