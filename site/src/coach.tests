@@ -1,5 +1,6 @@
 import ./helpers { held }
-import ./solo { Solo, Throw }
+import ./flight { Aim, Speed }
+import ./solo { Solo, Spot, Throw }
 import ./songs { Song }
 
 fn phrase() -> List<Note> { held(:chest, 50) + held(:head, 50) }
@@ -51,4 +52,82 @@ test "only three stars get a bravo" (song: Song, throw: Throw, keeps_aim: Bool) 
   attempt = if keeps_aim { Throw { ..throw, aim: song.model.aim } } else { throw }
   (wanted, sung) = (song.phrase().notes, Solo(song.setting(), attempt).notes)
   expect advice(wanted, sung).starts_with("Bravo") == (judging.judge(wanted, sung).stars() == 3)
+}
+
+// The rest ask whether a player who does as they're told can gain by it.
+fn told(wanted: Solo, sung: Solo) -> Text { advice(wanted.notes, sung.notes) }
+
+test "speed is only added or taken away where the dart had too little or too much" {
+  (from, next, got) = (each(Register.all), each(Register.all), each(Register.all))
+  if next == from or got == next { return }
+  words = advice(held(from, 9) + held(next, 9), held(from, 9) + held(got, 9))
+  expect words.contains("adds speed") == (next.is_above(from) and next.is_above(got))
+  expect words.contains("takes speed away") == (from.is_above(next) and got.is_above(next))
+}
+
+test "a harder or gentler throw is asked for only if one would start in the right register" {
+  song = each(Song.all)
+  dare = Throw { ..song.model, aim: Aim { angle: 85, speed: each(30, 80, 120, 180) } }
+  aim = Aim { angle: each(-80, -20, 0, 40), speed: each(30, 35, 80, 120, 175, 180) }
+  (wanted, throw) = (Solo(song.setting(), dare), Throw { ..song.model, aim })
+  words = told(wanted, Solo(song.setting(), throw))
+  first = wanted.notes[0].register
+  if words.ends_with("throw harder.") {
+    expect any_speed_starts_in(first, song, throw, throw.aim.speed, 180)
+  } else if words.ends_with("throw more gently.") {
+    expect any_speed_starts_in(first, song, throw, 30, throw.aim.speed)
+  } else if words.ends_with("throw more steeply.") {
+    steep = Throw { ..throw, aim: Aim { ..throw.aim, angle: 85 } }
+    expect not any_speed_starts_in(first, song, throw, 30, 180)
+    expect any_speed_starts_in(first, song, steep, 30, 180)
+  }
+}
+
+fn any_speed_starts_in(first: Register, song: Song, throw: Throw, low: Speed, high: Speed) -> Bool {
+  for speed in low..=high {
+    other = Throw { ..throw, aim: Aim { ..throw.aim, speed } }
+    if Solo(song.setting(), other).notes[0].register == first { return true }
+  }
+
+  false
+}
+
+type Nudge = Int where -12 <= it <= 12
+
+test "the listener is moved only if there's a better place for them" (
+  song: Song,
+  steeper: Nudge,
+  harder: Nudge,
+) {
+  set_time_limit(120s)
+  wanted = song.phrase()
+  aim = Aim {
+    angle: max(song.model.aim.angle + steeper, -80),
+    speed: song.model.aim.speed + harder,
+  }
+
+  // This player has already looked about for a good place.
+  sung = best_heard(wanted, aim, step: 10)
+  if told(wanted, sung).contains("Put the listener") {
+    expect percent_of(wanted, best_heard(wanted, aim, step: 1)) > percent_of(wanted, sung)
+  }
+}
+
+fn best_heard(wanted: Solo, aim: Aim, step: Int) -> Solo {
+  var best = Solo(wanted.setting, Throw { ..wanted.throw, aim })
+  if judging.judge(wanted.notes, best.notes) == :out_of_order { return best }
+  var most = percent_of(wanted, best)
+  for across in 10..=230 by step {
+    for up in 8..=100 by step {
+      other = Solo(wanted.setting, Throw { aim, listener: Spot { across, up } })
+      percent = percent_of(wanted, other)
+      if percent > most { (best, most) = (other, percent) }
+    }
+  }
+
+  best
+}
+
+fn percent_of(wanted: Solo, sung: Solo) -> Int {
+  if judging.judge(wanted.notes, sung.notes) is :matched(percent) { percent } else { 0 }
 }
