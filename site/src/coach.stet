@@ -1,32 +1,84 @@
 // One sentence about what to change next, from the biggest difference between solo and phrase.
 import ./curve { Note, Stretch }
+import ./flight { Aim, Speed }
 import ./judging
 import ./register { Register }
+import ./solo { Solo, Spot, Throw }
+import ./vector { Vector }
 
-pub fn advice(phrase: [Note], solo: [Note]) -> Text {
+// Which controls could do any good, since the curves alone don't show that.
+data Room { in_speed: Bool = true, in_listener: Bool = true }
+
+pub fn advise(phrase: Solo, solo: Solo) -> Text {
+  room = Room {
+    in_speed: can_start_in(phrase.notes[0].register, solo),
+    in_listener: has_better_spot(phrase, solo),
+  }
+
+  advice(phrase.notes, solo.notes, room: room)
+}
+
+// Whether any speed would, at the solo's angle. A wind can rule out the lowest or the highest.
+fn can_start_in(register: Register, solo: Solo) -> Bool {
+  not first_register(solo, 30).is_above(register)
+    and not register.is_above(first_register(solo, 180))
+}
+
+fn first_register(solo: Solo, speed: Speed) -> Register {
+  Solo(solo.setting, Throw { ..solo.throw, aim: Aim { ..solo.throw.aim, speed } }).notes[0].register
+}
+
+// Tries the same flight from the phrase's own spot, and from eight directions at these distances.
+const meters_tried = [0.3, 1.0, 3.0]
+
+fn has_better_spot(phrase: Solo, solo: Solo) -> Bool {
+  :matched(percent) = judging.judge(phrase.notes, solo.notes) else return false
+  var spots: List<Spot> = [phrase.throw.listener]
+  for meters in meters_tried {
+    for degrees in 0..360 by 45 {
+      step = Vector.toward(F64(degrees)) * meters
+      spots.push(Spot.nearest(solo.throw.listener.position() + step))
+    }
+  }
+
+  spots.any(listener => {
+    moved = Solo(solo.setting, Throw { ..solo.throw, listener })
+    judging.judge(phrase.notes, moved.notes) is :matched(other) and other > percent
+  })
+}
+
+fn advice(phrase: [Note], solo: [Note], room: Room = Room {}) -> Text {
   verdict = judging.judge(phrase, solo)
-  if verdict == :out_of_order { return on_order(curve.route(phrase), curve.route(solo)) }
+  if verdict == :out_of_order {
+    return on_order(curve.route(phrase), curve.route(solo), room)
+  }
+
   if verdict.stars() == 3 { return "Bravo! That's the phrase." }
 
   // Moving the listener can't mend the timing, so a large slip there comes first.
   slip = worst_slip(curve.stretches(phrase), curve.stretches(solo))
   if slip.ticks.abs() > 2 * judging.slack { return on_timing(slip) }
-  on_tuning(phrase, solo) else on_timing(slip)
+  if room.in_listener and on_tuning(phrase, solo) is some(words) { return words }
+  if slip.ticks.abs() > judging.slack { return on_timing(slip) }
+  "The listener is well placed for this path. Adjust your aim a little."
 }
 
-fn on_order(wanted: [Register], sung: [Register]) -> Text {
+fn on_order(wanted: [Register], sung: [Register], room: Room) -> Text {
   var agreed = 0
   while agreed < min(wanted.size, sung.size) and wanted[agreed] == sung[agreed] { agreed += 1 }
   if agreed == 0 {
-    change = if wanted[0].is_above(sung[0]) { "harder" } else { "more gently" }
-    return "The phrase starts in {wanted[0].label}, so throw {change}."
+    start = "The phrase starts in {wanted[0].label}"
+    if not room.in_speed { return "{start}, so in this wind throw more steeply." }
+    return "{start}, so throw {if wanted[0].is_above(sung[0]) { "harder" } else { "more gently" }}."
   }
 
   from = wanted[agreed - 1]
   next = wanted.get(agreed)
     else return "The phrase ends in {from.label}, but the dart went on to {sung[agreed].label}."
 
-  if next.is_above(from) {
+  if sung.get(agreed) is some(got) and next.is_above(from) == got.is_above(next) {
+    "After {from.label} it has to go to {next.label}, but a bounce skipped to {got.label}. Try a softer one."
+  } else if next.is_above(from) {
     "After {from.label} it has to crack up to {next.label}. A fall or a bounce adds speed."
   } else {
     "After {from.label} it has to drop to {next.label}. A climb takes speed away."

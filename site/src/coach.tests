@@ -42,6 +42,14 @@ test "the worst tuning says where to move the listener" {
     == "It's flat around 0.1 s. Put the listener more ahead of the dart at that moment."
 }
 
+test "if no listener can help, a slip is named only if it's one that costs" {
+  stuck = Room { in_listener: false }
+  expect advice(phrase(), held(:chest, 41, bend: 90) + held(:head, 59), room: stuck)
+    == "The change to Head came 0.2 s early. Adjust your aim a little."
+  expect advice(phrase(), held(:chest, 42, bend: 90) + held(:head, 58), room: stuck)
+    == "The listener is well placed for this path. Adjust your aim a little."
+}
+
 test "a bounce that's a little early isn't mistaken for a sharp note" {
   wanted = held(:head, 24, bend: -200) + held(:head, 40, bend: 200)
   sung = held(:head, 20, bend: -200) + held(:head, 44, bend: 130)
@@ -55,7 +63,6 @@ test "only three stars get a bravo" (song: Song, throw: Throw, keeps_aim: Bool) 
 }
 
 // The rest ask whether a player who does as they're told can gain by it.
-fn told(wanted: Solo, sung: Solo) -> Text { advice(wanted.notes, sung.notes) }
 
 test "speed is only added or taken away where the dart had too little or too much" {
   (from, next, got) = (each(Register.all), each(Register.all), each(Register.all))
@@ -70,7 +77,7 @@ test "a harder or gentler throw is asked for only if one would start in the righ
   dare = Throw { ..song.model, aim: Aim { angle: 85, speed: each(30, 80, 120, 180) } }
   aim = Aim { angle: each(-80, -20, 0, 40), speed: each(30, 35, 80, 120, 175, 180) }
   (wanted, throw) = (Solo(song.setting(), dare), Throw { ..song.model, aim })
-  words = told(wanted, Solo(song.setting(), throw))
+  words = advise(wanted, Solo(song.setting(), throw))
   first = wanted.notes[0].register
   if words.ends_with("throw harder.") {
     expect any_speed_starts_in(first, song, throw, throw.aim.speed, 180)
@@ -108,9 +115,14 @@ test "the listener is moved only if there's a better place for them" (
 
   // This player has already looked about for a good place.
   sung = best_heard(wanted, aim, step: 10)
-  if told(wanted, sung).contains("Put the listener") {
+  if advise(wanted, sung).contains("Put the listener") {
     expect percent_of(wanted, best_heard(wanted, aim, step: 1)) > percent_of(wanted, sung)
   }
+}
+
+test "a player who has the song's own aim is never sent away from it" (song: Song, listener: Spot) {
+  words = advise(song.phrase(), Solo(song.setting(), Throw { ..song.model, listener }))
+  expect words.starts_with("Bravo") or words.contains("Put the listener")
 }
 
 fn best_heard(wanted: Solo, aim: Aim, step: Int) -> Solo {

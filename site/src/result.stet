@@ -28,9 +28,9 @@ pub view Result() {
     <div class="outcome" role="status">
       if game.is_flying {
         <p class="waiting">"Listening…"</p>
-      } else if game.verdict is some(verdict) {
+      } else if game.last is some(solo) and game.verdict is some(verdict) {
         <Score verdict={verdict}/>
-        <p>{coach.advice(game.phrase.notes, game.sung)}</p>
+        <p>{coach.advise(game.phrase, solo)}</p>
         if verdict.stars() > 0 and game.current is :song(song) { <Reward song={song}/> }
       } else {
         <p class="waiting">"Throw the dart to see how well it matches."</p>
