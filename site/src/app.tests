@@ -1,4 +1,4 @@
-import test_tabs { css, open_tab, wait }
+import test_tabs { css, open_tab, role, wait }
 
 with test_tabs
 
@@ -38,4 +38,29 @@ test "the square and the chart share a laptop's screen" {
 test "nothing that's clicked or typed at random breaks the page" {
   set_time_limit(120s)
   open_tab("/").run_random_steps(60)
+}
+
+test "on a phone that's held sideways, a finger can scroll past the square" {
+  tab = open_tab("/")
+  tab.resize(844, 390)
+
+  // A finger on the square aims, so it needs somewhere else to land.
+  square = tab.bounding_box(role(:img, "The square"))
+  expect square.height < 390.0 - 44.0
+}
+
+test "going back from the sliders by keyboard doesn't hide the focus under the square" {
+  tab = open_tab("/")
+  tab.resize(800, 900)
+  tab.focus("Angle")
+  tab.scroll_by(css(".choir"), 0.0, 2000.0)
+  tab.press("shift+tab")
+  expect tab.is_focused("Hint")
+  expect not tab.bounding_box("Hint").overlaps(tab.bounding_box(css(".scene")))
+}
+
+test "the first instructions aren't cut off in a narrow window" {
+  tab = open_tab("/")
+  tab.resize(880, 700)
+  expect tab.bounding_box(css(".instructions")).width <= tab.bounding_box(css(".scene")).width
 }
