@@ -64,3 +64,38 @@ test "the first instructions aren't cut off in a narrow window" {
   tab.resize(880, 700)
   expect tab.bounding_box(css(".instructions")).width <= tab.bounding_box(css(".scene")).width
 }
+
+// Phones either way up, a tablet, and windows on both sides of the layout's changes.
+const windows = [
+  (320, 568), (390, 700), (568, 320), (667, 331), (844, 390), (932, 350), (800, 900), (880, 700),
+  (1100, 400), (1280, 720),
+]
+
+test "in any window, the whole square and its instructions fit below the songs" {
+  set_time_limit(120s)
+  tab = open_tab("/")
+  for (width, height) in windows {
+    tab.resize(width, height)
+    square = tab.bounding_box(role(:img, "The square"))
+    expect square.y + square.height <= F64(height) and square.height >= 150.0
+    expect not tab.overflows_horizontally(css("html"))
+    words = tab.bounding_box(css(".instructions"))
+    expect words.x >= square.x and words.x + words.width <= square.x + square.width
+  }
+}
+
+test "in any window, each control that the keyboard reaches can be seen" {
+  set_time_limit(120s)
+  (width, height) = each(windows)
+  tab = open_tab("/")
+  tab.resize(width, height)
+  tab.focus("Hear the phrase")
+  for key in List.filled(6, "tab") + List.filled(6, "shift+tab") {
+    tab.press(key)
+    focused = tab.bounding_box(css(":focus"))
+    expect 0.0 < focused.y + focused.height / 2.0 < F64(height)
+    expect not focused.overlaps(tab.bounding_box(css(".scene")))
+  }
+
+  expect tab.is_focused("Hear the phrase")
+}
