@@ -7,7 +7,7 @@
 .wind, .instructions { position: absolute; margin: 0; padding: 5px 14px; border-radius: 99px; background: #14132bcc; font-size: 0.8125rem; pointer-events: none; white-space: nowrap }
 .wind { bottom: 2px; left: 50%; translate: -50% 0; display: flex; align-items: center; gap: 6px; padding-block: 2px }
 
-.instructions { top: 10px; left: 50%; translate: -50% 0; display: flex; gap: 18px; list-style: none; counter-reset: step }
+.instructions { top: 10px; left: 50%; translate: -50% 0; display: flex; flex-wrap: wrap; gap: 0 18px; width: max-content; max-width: calc(100% - 20px); border-radius: 16px; list-style: none; counter-reset: step }
 .instructions li { margin: 0 }
 .instructions li::before { counter-increment: step; content: counter(step); margin-inline-end: 6px; color: var(--gold); font-weight: 700 }
 
@@ -17,6 +17,6 @@
 .hinted-spot text { fill: var(--cream); stroke: var(--night); stroke-width: 3; paint-order: stroke; font-size: 14px; text-anchor: middle }
 
 @media (max-width: 860px) {
-  .instructions { position: static; translate: none; flex-wrap: wrap; gap: 0 14px; padding: 8px 12px; border-radius: 0; background: var(--panel); white-space: normal }
+  .instructions { position: static; translate: none; gap: 0 14px; width: auto; max-width: none; padding: 8px 12px; border-radius: 0; background: var(--panel); white-space: normal }
   .wind { top: 4px; bottom: auto; font-size: 0.6875rem }
 }
