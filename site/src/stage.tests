@@ -70,3 +70,10 @@ test "the dart keeps up with its sound when frames are few" {
   wait(900ms)
   expect tab.texts(css(".score strong")) == ["100% match"]
 }
+
+test "muting in another tab silences this one" {
+  tab = open_tab("/")
+  tab.click("Hear the phrase")
+  tab.store(:local, "muted", "true")
+  expect tab.is_visible("Unmute") and Speaker.playing.is_empty()
+}
