@@ -77,3 +77,24 @@ test "muting in another tab silences this one" {
   tab.store(:local, "muted", "true")
   expect tab.is_visible("Unmute") and Speaker.playing.is_empty()
 }
+
+type Step = hear | throw | toggle | mute_elsewhere | unmute_elsewhere
+type Steps = List<Step> where it.size <= 6
+
+test "whatever the player does in any tab, a page that shows as muted is silent" (steps: Steps) {
+  set_time_limit(120s)
+  tab = open_tab("/")
+  for step in steps {
+    was_singing = not Speaker.playing.is_empty()
+    match step {
+      :hear => tab.press("h")
+      :throw => tab.press("t")
+      :toggle => tab.press("m")
+      :mute_elsewhere => tab.store(:local, "muted", "true")
+      :unmute_elsewhere => tab.store(:local, "muted", "false")
+    }
+
+    is_singing = tab.is_visible("Mute") and (was_singing or step is :hear | :throw)
+    expect Speaker.playing.is_empty() == not is_singing
+  }
+}
