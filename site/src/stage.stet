@@ -16,7 +16,7 @@ pub var parts = List<Part>()
 // The ticks since the show began, with a fraction.
 pub var playhead = 0.0
 
-live muting = storage.slot("muted", false)
+live muting = storage.slot("muted", false, on.outside_change: heed_muting())
 pub live is_muted = @muting.value
 
 // The show goes on for this many ticks after its last note, while the awnings settle.
@@ -61,5 +61,9 @@ pub fn stop() {
 
 pub fn toggle_mute() {
   @muting.set(not @is_muted)
-  Speaker.hush()
+  heed_muting()
+}
+
+fn heed_muting() {
+  if @is_muted { Speaker.hush() }
 }
