@@ -88,3 +88,10 @@ test "a register is only sung at speeds that it can be seen to fly at" (song: So
 test "a nearer listener hears it louder" {
   expect heard_from(30, 66).notes[0].loudness > heard_from(230, 66).notes[0].loudness + 20
 }
+
+test "an awning that's hit from below bulges upward" {
+  solo = Song.headwind.phrase()
+  tick = solo.path.find_where(dart => dart.bounce == 3) else panic("it hits the high awning")
+  expect solo.path[tick].position.y < 6.2 + 0.7 and solo.path[tick - 1].velocity.y > 0.0
+  expect solo.sag_at(3, F64(tick)) < 0.0
+}
