@@ -95,3 +95,14 @@ test "an awning that's hit from below bulges upward" {
   expect solo.path[tick].position.y < 6.2 + 0.7 and solo.path[tick - 1].velocity.y > 0.0
   expect solo.sag_at(3, F64(tick)) < 0.0
 }
+
+test "an awning gives way in the direction that the dart was going" (song: Song, throw: Throw) {
+  solo = Solo(song.setting(), throw)
+  for tick, dart in solo.path {
+    index = dart.bounce else continue
+
+    // The cloth gives the dart a push, and is pushed the other way.
+    pushed_up = dart.velocity.dot(square.awnings[index].normal()) > 0.0
+    expect (solo.sag_at(index, F64(tick)) > 0.0) == pushed_up
+  }
+}
