@@ -3,6 +3,7 @@ import json { Json }
 import ./curve { Loudness, Motion, Note }
 import ./flight { Aim, Dart, Setting }
 import ./register { Airspeed, Register }
+import ./square
 import ./vector { Vector }
 
 // The listener is placed in tenths of a meter, and stays in sight.
@@ -96,13 +97,15 @@ pub fn Solo.dart_at(self, playhead: F64) -> Dart? {
 // the flight.
 const wobble_ticks = 30
 
-// How far the middle of an awning is pressed in at `playhead`, in meters.
+// How far the middle of an awning is pressed down at `playhead`, in meters. A hit from below
+// presses it up.
 pub fn Solo.sag_at(self, awning: Int, playhead: F64) -> F64 {
   now = playhead.floor().to_int_clamped(-1)
   for tick in reverse max(now - wobble_ticks + 1, 0)..min(now + 1, @path.size) {
     if @path[tick].bounce != awning { continue }
     age = playhead - F64(tick)
-    return 0.4 * (1.0 - age / F64(wobble_ticks)).powi(2) * (age * 0.6).cos()
+    depth = if square.awnings[awning].clearance(@path[tick].position) > 0.0 { 0.4 } else { -0.4 }
+    return depth * (1.0 - age / F64(wobble_ticks)).powi(2) * (age * 0.6).cos()
   }
 
   0.0
