@@ -129,8 +129,9 @@ pub fn Choir.section(self, song: Song) -> read Section { @sections[Int(song)] }
 pub fn Choir.has(self, entry: Entry) -> Bool { @section(entry.song).has(entry.throw) }
 
 pub fn Choir.entries(self) -> List<Entry> {
-  // What's saved and replayed is every singer, and nobody else.
+  // What's saved and replayed is every singer once, and nobody else.
   claim every entry: Entry { result.has(entry) == @section(entry.song).has(entry.throw) }
+  claim result.size == Song.all.sum(song => @section(song).singers.size)
 
   Song.all.flat_map(song => @section(song).singers
     .map(singer => Entry { song, throw: singer.throw }))

@@ -46,6 +46,7 @@ pub fn fly(setting: Setting, aim: Aim) -> List<Dart> {
   // It starts at the thrower's hand, and no note is sung from under the ground or outside the
   // square.
   claim identical(result[0], launch(setting.perch, aim))
+  claim result[0].position.x == setting.perch.x and result[0].position.y == setting.perch.y
   claim every dart in result { dart.position.y > 0.0 and 0.0 <= dart.position.x <= 24.0 }
 
   var dart = launch(setting.perch, aim)
