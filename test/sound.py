@@ -4,6 +4,7 @@ import itertools
 import json
 import os
 import pathlib
+import statistics
 import sys
 import unittest
 
@@ -107,6 +108,17 @@ class Sound(unittest.TestCase):
         self.tab.wait_for(".score")
         self.tab.run("recorder.finish")
         self.assert_sings(self.charted(".solo"), start=1.2)
+
+    def test_with_its_echoes_each_phrase_is_still_centered_on_its_line(self):
+        for title in SONGS:
+            with self.subTest(title):
+                self.open()
+                self.tab.click(title)
+                self.tab.click("Hear the phrase")
+                self.tab.run("recorder.finish")
+                points = [point for stretch in self.charted(".phrase") for point in stretch[2:-3:3]]
+                errors = [self.tab.run("recorder.pitch", 1.0 + LATENCY + at) - cents for at, cents in points]
+                self.assertLess(statistics.median(map(abs, errors)), 5)
 
     def test_the_echo_is_faint_and_brief(self):
         self.open()

@@ -35,6 +35,13 @@ test "a new sound or a new song cuts off what was playing" {
   expect Speaker.playing.is_empty() and tab.count(css(".playhead")) == 0
 }
 
+test "choosing the song that's already chosen lets it play on" {
+  tab = open_tab("/")
+  tab.click("Hear the phrase")
+  choose_song(tab, "First Flight")
+  expect Speaker.playing.size == 1 and tab.count(css(".playhead")) == 1
+}
+
 test "muting silences the page at once, and is remembered" {
   tab = open_tab("/")
   tab.click("Hear the phrase")
