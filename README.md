@@ -10,6 +10,16 @@ It's written in Stet, whose pages are experimental. It has only been tried in Ch
     stet test --scripts   # also records the built page's sound, and needs Python 3.10 or later
     stet release          # writes the site to site/dist
 
+## Questions for the owner
+
+The brief doesn't settle these, so each is as it was built.
+
+- **Should a singer survive a browser that's killed?** One that's thrown in the last few seconds doesn't: in Chromium it was lost after 3 s and kept after 8 s. Stet's `:unsent` storage kept it after 1 s, but has other keys, so today's saves would have to be moved, and an older page wouldn't find them. Two tabs that save within a few milliseconds can lose a singer too.
+- **Should a song's setup outlast a reload?** Only singers are saved. The sliders, the last throw and a dare's score aren't, a stray tap on the square replaces the aim, and a singer can't be put back on the sliders.
+- **Should the echoes stay?** They aren't in the curve that's scored. In the eight phrases they take the measured pitch over 20 cents from the line at 3 of 1,068 ticks, and 26 at the most. Without them the sound is exact, and dry.
+- **Should a notice about a saved singer be dismissible?** It stays as long as its entry does. Dismissing it would mean either saving that choice or erasing the entry.
+- **Should a dart above the picture have a marker?** Up to two fifths of a song's aims leave the top for a while, and so does the end of Downstairs. They're still heard and charted.
+
 ## How to play
 
 1. **Hear the phrase.** It's drawn on the chart too, in the colors of its registers.
@@ -26,31 +36,33 @@ There are eight songs. A match of 80% earns a star and a place in **the choir,**
 |-|-|-|
 | The whistle is always in exactly one of four registers, and airspeed chooses it | Each note of a solo has one register, which follows from the last note's and from the dart's speed through the wind at that tick. It reaches a higher one exactly at 6.5, 10.5 or 14.5 m/s. Moving the listener never changes it | That the dart's velocity agrees with how it moves from tick to tick |
 | It drops back at a lower speed than it jumped | It holds those registers until it's below 5, 9 or 13 m/s. Right after a crack, a change of less than 1.5 m/s can't crack it back | |
-| Motion toward or away from the listener bends the pitch | Each note of a solo is its register's pitch, plus 20 cents for each m/s of the dart's speed toward the listener, and nothing else | Each register's own pitch. That the formula for that speed agrees with how fast the dart gets nearer, since the claim has the same formula as the code |
+| Motion toward or away from the listener bends the pitch | Each note of a solo is its register's pitch, plus 20 cents for each m/s of the dart's speed toward the listener, and nothing else | Each register's own pitch. That the formula for that speed agrees with how fast the dart gets nearer, even in its sign, since the claim has the same formula as the code |
 | Sound and score use the same pitch curve | The synthesizer is only ever given a performer's own notes, and its samples last exactly as long as they do | That the samples have those notes' pitch, that the page plays, draws and scores the same solo, and what the browser makes of the samples (see below) |
 | Matching requires the register changes in order | A solo gets a percentage exactly when it goes through the phrase's registers in order, with none added or left out | |
 | Matching forgives small timing differences | Such a solo scores 100% exactly when each note of either curve has one in the other that's in the same register, within 0.16 s and 20 cents. So an exact copy always does. A lower score is at least the share of notes that have such a partner, and at most the share that have one within 0.16 s and 120 cents. Stars come at 80%, 90% and 97% | Where between those two shares a score falls |
-| Good throws can be replayed as a choir | Each song seats at most three of its own throws, all different and all of 80% or more. A throw that good is left out only for three that are as good, and it never unseats one that it ties. No seat's score ever falls, and a song has its best singer's stars. The list of singers for saving and replaying has them all and nobody else. In a round, each comes in 0.6 s after the last | That the score a throw auditions with is against its own song's phrase. Saving that list, reading it back and replaying it |
-| A save's good singers outlast a bad one | | An entry that can't be read costs no other its seat, is reported, and stays in the save |
+| Good throws can be replayed as a choir | Each song seats at most three of its own throws, all different and all of 80% or more. A throw that good is left out only for three that are as good, and it never unseats one that it ties. No seat's score ever falls, and a song has its best singer's stars. The list of singers for saving and replaying has each of them once and nobody else. In a round, each comes in 0.6 s after the last | That the score a throw auditions with is against its own song's phrase. Saving that list, reading it back and replaying it |
+| A save's good singers outlast a bad one | A throw removes an entry from the save only if that had a seat, and the throw is a better one at the same song. A good throw is added unless its song has three as good | Reading and writing the save's text, and that the unseated singer is removed. An entry that can't be read, or earns no seat, costs no other its own and is reported |
 | Saved singers, stars and dares keep their meaning | A dare's text reads back as the same throw | That a throw still sings and scores what it did (see below), and putting that text in a link |
 
-It's also proved that a solo's path is the flight of its own throw, which starts at the hand, stays above the ground and between the square's sides, and lasts at most six seconds. The stretches that the chart and the trail are drawn from are proved to cover each note once, in its own register. These proofs are about calls that return, and don't rule out a panic.
+It's also proved that a solo's path is the flight of its own throw, which starts at its own perch, stays above the ground and between the square's sides, and lasts at most six seconds. The stretches that the chart and the trail are drawn from are proved to cover each note once, in its own register. These proofs are about calls that return, and don't rule out a panic.
 
-The rest is only tested: the physics of the flight and its bounces, muting, the advice, the controls and all that the page draws. No rule is left to a check at run time, except the ranges of an aim and a listener's place, which are checked as a save or a link is read.
+The rest is only tested: the physics of the flight and its bounces, muting, the advice, the controls and all that the page draws. The ranges of an aim and a listener's place are checked at run time, as a save, a link or a slider is read, and so is the judge's need for a phrase with at least one note.
 
-**What's heard.** test/sound.py opens the built page in Chromium, and records its Web Audio output on an offline context. With the echoes off, every phrase and one throw have to be within 10 cents of the line on the chart, at every third tick but for cracks and bounces. It also checks a round's entrance, the panning, the echo, muting, and that 24 voices don't clip. No test uses a real loudspeaker, or judges the tone.
+**What's heard.** test/sound.py opens the built page in Chromium, and records its Web Audio output on an offline context. With the echoes off, every phrase and one throw have to be within 10 cents of the line on the chart, at every third tick but for cracks and bounces. With them on, each phrase's median error has to be under 5 cents. It also checks that the picture keeps time with the start of the sound on a page that stalls, a round's entrance, the panning, the echo, muting, and that 24 voices don't clip. No test uses a real loudspeaker, or judges the tone.
 
 **What's pinned.** site/src/pinned.tests has the recorded notes of all eight phrases and of about a thousand throws for each song, some scores, an old save and an old dare. A change to the physics, the square, a song or the judge fails there if it alters any of those, since it would change what players have earned.
 
 ## Where the brief was silent
 
 - The registers are Hum, Chest, Head and Squeak, on F4, C5, F5 and A5. A hard bounce can skip one.
-- The bend is much larger than in real air, and sound reaches the listener at once. Wind changes the airspeed and the flight, and doesn't carry the sound.
+- The bend is much larger than in real air, and sound reaches the listener at once. The listener is half a meter to one side of the flight, so a direct hit is a quick slide and not a jump. Wind changes the airspeed and the flight, and doesn't carry the sound.
 - Only the awnings and the ground are solid. A flight ends on the ground, at either side of the square or after six seconds.
 - The whole solo is judged, so singing on after the phrase costs as much as stopping short. Stars come at 80%, 90% and 97%.
 - A tie for a seat in the choir goes to the earlier throw. Throws at a dare don't join it.
-- The choir and the mute button are saved in the browser. A singer is saved as its throw and flown again, so changing the square, the physics or a song can cost players their singers.
-- If some of a save's entries can't be read, the choir's panel says how many, for as long as they're there. They're kept for a page that can read them, such as a newer one with more songs. If the save can't be read at all, the panel says so, and the next throw at a song starts a new one and sets the old text aside under the key "choir.unread".
+- The coach asks to move the listener only when it has found a place that scores more, and otherwise points to the aim.
+- The choir and the mute button are saved in the browser, and shared by its tabs. Unmuting takes effect from the next sound.
+- A singer is saved as its throw and flown again, so changing the square, the physics or a song can cost it its seat. It then stays in the save, and the choir's panel says how many have none.
+- If some of a save's entries can't be read, the choir's panel says how many, for as long as they're there. They're kept for a page that can read them, such as a newer one with more songs. If the save can't be read at all, the panel says so, and the next good throw starts a new one and sets the old text aside under the key "choir.unread".
 
 ## The code
 
