@@ -6,6 +6,7 @@ import ./chart { Chart }
 import ./choir_panel { ChoirPanel }
 import ./commands
 import ./controls { Controls }
+import ./copier { BrowserCopier, Copier }
 import ./game
 import ./help { Help }
 import ./piece { Piece }
@@ -17,7 +18,7 @@ import ./speaker { BrowserSpeaker, Speaker }
 import ./stage
 import ./synth
 
-with Speaker = BrowserSpeaker {}
+with Speaker = BrowserSpeaker {}, Copier = BrowserCopier {}
 
 // Nothing sounds but a show, which is where muting is heeded, and nothing is synthesized but a
 // performer's own curve.

@@ -4,6 +4,7 @@ import icons { Icon }
 import router
 import widgets/toasts
 import ./choir { Entry }
+import ./copier { Copier }
 import ./game
 import ./piece
 
@@ -23,7 +24,7 @@ action copy_link(entry: Entry) {
   skip if running
 
   link = "{window.location.origin}{window.location.pathname}?dare={piece.write_dare(entry)}"
-  if await Clipboard.write(link) {
+  if await Copier.write(link) is :copied {
     toasts.show("Link copied. Whoever opens it has to match your solo.", kind: :success)
   } else {
     toasts.show("This browser wouldn't copy the link, which is {link}", kind: :error, duration: 0s)

@@ -1,4 +1,5 @@
 import test_tabs { css, open_tab }
+import ./copier { Copier }
 import ./helpers { FakeSpeaker, choose_song, set_up, throw_and_wait }
 import ./speaker { Speaker }
 
@@ -46,4 +47,30 @@ test "a dare that's sent back keeps its perch and its wind" {
   throw_and_wait(tab)
   tab.click("Dare a friend")
   expect (tab.copied() else "").ends_with("/?dare=headwind.40.60.185.80")
+}
+
+data RefusingCopier {}
+
+RefusingCopier is Copier {
+  fn write(self, _text: Str) -> Copier.write { :refused }
+}
+
+const field = "Link to your dare"
+
+test "a link that can't be copied is shown once, with the focus and all selected"
+    with Copier = RefusingCopier {} {
+  tab = open_tab("/")
+  choose_song(tab, "There and Back")
+  set_up(tab, -17, 90, 115, 80)
+  throw_and_wait(tab)
+  tab.press_in("Dare a friend", "enter")
+  tab.press_in("Dare a friend", "enter")
+  expect tab.texts(css(".toast")) == []
+  expect tab.count(field) == 1 and tab.is_focused(field)
+  link = tab.value(field)
+  expect link.starts_with("http") and link.ends_with("/?dare=there_and_back.-17.90.115.80")
+
+  // The keyboard copies whatever is selected.
+  tab.press("ctrl+c")
+  expect tab.copied() == link
 }
