@@ -8,6 +8,8 @@ pub data BrowserCopier {}
 
 pub BrowserCopier is Copier {
   fn write(self, text: Str) -> Copier.write {
+    claim (result is :copied) == (Clipboard.write(text) returned true)
+
     if await Clipboard.write(text) { :copied } else { :refused }
   }
 }

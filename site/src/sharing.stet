@@ -23,6 +23,9 @@ pub view DareButton() {
 action copy_link(entry: Entry) {
   skip if running
 
+  // The only notice is the one that says that the link was copied, and then it was.
+  claim before toasts.show(_) { last Copier.write returned :copied }
+
   link = "{window.location.origin}{window.location.pathname}?dare={piece.write_dare(entry)}"
   if await Copier.write(link) is :copied {
     toasts.show("Link copied. Whoever opens it has to match your solo.", kind: :success)

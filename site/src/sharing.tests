@@ -1,5 +1,6 @@
-import test_tabs { css, open_tab }
+import test_tabs { css, open_tab, wait }
 import ./copier { Copier }
+import ./flight { Angle }
 import ./helpers { FakeSpeaker, choose_song, set_up, throw_and_wait }
 import ./speaker { Speaker }
 
@@ -49,16 +50,21 @@ test "a dare that's sent back keeps its perch and its wind" {
   expect (tab.copied() else "").ends_with("/?dare=headwind.40.60.185.80")
 }
 
-data RefusingCopier {}
+// `text` is what's on the clipboard.
+data FakeCopier { is_allowed: Bool = false, text: Text = "" }
 
-RefusingCopier is Copier {
-  fn write(self, _text: Str) -> Copier.write { :refused }
+FakeCopier is Copier {
+  fn write(edit self, text: Str) -> Copier.write {
+    if not @is_allowed { return :refused }
+    @text = text
+    :copied
+  }
 }
 
 const field = "Link to your dare"
 
 test "a link that can't be copied is shown once, with the focus and all selected"
-    with Copier = RefusingCopier {} {
+    with Copier = FakeCopier {} {
   tab = open_tab("/")
   choose_song(tab, "There and Back")
   set_up(tab, -17, 90, 115, 80)
@@ -73,4 +79,32 @@ test "a link that can't be copied is shown once, with the focus and all selected
   // The keyboard copies whatever is selected.
   tab.press("ctrl+c")
   expect tab.copied() == link
+}
+
+const success = "Link copied. Whoever opens it has to match your solo. ×"
+
+data Press { angle: Angle, is_allowed: Bool }
+type Presses = List<Press> where it.size <= 4
+
+test "each press either copies its link and says so, or shows it" (presses: Presses)
+    with Copier = FakeCopier {} {
+  set_time_limit(120s)
+  tab = open_tab("/")
+  tab.set_frame_rate(1)
+  for press in presses {
+    tab.type("Angle", "{press.angle}")
+
+    // This outlasts the notice of an earlier press.
+    throw_and_wait(tab)
+    Copier.is_allowed = press.is_allowed
+    tab.click("Dare a friend")
+    ending = "/?dare=first_flight.{press.angle}.60.185.80"
+    if press.is_allowed {
+      expect Copier.text.ends_with(ending)
+      expect tab.texts(css(".toast")) == [success] and tab.count(field) == 0
+    } else {
+      expect tab.texts(css(".toast")) == [] and tab.count(field) == 1
+      expect tab.value(field).ends_with(ending) and tab.is_focused(field)
+    }
+  }
 }
