@@ -5,7 +5,7 @@ import ./curve { Note, ticks_per_second }
 import ./game
 import ./part { Part }
 import ./plot { Plot }
-import ./sharing { DareButton }
+import ./sharing { DareButton, UncopiedLink }
 import ./stage
 
 live span = Plot.of(charted_parts())
@@ -25,6 +25,7 @@ pub view Chart() {
       <Legend/>
       <span class="dare"><DareButton/></span>
     </header>
+    <UncopiedLink/>
     <div class="plot">
       <Axes span={@span}/>
       <svg

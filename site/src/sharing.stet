@@ -8,10 +8,14 @@ import ./copier { Copier }
 import ./game
 import ./piece
 
+// The link of the latest press, if the browser wouldn't copy it.
+var uncopied: Text? = none
+
 pub view DareButton() {
   solo = game.last else return
 
   <button
+    id="dare"
     class="small ghost"
     on.click={copy_link(Entry { song: game.current.model().song, throw: solo.throw })}
   >
@@ -20,18 +24,45 @@ pub view DareButton() {
   </button>
 }
 
+pub view UncopiedLink() {
+  link = @uncopied else return
+
+  <div class="uncopied" on.keydown.escape={close_link()}>
+    <label for="dare-link">"Link to your dare"</label>
+    <input id="dare-link" readonly value={link} aria-describedby="why-uncopied"/>
+    <button class="ghost icon" aria-label="Close the link" on.click={close_link()}>
+      <Icon name={icons.x}/>
+    </button>
+    <small id="why-uncopied">"This browser wouldn't copy it for you."</small>
+  </div>
+}
+
 action copy_link(entry: Entry) {
-  skip if running
+  restart if running
 
   // The only notice is the one that says that the link was copied, and then it was.
   claim before toasts.show(_) { last Copier.write returned :copied }
 
   link = "{window.location.origin}{window.location.pathname}?dare={piece.write_dare(entry)}"
   if await Copier.write(link) is :copied {
+    @uncopied = none
     toasts.show("Link copied. Whoever opens it has to match your solo.", kind: :success)
   } else {
-    toasts.show("This browser wouldn't copy the link, which is {link}", kind: :error, duration: 0s)
+    await show_link(link)
   }
+}
+
+fn show_link(link: Str) {
+  @uncopied = link
+  await next_draw()
+  field = document.get_element_by_id("dare-link")?.as<HTMLInputElement>() else return
+  field.focus()
+  field.select()
+}
+
+fn close_link() {
+  @uncopied = none
+  Window.focus("dare")
 }
 
 task report_broken_dare {

@@ -1,3 +1,4 @@
+import tasks
 import test_tabs { css, open_tab, wait }
 import ./copier { Copier }
 import ./flight { Angle }
@@ -51,10 +52,11 @@ test "a dare that's sent back keeps its perch and its wind" {
 }
 
 // `text` is what's on the clipboard.
-data FakeCopier { is_allowed: Bool = false, text: Text = "" }
+data FakeCopier { is_allowed: Bool = false, delay: Duration = 0s, text: Text = "" }
 
 FakeCopier is Copier {
   fn write(edit self, text: Str) -> Copier.write {
+    if @delay > 0s { _ = tasks.sleep(@delay) }
     if not @is_allowed { return :refused }
     @text = text
     :copied
@@ -63,7 +65,8 @@ FakeCopier is Copier {
 
 const field = "Link to your dare"
 
-test "a link that can't be copied is shown once, with the focus and all selected"
+// A page test can't see what's selected, so test/clipboard.py checks that.
+test "a link that can't be copied is shown once, in a field with the focus"
     with Copier = FakeCopier {} {
   tab = open_tab("/")
   choose_song(tab, "There and Back")
@@ -75,10 +78,30 @@ test "a link that can't be copied is shown once, with the focus and all selected
   expect tab.count(field) == 1 and tab.is_focused(field)
   link = tab.value(field)
   expect link.starts_with("http") and link.ends_with("/?dare=there_and_back.-17.90.115.80")
+}
 
-  // The keyboard copies whatever is selected.
-  tab.press("ctrl+c")
-  expect tab.copied() == link
+test "the link can be closed, which gives the focus back, and shown again"
+    with Copier = FakeCopier {} {
+  tab = open_tab("/")
+  throw_and_wait(tab)
+  tab.click("Dare a friend")
+  if each(true, false) { tab.press("escape") } else { tab.click("Close the link") }
+  expect tab.count(field) == 0 and tab.is_focused("Dare a friend")
+  tab.press("enter")
+  expect tab.is_focused(field)
+}
+
+test "a press that comes while the browser is deciding on the last is the one that's shown"
+    with Copier = FakeCopier { delay: 2s } {
+  tab = open_tab("/")
+  for angle in ["10", "20"] {
+    tab.type("Angle", angle)
+    tab.click("Throw")
+    tab.click("Dare a friend")
+  }
+
+  wait(5s)
+  expect tab.value(field).ends_with("/?dare=first_flight.20.60.185.80")
 }
 
 const success = "Link copied. Whoever opens it has to match your solo. ×"
@@ -91,6 +114,7 @@ test "each press either copies its link and says so, or shows it" (presses: Pres
   set_time_limit(120s)
   tab = open_tab("/")
   tab.set_frame_rate(1)
+  tab.click("Mute")
   for press in presses {
     tab.type("Angle", "{press.angle}")
 
