@@ -10,16 +10,6 @@ It's written in Stet, whose pages are experimental. It has only been tried in Ch
     stet test --scripts   # also records the built page's sound, and needs Python 3.10 or later
     stet release          # writes the site to site/dist
 
-## Questions for the owner
-
-The brief doesn't settle these, so each is as it was built.
-
-- **Should a singer survive a browser that's killed?** One that's thrown in the last few seconds doesn't: in Chromium it was lost after 3 s and kept after 8 s. Stet's `:unsent` storage kept it after 1 s, but has other keys, so today's saves would have to be moved, and an older page wouldn't find them. Two tabs that save within a few milliseconds can lose a singer too.
-- **Should a song's setup outlast a reload?** Only singers are saved. The sliders, the last throw and a dare's score aren't, a stray tap on the square replaces the aim, and a singer can't be put back on the sliders.
-- **Should the echoes stay?** They aren't in the curve that's scored. In the eight phrases they take the measured pitch over 20 cents from the line at 3 of 1,068 ticks, and 26 at the most. Without them the sound is exact, and dry.
-- **Should a notice about a saved singer be dismissible?** It stays as long as its entry does. Dismissing it would mean either saving that choice or erasing the entry.
-- **Should a dart above the picture have a marker?** Up to two fifths of a song's aims leave the top for a while, and so does the end of Downstairs. They're still heard and charted.
-
 ## How to play
 
 1. **Hear the phrase.** It's drawn on the chart too, in the colors of its registers.
@@ -28,7 +18,26 @@ The brief doesn't settle these, so each is as it was built.
 
 Your solo is drawn over the phrase, with a line of advice. Get the registers right with your aim first. Then move the balloon, and a dotted line shows how the same flight would sound there. **Hint** shows a path that works, and then where to listen.
 
-There are eight songs. A match of 80% earns a star and a place in **the choir,** which replays your good throws together or in a round. **Dare a friend** copies a link that makes your last throw their phrase.
+There are eight songs. A match of 80% earns a star and a place in **the choir,** which replays your good throws together or in a round. **Dare a friend** copies a link that makes your last throw their phrase. If the browser won't copy it, it's shown in a field, ready to copy by hand.
+
+## What the owner has settled
+
+**A song's setup outlasts a reload.**
+
+- The browser remembers the chosen song, and each song's four sliders and last throw. They come back with that throw's trail, chart, score and advice. Hints start hidden.
+- Coming back is silent, and seats nobody. Remembering a setup, or failing to, never adds, removes or changes a singer or a star.
+- A drag is remembered when it's let go, so one that's called off leaves nothing behind.
+- A dare's link opens on the dare. Nothing done at a dare is remembered, or changes what's remembered of its song.
+- An open tab's sliders and chosen song never move because of another tab. A song is remembered as it is in the tab that changed it last, so that's what a reload shows in any tab. A change to one song never undoes another's.
+- A song whose setup can't be read starts as new, with no notice, and costs no other song its own. If the browser won't store anything, the game still plays.
+
+**A dart above the picture has a marker.** While a dart is higher than 12 m, a marker at the top edge shows how far across it is, in its register's color, with its height to the nearest meter. The choir's darts have them too, and "Hear the phrase" has none. A marker can be read on a phone, at either side of the square, and where the wind's sign is.
+
+**The echoes stay,** though they aren't in the curve that's scored. In the eight phrases they take the measured pitch over 20 cents from the line at 3 of 1,068 ticks, and 26 at the most.
+
+**A notice about a saved singer can't be dismissed.** It stays as long as its entry does.
+
+**A limit: a singer thrown seconds before the browser is killed may be lost.** In Chromium one was lost after 3 s and kept after 8 s. Two tabs that save within a few milliseconds can lose a singer too.
 
 ## The rules, and what's proved
 
