@@ -28,13 +28,16 @@ pub var dare = piece.read_dare(router.query("dare") else "").map(entry => Piece.
 pub var current = @dare else Piece.song(:first_flight)
 var practices = Map<Piece, Practice>()
 
+// A drag works on a draft of the throw, which is only set up for good when it's let go.
+var draft: Throw? = none
+
 live practice = @practices.get(@current) else Practice {}
 
 pub live phrase = @current.phrase()
 pub live setting = @phrase.setting
 
 // The throw that's set up, and the last one that was made.
-pub live throw = @practice.throw
+pub live throw = @draft else @practice.throw
 pub live last = @practice.last
 
 pub live hint = @practice.hint
@@ -69,6 +72,14 @@ pub fn choose(choice: Piece) {
 // The choir has the square while it sings, and gives way as soon as the player wants it back.
 pub fn set_up(choice: Throw) {
   concert.stop()
+  if @draft is none { @practices[@current] = Practice { ..@practice, throw: choice } } else { @draft = choice }
+}
+
+pub fn begin_draft() { @draft = @throw }
+pub fn drop_draft() { @draft = none }
+
+pub fn keep_draft() {
+  choice = @draft.take() else return
   @practices[@current] = Practice { ..@practice, throw: choice }
 }
 

@@ -4,15 +4,14 @@ import ./aiming
 import ./concert
 import ./game
 import ./picture
-import ./solo { Spot, Throw }
+import ./solo { Spot }
 import ./square
 import ./vector { Vector }
 
 // `offset` is from the pointer to the listener, so that the balloon doesn't jump when it's taken.
 type Hold = aiming | carrying(offset: Vector)
 
-// `before` is put back if the drag is called off.
-data Grip { pointer: Int, hold: Hold, before: Throw }
+data Grip { pointer: Int, hold: Hold }
 
 var grip: Grip? = none
 
@@ -24,7 +23,8 @@ pub fn press(event: PointerEvent) {
   if concert.is_on { return concert.stop() }
   offset = game.throw.listener.position() - position_of(event)
   hold = if is_on_balloon(event) { Hold.carrying(offset) } else { Hold.aiming }
-  @grip = Grip { pointer: event.id, hold, before: game.throw }
+  @grip = Grip { pointer: event.id, hold }
+  game.begin_draft()
   drag(event)
 }
 
@@ -39,6 +39,7 @@ pub fn drag(event: PointerEvent) {
 
 pub fn release(event: PointerEvent) {
   if @grip?.pointer != event.id { return }
+  game.keep_draft()
   if @is_aiming { game.throw_dart() }
   @grip = none
 }
@@ -48,7 +49,8 @@ pub fn lose(event: PointerEvent) {
 }
 
 pub fn call_off() {
-  if @grip is some(held) { game.set_up(held.before) }
+  if @is_held { concert.stop() }
+  game.drop_draft()
   @grip = none
 }
 
