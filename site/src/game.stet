@@ -5,11 +5,12 @@ import ./concert
 import ./curve { Note }
 import ./flight { Aim }
 import ./judging
+import ./memory { Setup }
 import ./part { Part }
 import ./piece { Piece }
 import ./roster
 import ./solo { Solo, Spot, Throw }
-import ./songs
+import ./songs { Song }
 import ./stage
 
 // How much of the model throw is given away. `offer` is the button that leads on from there.
@@ -25,8 +26,9 @@ data Practice { throw: Throw = songs.first_throw, last: Solo? = none, hint: Hint
 // The dare that the page was opened with, if any.
 pub var dare = piece.read_dare(router.query("dare") else "").map(entry => Piece.dare(entry))
 
-pub var current = @dare else Piece.song(:first_flight)
-var practices = Map<Piece, Practice>()
+// These are recalled only as the page opens, so another tab never moves them.
+pub var current = @dare else Piece.song(memory.recall_choice() else :first_flight)
+var practices = recall_practices()
 
 // A drag works on a draft of the throw, which is only set up for good when it's let go.
 var draft: Throw? = none
@@ -63,16 +65,38 @@ fn sung_so_far() -> List<Note> {
   solo.notes[..solo.ticks_sung(stage.playhead)]
 }
 
+fn recall_practices() -> Map<Piece, Practice> {
+  var recalled = Map<Piece, Practice>()
+  for song in Song.all {
+    setup = memory.recall_setup(song) else continue
+    solo = setup.last.map(made => Solo(song.setting(), made))
+    recalled[:song(song)] = Practice { throw: setup.throw, last: solo }
+  }
+
+  recalled
+}
+
+// Every change to a setup comes through here. A song's is remembered, and a dare's isn't.
+fn change_setup(choice: Throw, solo: Solo?) {
+  @practices[@current] = Practice { ..@practice, throw: choice, last: solo }
+  :song(song) = @current else return
+  memory.remember_setup(song, Setup { throw: choice, last: solo?.throw })
+
+  // Another tab may have chosen a song since this one did.
+  memory.remember_choice(song)
+}
+
 pub fn choose(choice: Piece) {
   if choice == @current { return }
   stage.stop()
   @current = choice
+  if choice is :song(song) { memory.remember_choice(song) }
 }
 
 // The choir has the square while it sings, and gives way as soon as the player wants it back.
 pub fn set_up(choice: Throw) {
   concert.stop()
-  if @draft is none { @practices[@current] = Practice { ..@practice, throw: choice } } else { @draft = choice }
+  if @draft is none { change_setup(choice, @last) } else { @draft = choice }
 }
 
 pub fn begin_draft() { @draft = @throw }
@@ -80,7 +104,7 @@ pub fn drop_draft() { @draft = none }
 
 pub fn keep_draft() {
   choice = @draft.take() else return
-  @practices[@current] = Practice { ..@practice, throw: choice }
+  if choice != @practice.throw { change_setup(choice, @last) }
 }
 
 pub fn set_aim(aim: Aim) { set_up(Throw { ..@throw, aim }) }
@@ -95,7 +119,7 @@ pub fn hear_phrase() { stage.perform(:phrase, [Part { solo: @phrase }]) }
 
 pub fn throw_dart() {
   solo = Solo(@setting, @throw)
-  @practices[@current] = Practice { ..@practice, last: solo }
   roster.audition(if @current is :song(song) { Entry { song, throw: @throw } } else { none })
+  change_setup(@practice.throw, solo)
   stage.perform(:throw, [Part { solo }])
 }

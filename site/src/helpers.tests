@@ -19,6 +19,13 @@ pub fn choose_song(tab: BrowserTab, title: Str) { tab.click(css("[role=tab]", te
 // The angle, the speed and the listener's place, as the sliders show them.
 pub fn readings(tab: BrowserTab) -> List<Text> { tab.texts(css(".reading")) }
 
+pub const untouched: List<Text> = ["40°", "6.0 m/s", "18.5 m", "8.0 m"]
+
+pub fn stars_on(tab: BrowserTab, title: Str) -> Text {
+  position = tab.texts(css("[role=tab]")).find(title) else panic("there's no such song")
+  tab.attribute(css("[role=tab]:nth-child({position + 1}) .stars"), "aria-label") else ""
+}
+
 pub fn set_up(tab: BrowserTab, angle: Int, speed: Int, across: Int, up: Int) {
   tab.type("Angle", "{angle}")
   tab.type("Speed", "{speed}")

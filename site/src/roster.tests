@@ -1,13 +1,8 @@
-import test_tabs { BrowserTab, css, open_tab, wait }
-import ./helpers { FakeSpeaker, choose_song, set_up, throw_and_wait }
+import test_tabs { css, open_tab, wait }
+import ./helpers { FakeSpeaker, choose_song, set_up, stars_on, throw_and_wait }
 import ./speaker { Speaker }
 
 with test_tabs, Speaker = FakeSpeaker {}
-
-fn stars_on(tab: BrowserTab, title: Str) -> Text {
-  position = tab.texts(css("[role=tab]")).find(title) else panic("there's no such song")
-  tab.attribute(css("[role=tab]:nth-child({position + 1}) .stars"), "aria-label") else ""
-}
 
 test "a song's stars appear when the dart lands, and outlast a worse throw and a reload" {
   tab = open_tab("/")

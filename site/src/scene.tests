@@ -1,10 +1,8 @@
 import test_tabs { BrowserTab, css, open_tab, role, wait }
-import ./helpers { FakeSpeaker, choose_song, point_to, readings, set_up, throw_and_wait }
+import ./helpers { FakeSpeaker, choose_song, point_to, readings, set_up, throw_and_wait, untouched }
 import ./speaker { Speaker }
 
 with test_tabs, Speaker = FakeSpeaker {}
-
-const untouched: List<Text> = ["40°", "6.0 m/s", "18.5 m", "8.0 m"]
 
 test "a drag aims, and letting go throws" {
   tab = open_tab("/")
