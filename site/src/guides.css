@@ -11,6 +11,12 @@
 .instructions li { margin: 0 }
 .instructions li::before { counter-increment: step; content: counter(step); margin-inline-end: 6px; color: var(--gold); font-weight: 700 }
 
+/* At either side the height stops short, to stay in the picture, and the pointer slides along it. */
+.marker { position: absolute; inset: 0 0 auto; pointer-events: none }
+.marker span { position: absolute; left: clamp(0px, var(--across) - var(--wide) / 2, 100% - var(--wide)); width: var(--wide); background: var(--voice) }
+.pointer { --wide: 8px; top: 4px; height: 9px; clip-path: polygon(50% 0, 100% 66%, 100% 100%, 0 100%, 0 66%) }
+.height { --wide: 3.2em; top: 10px; border-radius: 4px; color: var(--night); font-size: 0.8125rem; font-weight: 700; line-height: 1.125rem; text-align: center; white-space: nowrap }
+
 .hinted-path, .hinted-spot circle { fill: none; stroke: var(--cream); stroke-linejoin: round }
 .hinted-path { stroke-width: 12; stroke-linecap: round; opacity: 0.2 }
 .hinted-spot circle { stroke-width: 2; stroke-dasharray: 5 4 }
@@ -19,4 +25,7 @@
 @media (max-width: 860px) {
   .instructions { position: static; translate: none; gap: 0 14px; width: auto; max-width: none; padding: 8px 12px; border-radius: 0; background: var(--panel); white-space: normal }
   .wind { top: 4px; bottom: auto; font-size: 0.6875rem }
+
+  /* The sign steps down out of a marker's way. */
+  .marker ~ .wind { top: calc(13px + 1.125rem) }
 }

@@ -1,7 +1,10 @@
-// What's drawn over the square to help the player: the wind, the hints and the first instructions.
+// What's drawn over the square to help the player: the wind, the hints, the first instructions
+// and the markers for darts that are out of sight.
 import icons { Icon }
 import ./game
 import ./picture { line_through, x, y }
+import ./square
+import ./stage
 
 pub view Gusts(wind: Int) {
   <g class="gusts" class.leftward={wind < 0}>
@@ -19,6 +22,23 @@ pub view WindSign(wind: Int) {
     <Icon name={icons.wind}/>
     "Wind {wind.abs()} m/s to the {if wind < 0 { "left" } else { "right" }}"
   </p>
+}
+
+// These lie over the picture and not in it, so that they don't shrink with it on a phone.
+pub view Markers() {
+  for i, part in stage.fliers key i {
+    playhead = part.progress(stage.playhead)
+    dart = part.solo.dart_at(playhead) else continue
+    if dart.position.y <= square.height { continue }
+    register = part.solo.notes[part.solo.ticks_sung(playhead) - 1].register
+    <div
+      class="marker in-{register.name}"
+      style.--across="{100.0 * dart.position.x / square.width}%"
+    >
+      <span class="pointer"></span>
+      <span class="height">"{dart.position.y.round()} m"</span>
+    </div>
+  }
 }
 
 pub view Hints() {

@@ -1,5 +1,5 @@
-import test_tabs { css, open_tab }
-import ./helpers { FakeSpeaker, choose_song, throw_and_wait }
+import test_tabs { BrowserTab, css, open_tab, role, wait }
+import ./helpers { FakeSpeaker, choose_song, set_up, throw_and_wait }
 import ./speaker { Speaker }
 
 with test_tabs, Speaker = FakeSpeaker {}
@@ -34,4 +34,96 @@ test "the instructions go after the first throw" {
   throw_and_wait(tab)
   choose_song(tab, "Boing")
   expect tab.count(css(".instructions")) == 0
+}
+
+// How far across the square the marker points, in meters.
+fn marked_across(tab: BrowserTab) -> F64 {
+  frame = tab.bounding_box(role(:img, "The square"))
+  pointer = tab.bounding_box(css(".marker .pointer"))
+  24.0 * (pointer.x + pointer.width / 2.0 - frame.x) / frame.width
+}
+
+// Whether the marker's height is big enough to read, and wholly in the picture at its top.
+fn is_legible(tab: BrowserTab) -> Bool {
+  frame = tab.bounding_box(role(:img, "The square"))
+  label = tab.bounding_box(css(".marker .height"))
+  frame.x <= label.x
+    and label.x + label.width <= frame.x + frame.width
+    and frame.y <= label.y <= frame.y + 12.0
+    and label.height >= 16.0
+    and not tab.overflows_horizontally(css(".marker .height"))
+}
+
+test "a dart has a marker just while it's above the picture" {
+  tab = open_tab("/")
+  set_up(tab, 70, 170, 185, 80)
+  tab.click("Throw")
+  wait(500ms)
+  expect tab.count(css(".marker")) == 0
+  wait(500ms)
+  expect tab.texts(css(".in-chest .height")) == ["13 m"] and marked_across(tab).is_near(7.5, 0.15)
+  wait(1s)
+  expect tab.texts(css(".in-hum .height")) == ["17 m"] and marked_across(tab).is_near(12.3, 0.15)
+  wait(1500ms)
+  expect tab.count(css(".marker")) == 0 and tab.is_visible("Listening…")
+  wait(3s)
+  expect tab.count(css(".marker")) == 0
+}
+
+test "the end of Downstairs is marked for a throw and for the choir, but never for the phrase" {
+  set_time_limit(120s)
+  tab = open_tab("/")
+  tab.resize(each(320, 1280), 700)
+  choose_song(tab, "Downstairs")
+  tab.click("Hear the phrase")
+  always(() => tab.count(css(".marker")) == 0, () => wait(4s))
+
+  set_up(tab, 13, 117, 135, 90)
+  for button in ["Throw", "Together"] {
+    tab.click(button)
+    wait(3s)
+    expect tab.texts(css(".in-hum .height")) == ["12 m"] and marked_across(tab).is_near(23.7, 0.15)
+    expect is_legible(tab)
+    wait(200ms)
+    expect tab.count(css(".marker")) == 0
+  }
+}
+
+test "in a round, each dart's marker waits its turn" {
+  tab = open_tab("/")
+  choose_song(tab, "Downstairs")
+  for across in [135, 136] {
+    set_up(tab, 13, 117, across, 90)
+    throw_and_wait(tab)
+  }
+
+  tab.click("Together")
+  wait(3s)
+  expect tab.count(css(".marker")) == 2
+  tab.click("In a round")
+  wait(3s)
+  expect tab.count(css(".marker")) == 1
+  wait(600ms)
+  expect tab.count(css(".marker")) == 1
+  tab.click("Stop the choir")
+  expect tab.count(css(".marker")) == 0
+}
+
+test "on a phone, a marker can be read from side to side, and is clear of the wind's sign" {
+  set_time_limit(120s)
+  tab = open_tab("/")
+  tab.resize(320, 568)
+  choose_song(tab, "There and Back")
+  set_up(tab, 60, 180, 185, 80)
+  tab.click("Throw")
+  wait(300ms)
+  var places = List<F64>()
+  while tab.count(css(".marker")) == 1 {
+    expect is_legible(tab)
+    expect not tab.bounding_box(css(".height")).overlaps(tab.bounding_box(css(".wind")))
+    places.push(marked_across(tab))
+    wait(100ms)
+  }
+
+  expect places[0] > 19.0 and places[places.size - 1] < 1.0
 }

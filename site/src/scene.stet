@@ -7,7 +7,7 @@ import ./darts { Flier, FoamDart, Rings, Trail }
 import ./figures { Listener, Thrower }
 import ./game
 import ./grip
-import ./guides { Gusts, Hints, Instructions, WindSign }
+import ./guides { Gusts, Hints, Instructions, Markers, WindSign }
 import ./picture { line_through, point }
 import ./scenery { Scenery }
 import ./square { Perch }
@@ -31,6 +31,7 @@ pub view Scene() {
       for i, awning in square.awnings key i { <Canopy awning={awning} sag={sag_of(i)}/> }
       if concert.is_on { <Concert/> } else { <Practice/> }
     </svg>
+    <Markers/>
     if not concert.is_on {
       if game.setting.wind != 0 { <WindSign wind={game.setting.wind}/> }
       if not game.has_thrown { <Instructions/> }
@@ -38,10 +39,8 @@ pub view Scene() {
   </div>
 }
 
-// The phrase is heard without its flight, and a wobble would give that away.
 fn sag_of(awning: Int) -> F64 {
-  if stage.show != :throw and stage.show != :choir { return 0.0 }
-  sags = stage.parts.map(part => part.solo.sag_at(awning, part.progress(stage.playhead)))
+  sags = stage.fliers.map(part => part.solo.sag_at(awning, part.progress(stage.playhead)))
   math.sum(sags).clamp(-0.6, 0.6)
 }
 

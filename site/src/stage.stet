@@ -16,6 +16,9 @@ pub var parts = List<Part>()
 // The ticks since the show began, with a fraction.
 pub var playhead = 0.0
 
+// The parts whose flights are shown. The phrase is heard without its own.
+pub live fliers = if @show == :throw or @show == :choir { @parts } else { List<Part>() }
+
 live muting = storage.slot("muted", false, on.outside_change: heed_muting())
 pub live is_muted = @muting.value
 
