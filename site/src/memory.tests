@@ -159,3 +159,15 @@ test "with no room to store anything, the game plays without a word and keeps it
   wait(1s)
   expect readings(tab)[0] == "10°" and score(tab) == "100% match" and voices(tab) == "1 voice"
 }
+
+test "a good throw that comes back seats nobody, and doesn't blame singers who aren't there" {
+  tab = open_with_boing()
+  tab.store(:local, "choir", none)
+  tab.reload()
+  tab.type("Angle", "-26")
+  expect score(tab) == "97% match" and voices(tab) == "0 voices"
+  expect stars_on(tab, "Boing") == "0 stars" and tab.stored(:local, "choir") is none
+  expect tab.texts(css(".outcome footer > span")) == ["Not in the choir"]
+  throw_and_wait(tab)
+  expect tab.texts(css(".outcome footer > span")) == ["In the choir"]
+}

@@ -1,5 +1,6 @@
 // What the song asks for, and how the last throw did.
 import icons { Icon }
+import ./choir
 import ./coach
 import ./commands
 import ./curve
@@ -61,13 +62,18 @@ view Score(verdict: Verdict) {
 // What a good throw leads to.
 view Reward(song: Song) {
   solo = game.last else return
+  some(:matched(percent)) = game.verdict else return
+  section = roster.shown.section(song)
 
   <footer>
     <span>
-      if roster.shown.section(song).has(solo.throw) {
+      if section.has(solo.throw) {
         "In the choir"
-      } else {
+      } else if section.singers.count(singer => singer.percent >= percent) == choir.seats {
         "The choir has three as good"
+      } else {
+        // A throw can be remembered when its singer's save was lost.
+        "Not in the choir"
       }
     </span>
     if song.next() is some(next) {
