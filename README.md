@@ -7,7 +7,7 @@ It's written in Stet, whose pages are experimental. It has only been tried in Ch
     stet run --watch      # serves it at http://127.0.0.1:8080, and needs Node 22.15 or later
     stet prove            # proves the claims
     stet test             # runs the tests, some of them in Chromium
-    stet test --scripts   # also records the built page's sound, and needs Python 3.10 or later
+    stet test --scripts   # also checks the built page in Chromium, and needs Python 3.10 or later
     stet release          # writes the site to site/dist
 
 ## How to play
@@ -52,10 +52,11 @@ There are eight songs. A match of 80% earns a star and a place in **the choir,**
 | Good throws can be replayed as a choir | Each song seats at most three of its own throws, all different and all of 80% or more. A throw that good is left out only for three that are as good, and it never unseats one that it ties. No seat's score ever falls, and a song has its best singer's stars. The list of singers for saving and replaying has each of them once and nobody else. In a round, each comes in 0.6 s after the last | That the score a throw auditions with is against its own song's phrase. Saving that list, reading it back and replaying it |
 | A save's good singers outlast a bad one | A throw removes an entry from the save only if that had a seat, and the throw is a better one at the same song. A good throw is added unless its song has three as good | Reading and writing the save's text, and that the unseated singer is removed. An entry that can't be read, or earns no seat, costs no other its own and is reported |
 | Saved singers, stars and dares keep their meaning | A dare's text reads back as the same throw | That a throw still sings and scores what it did (see below), and putting that text in a link |
+| The page never says that a link was copied when it wasn't | A press shows its notice only after the clipboard has accepted a write | That it's the right link, and that a refused one is shown, focused and selected. test/clipboard.py has Chromium itself refuse it |
 
 It's also proved that a solo's path is the flight of its own throw, which starts at its own perch, stays above the ground and between the square's sides, and lasts at most six seconds. The stretches that the chart and the trail are drawn from are proved to cover each note once, in its own register. These proofs are about calls that return, and don't rule out a panic.
 
-The rest is only tested: the physics of the flight and its bounces, muting, the advice, the controls and all that the page draws. The ranges of an aim and a listener's place are checked at run time, as a save, a link or a slider is read, and so is the judge's need for a phrase with at least one note.
+The rest is only tested: the physics of the flight and its bounces, muting, remembering setups, the markers, the advice, the controls and all that the page draws. The ranges of an aim and a listener's place are checked at run time, as a save, a link or a slider is read, and so is the judge's need for a phrase with at least one note.
 
 **What's heard.** test/sound.py opens the built page in Chromium, and records its Web Audio output on an offline context. With the echoes off, every phrase and one throw have to be within 10 cents of the line on the chart, at every third tick but for cracks and bounces. With them on, each phrase's median error has to be under 5 cents. It also checks that the picture keeps time with the start of the sound on a page that stalls, a round's entrance, the panning, the echo, muting, and that 24 voices don't clip. No test uses a real loudspeaker, or judges the tone.
 
@@ -70,17 +71,20 @@ The rest is only tested: the physics of the flight and its bounces, muting, the 
 - A tie for a seat in the choir goes to the earlier throw. Throws at a dare don't join it.
 - The coach asks to move the listener only when it has found a place that scores more, and otherwise points to the aim.
 - The choir and the mute button are saved in the browser, and shared by its tabs. Unmuting takes effect from the next sound.
+- The song that's remembered as chosen is the last that was chosen or changed, in any tab. It's under the key "song", and each setup under one such as "setup/boing".
+- A good throw that comes back without its singer, as when the choir's save was lost, says "Not in the choir".
+- On a phone, the wind's sign steps down while there's a marker.
 - A singer is saved as its throw and flown again, so changing the square, the physics or a song can cost it its seat. It then stays in the save, and the choir's panel says how many have none.
 - If some of a save's entries can't be read, the choir's panel says how many, for as long as they're there. They're kept for a page that can read them, such as a newer one with more songs. If the save can't be read at all, the panel says so, and the next good throw starts a new one and sets the old text aside under the key "choir.unread".
 
 ## The code
 
-It's all in site/src, but for the script in test/.
+It's all in site/src, but for the scripts in test/.
 
 | | Files |
 |-|-|
 | Rules, with no vars or views | register, curve, square, flight, solo, judging, songs, piece, choir, save, part, coach, synth, aiming, plot, picture, vector |
-| State | game, stage, roster, concert, grip, commands, and speaker, which is the port to Web Audio |
+| State | game, stage, roster, concert, grip, commands, memory, and the ports speaker, to Web Audio, and copier, to the clipboard |
 | Views | app, scene, scenery, awnings, figures, darts, guides, chart, result, controls, choir_panel, sharing, help |
 
-The page uses Stet's look, icons, tabs, dialog, toasts and shortcuts. It leaves extra/gestures, which pans and zooms, since a drag here aims or carries. It leaves extra/data_table, since the choir is a short list of checkboxes with nothing to sort or filter.
+The page uses Stet's look, icons, tabs, dialog, toasts and shortcuts. It leaves extra/gestures, which pans and zooms, since a drag here aims or carries. It leaves extra/data_table, since the choir is a short list of checkboxes with nothing to sort or filter. A link that can't be copied is in the chart's panel and not in a dialog, which would cover the score.
