@@ -20,6 +20,34 @@ Your solo is drawn over the phrase, with a line of advice. Get the registers rig
 
 There are eight songs. A match of 80% earns a star and a place in **the choir,** which replays your good throws together or in a round. **Dare a friend** copies a link that makes your last throw their phrase. If the browser won't copy it, it's shown in a field, ready to copy by hand.
 
+## Songs of your own
+
+**The workshop.** "Write a song" has the usual sliders, trail and chart, but no phrase, score or hint. It starts with the usual five awnings, the barrel and no wind, and a button brings those back. It's remembered, square included, as a song's setup is.
+
+- The writer chooses a perch, and a wind in whole m/s, up to 4 either way.
+- There may be up to six awnings, or none. Each can be added, removed, moved whole or moved by an end, by mouse, touch or keyboard alone. Escape calls a drag off.
+- Ends lie on tenths of a meter, 3.5 to 23.5 m across and 1.0 to 8.0 m up. An awning spans 2.0 to 5.0 m across, and slopes 45° at most. No two come closer than 1.0 m anywhere. A change that breaks a limit is refused, with the reason.
+- Changing the square clears the last throw.
+
+**Keeping a song.** "Keep as a song" asks for a title, and makes the last throw's solo a phrase. On a dare, it keeps the dare's phrase and square.
+
+- A title has 1 to 24 characters once trimmed, and differs from every other song's, ignoring case. The solo must last a second or more, and change register. A player keeps eight songs at most. A refusal gives its reason and loses nothing.
+- The song is listed after the others, and opens with the starting sliders and no stars or singers. It then works as the eight do: hints, advice, stars, three seats and a remembered setup. Its square can't be changed.
+- Kept songs outlast a reload and appear in every browser tab. One that can't be read stays in storage, is reported, and costs no other song anything. If a song can't be stored, the page says so.
+- Deleting a kept song, after a confirmation, takes its singers and setup, and nothing else. A later song of that title inherits nothing. Any browser tab that's on it carries on with it as a dare, with the sliders unmoved.
+
+**The choir.** Each singer flies in its own square, whose awnings are drawn while its dart is in the air. All 48 voices together don't clip.
+
+**Dares.** "Dare a friend" works in the workshop and in kept songs. The link carries the square, and works in a browser that has never seen it. A link whose square breaks a limit is reported as unreadable. Opening a link keeps nothing. The eight songs' links have no square in them.
+
+**The list of songs** stays usable with sixteen, and brings the chosen one into view.
+
+**These must always hold:**
+
+- A kept song's phrase never changes, and the throw that made it always scores 100%, here or through a link.
+- No dart passes through an awning, in any square that can be built.
+- The eight songs, old saves and old links fly, sound and score as they did.
+
 ## What the owner has settled
 
 **A song's setup outlasts a reload.**
@@ -38,6 +66,8 @@ There are eight songs. A match of 80% earns a star and a place in **the choir,**
 **A notice about a saved singer can't be dismissed.** It stays as long as its entry does.
 
 **A limit: a singer thrown seconds before the browser is killed may be lost.** In Chromium one was lost after 3 s and kept after 8 s. Two tabs that save within a few milliseconds can lose a singer too.
+
+**A limit: nearly full storage may have no room for a new singer.** Setups and kept songs share that room. The page says that the save failed, and the singer is gone after a reload.
 
 ## The rules, and what's proved
 
