@@ -9,10 +9,6 @@ h1 em { color: var(--gold) }
 .game { display: grid; grid-template-columns: minmax(0, 1fr) 316px; gap: 12px; margin-top: 8px; padding: 0 }
 .stage, .desk { display: flex; flex-direction: column; gap: 10px; min-width: 0 }
 
-@media (max-width: 1060px) {
-  .songs { order: 1; flex-basis: 100% }
-}
-
 @media (max-width: 860px) {
   .page { padding-inline: 8px }
   .game { display: flex; flex-direction: column; gap: 10px }

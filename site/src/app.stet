@@ -7,13 +7,10 @@ import ./choir_panel { ChoirPanel }
 import ./commands
 import ./controls { Controls }
 import ./copier { BrowserCopier, Copier }
-import ./game
 import ./help { Help }
-import ./piece { Piece }
-import ./result { Result, Stars }
-import ./roster
+import ./result { Result }
 import ./scene { Scene }
-import ./songs { Song }
+import ./song_list { SongList }
 import ./speaker { BrowserSpeaker, Speaker }
 import ./stage
 import ./synth
@@ -29,7 +26,7 @@ view Page() {
   <main class="page" on.keydown={commands.press(event)}>
     <header>
       <h1>"The Whistle's " <em>"Flying Solo"</em></h1>
-      <SongTabs/>
+      <SongList/>
       <div class="tools">
         <MuteButton/>
         <button class="ghost icon" aria-label="How to play" on.click={commands.show_help(true)}>
@@ -61,22 +58,4 @@ view MuteButton() {
   >
     <Icon name={if stage.is_muted { icons.volume_x } else { icons.volume_2 }}/>
   </button>
-}
-
-view SongTabs() {
-  live pieces = [game.dare].filter_map(dare => dare) + Song.all.map(song => Piece.song(song))
-
-  <tabs.Tabs
-    id="songs"
-    class="songs"
-    aria-label="Songs"
-    items={@pieces}
-    selected={game.current}
-    on.select={commands.choose(value)}
-  >
-    view label(item) {
-      {piece.title_of(item)}
-      if item is :song(song) { <Stars count={roster.shown.section(song).stars()}/> }
-    }
-  </tabs.Tabs>
 }

@@ -1,0 +1,9 @@
+.song-list { display: flex; flex: 1 1 0; align-items: center; justify-content: center; gap: 12px; min-width: 0 }
+.song-scroller { overflow: auto hidden; scrollbar-width: thin }
+
+/* A box that's taller than the page is always in view, so only the list scrolls to show this. */
+#chosen-song { scroll-margin: 99999px 24px }
+
+@media (max-width: 1060px) {
+  .song-list { order: 1; flex-basis: 100%; justify-content: space-between }
+}

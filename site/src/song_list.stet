@@ -1,0 +1,42 @@
+// The list of songs, which scrolls sideways when they don't all fit.
+import widgets/tabs
+import ./commands
+import ./game
+import ./piece { Piece }
+import ./result { Stars }
+import ./roster
+import ./songs { Song }
+
+pub view SongList() {
+  live pieces = [game.dare].filter_map(dare => dare) + Song.all.map(song => Piece.song(song))
+
+  task follow_choice {
+    restart on game.current
+
+    loop {
+      await next_draw()
+      Window.scroll_into_view("chosen-song")
+      await Window.wait_for(["resize"])
+    }
+  }
+
+  <div class="song-list">
+    <div class="song-scroller">
+      <tabs.Tabs
+        id="songs"
+        class="songs"
+        aria-label="Songs"
+        items={@pieces}
+        selected={game.current}
+        on.select={commands.choose(value)}
+      >
+        view label(item) {
+          <span id={if item == game.current { "chosen-song" } else { "" }}>
+            {piece.title_of(item)}
+          </span>
+          if item is :song(song) { <Stars count={roster.shown.section(song).stars()}/> }
+        }
+      </tabs.Tabs>
+    </div>
+  </div>
+}
