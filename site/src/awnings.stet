@@ -12,7 +12,7 @@ pub view Canopy(awning: Awning, sag: F64) {
   cloth = "M {point(awning.left)} Q {point(middle)} {point(awning.right)}"
 
   <g class="awning">
-    if awning.right.y <= tallest_stall {
+    if max(awning.left.y, awning.right.y) <= tallest_stall {
       <Stall awning={awning}/>
     } else {
       <Brackets awning={awning}/>

@@ -25,8 +25,8 @@ pub type Speed = Int where 30 <= it <= 180
 
 pub data Aim is Json { angle: Angle, speed: Speed }
 
-// Where a throw is made from, and the wind, in meters a second toward the right.
-pub data Setting { perch: Perch, wind: Int = 0 }
+// Where a throw is made from, the wind, in meters a second toward the right, and what it can hit.
+pub data Setting { perch: Perch, wind: Int = 0, awnings: List<Awning> = square.awnings }
 
 // The dart at one tick. `bounce` is the index of the awning that it has just hit, if any.
 pub data Dart { position: Vector, velocity: Vector, bounce: Int? = none }
@@ -52,7 +52,7 @@ pub fn fly(setting: Setting, aim: Aim) -> List<Dart> {
   var dart = launch(setting.perch, aim)
   var path: List<Dart> = [dart]
   while path.size < most_ticks {
-    dart = dart.advanced(setting.wind)
+    dart = dart.advanced(setting)
     if not dart.is_in_play() { break }
     path.push(dart)
   }
@@ -62,13 +62,13 @@ pub fn fly(setting: Setting, aim: Aim) -> List<Dart> {
 
 fn Dart.is_in_play(self) -> Bool { @position.y > 0.0 and 0.0 <= @position.x <= square.width }
 
-fn Dart.advanced(self, wind: Int) -> Dart {
-  air = @through_air(wind)
+fn Dart.advanced(self, setting: Setting) -> Dart {
+  air = @through_air(setting.wind)
   velocity = @velocity + (gravity - air * (drag * air.length())) * tick
   step = velocity * tick
 
   // The awnings are further apart than one step, so it can meet at most one.
-  for index, awning in square.awnings {
+  for index, awning in setting.awnings {
     fraction = awning.crossing(@position, @position + step) else continue
 
     // Stopping just short keeps the dart on the side that it came from.

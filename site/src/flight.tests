@@ -54,3 +54,10 @@ test "no dart goes through an awning or the ground" (perch: Perch, wind: Wind, a
     expect not square.awnings.any(awning => goes_through(awning, from, to))
   }
 }
+
+test "a dart meets only its own setting's awnings" {
+  aim = Aim { angle: 0, speed: 90 }
+  expect fly(Setting { ..balcony, awnings: [] }, aim).all(dart => dart.bounce is none)
+  alone = fly(Setting { ..balcony, awnings: [square.awnings[1]] }, aim)
+  expect alone.filter_map(dart => dart.bounce) == [0]
+}

@@ -1,5 +1,6 @@
 // A performance is a list of parts. A throw or a phrase has one, and the choir has many.
 import ./solo { Solo }
+import ./square { Awning }
 
 // `entrance` is the tick at which its dart is thrown.
 pub data Part { solo: Solo, entrance: Size = 0 }
@@ -33,3 +34,18 @@ pub fn ending(parts: [Part]) -> Size {
 
 // How far the part has got, when the whole performance is at `playhead`.
 pub fn Part.progress(self, playhead: F64) -> F64 { playhead - F64(@entrance) }
+
+// The awnings of the parts whose darts are in the air at `playhead`, with those that they share
+// listed once. The last to land leaves its own there, to settle.
+pub fn awnings_at(parts: [Part], playhead: F64) -> List<Awning> {
+  tick = min(playhead.floor().to_int_clamped(0), ending(parts) - 1)
+  var awnings = List<Awning>()
+  for part in parts {
+    if not (part.entrance <= tick < part.entrance + part.solo.notes.size) { continue }
+    for awning in part.solo.setting.awnings {
+      if not awnings.has(awning) { awnings.push(awning) }
+    }
+  }
+
+  awnings
+}

@@ -8,15 +8,19 @@ import ./figures { Listener, Thrower }
 import ./game
 import ./grip
 import ./guides { Gusts, Hints, Instructions, Markers, WindSign }
+import ./part { awnings_at }
 import ./picture { line_through, point }
 import ./scenery { Scenery }
-import ./square { Perch }
+import ./square { Awning, Perch }
 import ./stage
 
 // How much of the coming flight is shown while aiming.
 const previewed_ticks = 30
 
 pub view Scene() {
+  live awnings =
+    if concert.is_on { awnings_at(stage.parts, stage.playhead) } else { game.setting.awnings }
+
   <div class="scene" class.held={grip.is_held} class.aiming={grip.is_aiming}>
     <svg
       viewBox="0 0 {picture.width} {picture.height}"
@@ -28,7 +32,7 @@ pub view Scene() {
       on.pointercancel={grip.lose(event)}
     >
       <Scenery/>
-      for i, awning in square.awnings key i { <Canopy awning={awning} sag={sag_of(i)}/> }
+      for i, awning in @awnings key i { <Canopy awning={awning} sag={sag_of(awning)}/> }
       if concert.is_on { <Concert/> } else { <Practice/> }
     </svg>
     <Markers/>
@@ -39,8 +43,12 @@ pub view Scene() {
   </div>
 }
 
-fn sag_of(awning: Int) -> F64 {
-  sags = stage.fliers.map(part => part.solo.sag_at(awning, part.progress(stage.playhead)))
+fn sag_of(awning: Awning) -> F64 {
+  sags = stage.fliers.filter_map(part => {
+    index = try part.solo.setting.awnings.find(awning)
+    part.solo.sag_at(index, part.progress(stage.playhead))
+  })
+
   math.sum(sags).clamp(-0.6, 0.6)
 }
 

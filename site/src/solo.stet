@@ -3,7 +3,6 @@ import json { Json }
 import ./curve { Loudness, Motion, Note }
 import ./flight { Aim, Dart, Setting }
 import ./register { Airspeed, Register }
-import ./square
 import ./vector { Vector }
 
 // The listener is placed in tenths of a meter, and stays in sight.
@@ -57,7 +56,7 @@ spec fn closing_of(dart: Dart, listener: Spot) -> Int {
 }
 
 pub fn Solo.new(setting: Setting, throw: Throw) -> Solo {
-  claim result.setting == setting and result.throw == throw
+  claim identical(result.setting, setting) and result.throw == throw
   claim identical(result.path, flight.fly(setting, throw.aim))
 
   path = flight.fly(setting, throw.aim)
@@ -68,7 +67,7 @@ pub fn Solo.new(setting: Setting, throw: Throw) -> Solo {
 
 // Carrying the listener about can't spoil the registers that a player has got right.
 pub proof fn listener_never_changes_register(first: Solo, second: Solo, tick: Size) {
-  require first.setting == second.setting and identical(first.path, second.path)
+  require first.setting.wind == second.setting.wind and identical(first.path, second.path)
   require tick < first.notes.size
   claim first.notes[tick].register == second.notes[tick].register
 
@@ -104,7 +103,7 @@ pub fn Solo.sag_at(self, awning: Int, playhead: F64) -> F64 {
   for tick in reverse max(now - wobble_ticks + 1, 0)..min(now + 1, @path.size) {
     if @path[tick].bounce != awning { continue }
     age = playhead - F64(tick)
-    depth = if square.awnings[awning].clearance(@path[tick].position) > 0.0 { 0.4 } else { -0.4 }
+    depth = if @setting.awnings[awning].clearance(@path[tick].position) > 0.0 { 0.4 } else { -0.4 }
     return depth * (1.0 - age / F64(wobble_ticks)).powi(2) * (age * 0.6).cos()
   }
 

@@ -1,4 +1,4 @@
-// The market square, seen from the side: its size, its awnings and the places to throw from.
+// The market square, seen from the side: its size, its usual awnings and the places to throw from.
 import ./vector { Vector }
 
 pub const width = 24.0
