@@ -67,7 +67,7 @@ fn Dart.advanced(self, setting: Setting) -> Dart {
   velocity = @velocity + (gravity - air * (drag * air.length())) * tick
   step = velocity * tick
 
-  // The awnings are further apart than one step, so it can meet at most one.
+  // Awnings are at least a meter apart, which is more than one step, so it can meet at most one.
   for index, awning in setting.awnings {
     fraction = awning.crossing(@position, @position + step) else continue
 

@@ -1,3 +1,6 @@
+import ./helpers { Sketch, build, span }
+import ./layout { Layout, Span }
+
 const balcony = Setting { perch: :balcony }
 
 type Wind = Int where -6 <= it <= 6
@@ -60,4 +63,36 @@ test "a dart meets only its own setting's awnings" {
   expect fly(Setting { ..balcony, awnings: [] }, aim).all(dart => dart.bounce is none)
   alone = fly(Setting { ..balcony, awnings: [square.awnings[1]] }, aim)
   expect alone.filter_map(dart => dart.bounce) == [0]
+}
+
+// A step is shorter than the least gap between two awnings, which is what `advanced` relies on.
+fn expect_no_way_through(setting: Setting, aim: Aim) {
+  path = fly(setting, aim)
+  for i in 1..path.size {
+    (from, to) = (path[i - 1].position, path[i].position)
+    expect (to - from).length() < 0.6
+    expect not setting.awnings.any(awning => goes_through(awning, from, to))
+  }
+}
+
+test "no dart goes through an awning in a square that's built at random" (
+  sketch: Sketch,
+  aims: List<Aim>,
+) {
+  for aim in aims { expect_no_way_through(build(sketch).setting(), aim) }
+}
+
+test "no dart goes through an awning where they're as close as they can be" {
+  set_time_limit(120s)
+  shelves = List.filled_by(6, i => span(35, 10 + 10 * i, 85, 10 + 10 * i))
+  ramps = List.filled_by(6, i => span(35 + 15 * i, 10, 85 + 15 * i, 60))
+  chutes = List.filled_by(6, i => span(35 + 15 * i, 65, 85 + 15 * i, 15))
+  funnel: List<Span> = [span(130, 80, 180, 30), span(190, 30, 235, 75), span(160, 20, 210, 20)]
+  tunnel =
+    List.filled_by(6, i => span(35 + i / 2 * 60, 17 + i % 2 * 10, 85 + i / 2 * 60, 17 + i % 2 * 10))
+  spans = each(shelves, ramps, chutes, funnel, tunnel)
+  setting = Layout { perch: each(Perch.all), wind: each(-4, 4), spans }.setting()
+  for angle in -80..=85 by 3 {
+    for speed in 30..=180 by 10 { expect_no_way_through(setting, Aim { angle, speed }) }
+  }
 }

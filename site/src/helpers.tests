@@ -1,12 +1,36 @@
 import math { tau }
+import random
 import test_tabs { BrowserTab, css, role, wait }
 import ./curve { Note }
+import ./layout { Layout, Peg, Span, Wind }
 import ./register { Register }
 import ./speaker { Speaker, Track }
+import ./square { Perch }
 
 // A steady note that lasts for `ticks`.
 pub fn held(register: Register, ticks: Size, bend: Int = 0) -> List<Note> {
   List.filled(ticks, Note { register, cents: i32(register.cents + bend) })
+}
+
+// An awning by its ends, in tenths of a meter.
+pub fn span(left: Int, left_up: Int, right: Int, right_up: Int) -> Span {
+  Span { left: Peg { across: left, up: left_up }, right: Peg { across: right, up: right_up } }
+}
+
+// A generated Layout would seldom keep to the limits, so tests generate one of these and build it.
+pub data Sketch { perch: Perch, wind: Wind, seed: u32, tries: u8 }
+
+// Puts up awnings at random, and keeps those that fit.
+pub fn build(sketch: Sketch) -> Layout {
+  var rng = random.new(sketch.seed)
+  var built = Layout { perch: sketch.perch, wind: sketch.wind, spans: [] }
+  for _ in 0..Int(sketch.tries) {
+    (across, up, width) = (35 + rng.below(181), 10 + rng.below(71), 20 + rng.below(31))
+    another = span(across, up, across + width, up - width + rng.below(2 * width + 1))
+    built = built.with_spans(built.spans + [another]) catch _ { continue }
+  }
+
+  built
 }
 
 // Moves the pointer to a point that's given in meters.
