@@ -3,6 +3,7 @@ import router
 import ./choir { Entry }
 import ./concert
 import ./curve { Note }
+import ./dare
 import ./flight { Aim }
 import ./judging
 import ./memory { Setup }
@@ -24,10 +25,10 @@ pub table Hint  | offer: Str {
 data Practice { throw: Throw = songs.first_throw, last: Solo? = none, hint: Hint = :nothing }
 
 // The dare that the page was opened with, if any.
-pub var dare = piece.read_dare(router.query("dare") else "").map(entry => Piece.dare(entry))
+pub var linked = dare.read(router.query("dare") else "").map(it => Piece.dare(it))
 
 // These are recalled only as the page opens, so another tab never moves them.
-pub var current = @dare else Piece.song(memory.recall_choice() else :first_flight)
+pub var current = @linked else Piece.song(memory.recall_choice() else :first_flight)
 var practices = recall_practices()
 
 // A drag works on a draft of the throw, which is only set up for good when it's let go.

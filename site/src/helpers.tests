@@ -2,8 +2,10 @@ import math { tau }
 import random
 import test_tabs { BrowserTab, css, role, wait }
 import ./curve { Note }
+import ./flight { Aim }
 import ./layout { Layout, Peg, Span, Wind }
 import ./register { Register }
+import ./solo { Spot, Throw }
 import ./speaker { Speaker, Track }
 import ./square { Perch }
 
@@ -16,6 +18,25 @@ pub fn held(register: Register, ticks: Size, bend: Int = 0) -> List<Note> {
 pub fn span(left: Int, left_up: Int, right: Int, right_up: Int) -> Span {
   Span { left: Peg { across: left, up: left_up }, right: Peg { across: right, up: right_up } }
 }
+
+pub const two_stalls =
+  Layout { perch: :balcony, wind: 2, spans: [span(60, 20, 100, 20), span(180, 30, 220, 50)] }
+
+pub const two_stalls_throw =
+  Throw { aim: Aim { angle: 0, speed: 50 }, listener: Spot { across: 120, up: 60 } }
+
+// Each awning's ends as they're drawn, in meters.
+pub fn drawn_awnings(tab: BrowserTab) -> List<Text> {
+  List.filled_by(tab.count(css(".awning")), i => {
+    cloth = tab.attribute(css(":nth-child({i + 1} of .awning) .cloth"), "d") else ""
+    units = cloth.split(' ').list().filter_map(word => word.to_float())
+    ends = [units[0], 480.0 - units[1], units[4], 480.0 - units[5]]
+    ends.map(it => (it / 40.0).to_fixed(1)).join(" ")
+  })
+}
+
+pub const two_stalls_drawn: List<Text> = ["6.0 2.0 10.0 2.0", "18.0 3.0 22.0 5.0"]
+pub const on_balcony = "translate(76 216) scale(1 1)"
 
 // A generated Layout would seldom keep to the limits, so tests generate one of these and build it.
 pub data Sketch { perch: Perch, wind: Wind, seed: u32, tries: u8 }
@@ -44,6 +65,10 @@ pub fn choose_song(tab: BrowserTab, title: Str) { tab.click(css("[role=tab]", te
 pub fn readings(tab: BrowserTab) -> List<Text> { tab.texts(css(".reading")) }
 
 pub const untouched: List<Text> = ["40°", "6.0 m/s", "18.5 m", "8.0 m"]
+
+pub fn chosen(tab: BrowserTab) -> Text { tab.texts(css("h2"))[0] }
+pub fn score(tab: BrowserTab) -> Text? { tab.texts(css(".score strong")).first() }
+pub fn voices(tab: BrowserTab) -> Text { tab.texts(css(".voices"))[0] }
 
 pub fn stars_on(tab: BrowserTab, title: Str) -> Text {
   position = tab.texts(css("[role=tab]")).find(title) else panic("there's no such song")

@@ -1,14 +1,11 @@
 import test_tabs { BrowserTab, css, open_tab, wait }
 import ./helpers {
-  FakeSpeaker, choose_song, point_to, readings, set_up, stars_on, throw_and_wait, untouched,
+  FakeSpeaker, choose_song, chosen, point_to, readings, score, set_up, stars_on, throw_and_wait,
+  untouched, voices,
 }
 import ./speaker { Speaker }
 
 with test_tabs, Speaker = FakeSpeaker {}
-
-fn chosen(tab: BrowserTab) -> Text { tab.texts(css("h2"))[0] }
-fn score(tab: BrowserTab) -> Text? { tab.texts(css(".score strong")).first() }
-fn voices(tab: BrowserTab) -> Text { tab.texts(css(".voices"))[0] }
 
 const boing_sliders: List<Text> = ["-20°", "9.1 m/s", "11.0 m", "5.0 m"]
 

@@ -137,4 +137,8 @@ test "an old dare's link still asks for the same phrase" with test_tabs, Speaker
   set_up(tab, -73, 58, 75, 75)
   throw_and_wait(tab)
   expect tab.texts(css(".score strong")) == ["96% match"]
+  tab.visit("/?dare=boing.-26.91.130.40")
+  set_up(tab, -26, 91, 110, 50)
+  throw_and_wait(tab)
+  expect tab.texts(css(".score strong")) == ["97% match"]
 }

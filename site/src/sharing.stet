@@ -3,10 +3,9 @@ import browser
 import icons { Icon }
 import router
 import widgets/toasts
-import ./choir { Entry }
 import ./copier { Copier }
+import ./dare { Dare }
 import ./game
-import ./piece
 
 // The link of the latest press, if the browser wouldn't copy it.
 var uncopied: Text? = none
@@ -17,7 +16,7 @@ pub view DareButton() {
   <button
     id="dare"
     class="small ghost"
-    on.click={copy_link(Entry { song: game.current.model().song, throw: solo.throw })}
+    on.click={copy_link(Dare { venue: game.current.model().venue, throw: solo.throw })}
   >
     <Icon name={icons.link}/>
     "Dare a friend"
@@ -37,13 +36,13 @@ pub view UncopiedLink() {
   </div>
 }
 
-action copy_link(entry: Entry) {
+action copy_link(sent: Dare) {
   restart if running
 
   // The only notice is the one that says that the link was copied, and then it was.
   claim before toasts.show(_) { last Copier.write returned :copied }
 
-  link = "{window.location.origin}{window.location.pathname}?dare={piece.write_dare(entry)}"
+  link = "{window.location.origin}{window.location.pathname}?dare={dare.write(sent)}"
   if await Copier.write(link) is :copied {
     @uncopied = none
     toasts.show("Link copied. Whoever opens it has to match your solo.", kind: :success)
@@ -66,7 +65,7 @@ fn close_link() {
 }
 
 task report_broken_dare {
-  if router.query("dare") is not none and game.dare is none {
+  if router.query("dare") is not none and game.linked is none {
     toasts.show("The dare in this link couldn't be read. Ask for it again.", kind: :warning)
   }
 }

@@ -2,7 +2,10 @@ import tasks
 import test_tabs { css, open_tab, wait }
 import ./copier { Copier }
 import ./flight { Angle }
-import ./helpers { FakeSpeaker, choose_song, set_up, throw_and_wait }
+import ./helpers {
+  FakeSpeaker, choose_song, chosen, drawn_awnings, on_balcony, score, set_up, throw_and_wait,
+  two_stalls_drawn, voices,
+}
 import ./speaker { Speaker }
 
 with test_tabs, Speaker = FakeSpeaker {}
@@ -49,6 +52,28 @@ test "a dare that's sent back keeps its perch and its wind" {
   throw_and_wait(tab)
   tab.click("Dare a friend")
   expect (tab.copied() else "").ends_with("/?dare=headwind.40.60.185.80")
+}
+
+const two_stalls_link = "/?dare=balcony_2_60-20-100-20_180-30-220-50.0.50.120.60"
+
+test "a link brings its own square to a new browser, stores nothing, and is sent back with it" {
+  tab = open_tab(two_stalls_link)
+  expect chosen(tab) == "A Dare" and tab.count(css("[role=tab]")) == 9
+  expect drawn_awnings(tab) == two_stalls_drawn
+  expect tab.attribute(css(".thrower"), "transform") == on_balcony
+  expect tab.texts(css(".wind")) == ["Wind 2 m/s to the right"]
+  set_up(tab, 0, 50, 140, 60)
+  throw_and_wait(tab)
+  expect score(tab) == "90% match" and voices(tab) == "0 voices"
+  tab.click("Dare a friend")
+  expect (tab.copied() else "").ends_with(two_stalls_link.replace(".120.", ".140."))
+  expect tab.stored_keys(:local).is_empty()
+}
+
+test "a link with an awning's end 9.0 m up is reported as unreadable" {
+  tab = open_tab(two_stalls_link.replace("220-50", "220-90"))
+  expect tab.is_visible("The dare in this link couldn't be read. Ask for it again.")
+  expect chosen(tab) == "First Flight"
 }
 
 // `text` is what's on the clipboard.

@@ -8,7 +8,7 @@ import ./roster
 import ./songs { Song }
 
 pub view SongList() {
-  live pieces = [game.dare].filter_map(dare => dare) + Song.all.map(song => Piece.song(song))
+  live pieces = [game.linked].filter_map(dare => dare) + Song.all.map(song => Piece.song(song))
 
   task follow_choice {
     restart on game.current

@@ -1,10 +1,11 @@
 // The phrases that the player is asked for. Each is the solo of a model throw, so each can be sung.
 import json { Json }
 import ./flight { Aim, Angle, Setting, Speed }
+import ./layout { Wind }
 import ./solo { Across, Solo, Spot, Throw, Up }
 import ./square { Perch }
 
-pub table Song   | title: Str       | perch: Perch | wind: Int | model: Throw {
+pub table Song   | title: Str       | perch: Perch | wind: Wind | model: Throw {
   first_flight   | "First Flight"   | :barrel      | 0         | throw(41, 166, 90, 70)
   boing          | "Boing"          | :balcony     | 0         | throw(-26, 91, 130, 40)
   long_sigh      | "Long Sigh"      | :barrel      | 0         | throw(49, 128, 130, 45)

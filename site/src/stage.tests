@@ -1,6 +1,6 @@
 import test_tabs { css, open_tab, wait }
+import ./dare
 import ./helpers { FakeSpeaker, choose_song, pitch_at, set_up }
-import ./piece
 import ./songs { Song }
 
 with test_tabs, Speaker = FakeSpeaker {}
@@ -57,9 +57,9 @@ test "muting silences the page at once, and is remembered" {
 
 test "in the wind, a throw at a dare sounds as it's scored, and so does the dare" {
   tab = open_tab("/?dare=headwind.22.36.60.50")
-  dare = piece.read_dare("headwind.22.36.60.50") else panic("that's a dare")
+  sent = dare.read("headwind.22.36.60.50") else panic("that's a dare")
   tab.click("Hear the phrase")
-  expect Speaker.playing.map(track => track.samples) == [synth.render(dare.solo().notes)]
+  expect Speaker.playing.map(track => track.samples) == [synth.render(sent.solo().notes)]
   set_up(tab, 28, 77, 70, 45)
   tab.click("Throw")
   expect Speaker.playing.map(track => track.samples) == [synth.render(Song.headwind.phrase().notes)]
