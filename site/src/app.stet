@@ -7,11 +7,13 @@ import ./choir_panel { ChoirPanel }
 import ./commands
 import ./controls { Controls }
 import ./copier { BrowserCopier, Copier }
+import ./game
 import ./help { Help }
 import ./result { Result }
 import ./scene { Scene }
 import ./song_list { SongList }
 import ./speaker { BrowserSpeaker, Speaker }
+import ./square_panel { SquarePanel }
 import ./stage
 import ./synth
 
@@ -42,6 +44,7 @@ view Page() {
       <div class="desk">
         <Result/>
         <Controls/>
+        if game.current == :workshop { <SquarePanel/> }
         <ChoirPanel/>
       </div>
     </tabs.Panel>

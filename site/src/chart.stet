@@ -12,16 +12,17 @@ live span = Plot.of(charted_parts())
 
 fn charted_parts() -> List<Part> {
   if concert.is_on { return stage.parts }
-  solo = game.last else return [Part { solo: game.phrase }]
-  [Part { solo: game.phrase }, Part { solo }]
+  [game.phrase, game.last].filter_map(solo => Part { solo: try solo })
 }
 
 pub view Chart() {
   <section class="panel" aria-label="Pitch chart">
     <header>
-      <button class="small" on.click={game.hear_phrase()}>
-        <Icon name={icons.play}/>"Hear the phrase"
-      </button>
+      if game.phrase is not none {
+        <button class="small" on.click={game.hear_phrase()}>
+          <Icon name={icons.play}/>"Hear the phrase"
+        </button>
+      }
       <Legend/>
       <span class="dare"><DareButton/></span>
     </header>
@@ -37,7 +38,9 @@ pub view Chart() {
         if concert.is_on { <ChoirCurves/> } else { <PracticeCurves/> }
       </svg>
       if not concert.is_on {
-        <Bounces kind="phrase" notes={game.phrase.notes} span={@span}/>
+        if game.phrase is some(phrase) {
+          <Bounces kind="phrase" notes={phrase.notes} span={@span}/>
+        }
         <Bounces kind="solo" notes={game.sung} span={@span}/>
       }
       if stage.show is not none {
@@ -52,7 +55,7 @@ view Legend() {
     if concert.is_on {
       <li class="solo">"The choir"</li>
     } else {
-      <li class="phrase">"The phrase"</li>
+      if game.phrase is not none { <li class="phrase">"The phrase"</li> }
       if game.last is not none { <li class="solo">"Your solo"</li> }
       if game.has_moved_listener { <li class="preview">"Heard from the new spot"</li> }
     }
@@ -60,7 +63,9 @@ view Legend() {
 }
 
 view PracticeCurves() {
-  <Curve class="phrase" notes={game.phrase.notes} span={@span}/>
+  if game.phrase is some(phrase) {
+    <Curve class="phrase" notes={phrase.notes} span={@span}/>
+  }
   if game.has_moved_listener {
     <Curve class="preview" notes={game.rehearsal.notes} span={@span}/>
   }

@@ -3,6 +3,7 @@ import widgets/shortcuts { Command }
 import ./concert
 import ./game
 import ./grip
+import ./layout { Layout }
 import ./piece { Piece }
 import ./stage
 
@@ -28,6 +29,11 @@ pub fn show_help(is_shown: Bool) {
 pub fn choose(choice: Piece) {
   grip.call_off()
   game.choose(choice)
+}
+
+pub fn rebuild(square: Layout) {
+  grip.call_off()
+  game.rebuild(square)
 }
 
 pub fn press(event: KeyEvent) {

@@ -3,9 +3,10 @@ import router
 import ./choir { Entry }
 import ./concert
 import ./curve { Note }
-import ./dare
+import ./dare { Venue }
 import ./flight { Aim }
-import ./judging
+import ./judging { Verdict }
+import ./layout { Layout }
 import ./memory { Setup }
 import ./part { Part }
 import ./piece { Piece }
@@ -28,30 +29,39 @@ data Practice { throw: Throw = songs.first_throw, last: Solo? = none, hint: Hint
 pub var linked = dare.read(router.query("dare") else "").map(it => Piece.dare(it))
 
 // These are recalled only as the page opens, so another tab never moves them.
-pub var current = @linked else Piece.song(memory.recall_choice() else :first_flight)
+pub var current = @linked else memory.recall_choice(remembered_pieces()) else Piece.song(:first_flight)
 var practices = recall_practices()
+
+// The workshop's square.
+pub var built = memory.recall_setup(:workshop)?.square else layout.usual
+
+pub var has_thrown = @practices.any((_, other) => other.last is not none)
 
 // A drag works on a draft of the throw, which is only set up for good when it's let go.
 var draft: Throw? = none
 
 live practice = @practices.get(@current) else Practice {}
 
-pub live phrase = @current.phrase()
-pub live setting = @phrase.setting
+// The workshop has no model and no phrase.
+pub live model = piece.model_of(@current)
+pub live phrase = @model.map(it => it.solo())
+
+pub live venue = @model?.venue else Venue.built(@built)
+pub live setting = @venue.setting()
 
 // The throw that's set up, and the last one that was made.
 pub live throw = @draft else @practice.throw
 pub live last = @practice.last
 
 pub live hint = @practice.hint
-pub live has_thrown = @practices.any((_, other) => other.last is not none)
 
 // The solo that the throw which is set up would sing.
 pub live rehearsal = Solo(@setting, @throw)
 
 pub live is_flying = stage.show == :throw
 
-pub live verdict = @last.map(solo => judging.judge(@phrase.notes, solo.notes))
+pub live verdict: Verdict? =
+  if @phrase is some(wanted) and @last is some(solo) { judging.judge(wanted.notes, solo.notes) } else { none }
 
 // Whether the last throw's aim is still set up, with the listener somewhere else.
 pub live has_moved_listener =
@@ -66,32 +76,41 @@ fn sung_so_far() -> List<Note> {
   solo.notes[..solo.ticks_sung(stage.playhead)]
 }
 
-fn recall_practices() -> Map<Piece, Practice> {
-  var recalled = Map<Piece, Practice>()
-  for song in Song.all {
-    setup = memory.recall_setup(song) else continue
-    solo = setup.last.map(made => Solo(song.setting(), made))
-    recalled[:song(song)] = Practice { throw: setup.throw, last: solo }
-  }
+fn remembered_pieces() -> List<Piece> { Song.all.map(song => Piece.song(song)) + [Piece.workshop] }
 
-  recalled
+fn recall_practices() -> Map<Piece, Practice> {
+  Map.of(remembered_pieces(), it => (it, recall_practice(it) else Practice {}))
 }
 
-// Every change to a setup comes through here. A song's is remembered, and a dare's isn't.
+fn recall_practice(recalled: Piece) -> Practice? {
+  setup = try memory.recall_setup(recalled)
+  place = piece.model_of(recalled)?.venue else Venue.built(try setup.square)
+  Practice { throw: setup.throw, last: setup.last.map(made => Solo(place.setting(), made)) }
+}
+
+// Every change to a setup comes through here. It's remembered, unless it's a dare's.
 fn change_setup(choice: Throw, solo: Solo?) {
   @practices[@current] = Practice { ..@practice, throw: choice, last: solo }
-  :song(song) = @current else return
-  memory.remember_setup(song, Setup { throw: choice, last: solo?.throw })
+  square: Layout? = if @current == :workshop { @built } else { none }
+  memory.remember_setup(@current, Setup { throw: choice, last: solo?.throw, square })
 
   // Another tab may have chosen a song since this one did.
-  memory.remember_choice(song)
+  memory.remember_choice(@current)
 }
 
 pub fn choose(choice: Piece) {
   if choice == @current { return }
   stage.stop()
   @current = choice
-  if choice is :song(song) { memory.remember_choice(song) }
+  memory.remember_choice(choice)
+}
+
+// The last throw goes, even in mid-air, since it would fly another way now.
+pub fn rebuild(square: Layout) {
+  if @current != :workshop or square == @built { return }
+  stage.stop()
+  @built = square
+  change_setup(@practice.throw, none)
 }
 
 // The choir has the square while it sings, and gives way as soon as the player wants it back.
@@ -116,11 +135,14 @@ pub fn next_hint() {
   @practices[@current] = Practice { ..@practice, hint: Hint.all.get(Int(@hint) + 1) else :nothing }
 }
 
-pub fn hear_phrase() { stage.perform(:phrase, [Part { solo: @phrase }]) }
+pub fn hear_phrase() {
+  if @phrase is some(solo) { stage.perform(:phrase, [Part { solo }]) }
+}
 
 pub fn throw_dart() {
   solo = Solo(@setting, @throw)
   roster.audition(if @current is :song(song) { Entry { song, throw: @throw } } else { none })
   change_setup(@practice.throw, solo)
+  @has_thrown = true
   stage.perform(:throw, [Part { solo }])
 }

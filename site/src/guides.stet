@@ -42,10 +42,11 @@ pub view Markers() {
 }
 
 pub view Hints() {
-  spot = game.phrase.throw.listener.position()
+  phrase = game.phrase else return
+  spot = phrase.throw.listener.position()
 
   if game.hint != :nothing {
-    <polyline class="hinted-path" points={line_through(game.phrase.path)}/>
+    <polyline class="hinted-path" points={line_through(phrase.path)}/>
   }
   if game.hint == :path_and_spot {
     <g class="hinted-spot" transform="translate({x(spot)} {y(spot)})">
@@ -57,7 +58,7 @@ pub view Hints() {
 
 pub view Instructions() {
   <ol class="instructions">
-    <li>"Hear the phrase"</li>
+    <li>if game.current == :workshop { "Drag the awnings" } else { "Hear the phrase" }</li>
     <li>"Drag the listener's balloon"</li>
     <li>"Drag anywhere else to aim, and let go to throw"</li>
   </ol>

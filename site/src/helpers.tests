@@ -1,6 +1,6 @@
 import math { tau }
 import random
-import test_tabs { BrowserTab, css, role, wait }
+import test_tabs { BrowserTab, css, open_tab, role, wait }
 import ./curve { Note }
 import ./flight { Aim }
 import ./layout { Layout, Peg, Span, Wind }
@@ -35,6 +35,9 @@ pub fn drawn_awnings(tab: BrowserTab) -> List<Text> {
   })
 }
 
+pub const usual_drawn: List<Text> =
+  ["4.8 3.3 8.2 2.5", "10.2 2.4 13.8 2.4", "15.8 2.5 19.2 3.3", "12.4 6.9 15.4 6.2", "20.6 3.9 23.4 5.7"]
+
 pub const two_stalls_drawn: List<Text> = ["6.0 2.0 10.0 2.0", "18.0 3.0 22.0 5.0"]
 pub const on_balcony = "translate(76 216) scale(1 1)"
 
@@ -60,6 +63,12 @@ pub fn point_to(tab: BrowserTab, x: F64, y: F64) {
 }
 
 pub fn choose_song(tab: BrowserTab, title: Str) { tab.click(css("[role=tab]", text: title)) }
+
+pub fn open_workshop() -> BrowserTab {
+  tab = open_tab("/")
+  tab.click("Write a song")
+  tab
+}
 
 // The angle, the speed and the listener's place, as the sliders show them.
 pub fn readings(tab: BrowserTab) -> List<Text> { tab.texts(css(".reading")) }

@@ -3,28 +3,43 @@
 //
 // These aren't slots, which would follow other tabs and report a failure.
 import json { Json }
+import ./layout { Layout }
+import ./piece { Piece }
 import ./solo { Throw }
-import ./songs { Song }
 
-// The throw that's on the sliders, and the last one that was made.
-pub data Setup { throw: Throw, last: Throw? = none }
+// The throw that's on the sliders, and the last one that was made. Only the workshop's has a
+// `square`, which is stored with the last throw so that neither can come back without the other.
+pub data Setup { throw: Throw, last: Throw? = none, square: Layout? = none }
 
 pub Setup is Json { is_saved = true }
 
 const choice_key = "song"
 
-fn key_for(song: Song) -> Text { "setup/{song.name}" }
+// Nothing is remembered of a dare.
+table name_of(piece: Piece) -> Text? {
+  :song(song) => song.name
+  :dare(_)    => none
+  :workshop   => "workshop"
+}
 
-pub fn recall_choice() -> Song? { Song.from_name(try Storage.get(:local, choice_key)) }
+fn key_for(piece: Piece) -> Text? { "setup/{try name_of(piece)}" }
+
+pub fn recall_choice(pieces: [Piece]) -> Piece? {
+  name = try Storage.get(:local, choice_key)
+  pieces.first_where(piece => name_of(piece) == name)
+}
 
 // It's none if nothing that can be read is stored.
-pub fn recall_setup(song: Song) -> Setup? {
-  json.try_decode<Setup>(try Storage.get(:local, key_for(song)))
+pub fn recall_setup(piece: Piece) -> Setup? {
+  setup = try json.try_decode<Setup>(try Storage.get(:local, try key_for(piece)))
+  if piece == :workshop and setup.square is none { none } else { setup }
 }
 
 // The game plays on if the browser won't store either of these.
-pub fn remember_choice(song: Song) { _ = Storage.set(:local, choice_key, song.name) }
+pub fn remember_choice(piece: Piece) {
+  if name_of(piece) is some(name) { _ = Storage.set(:local, choice_key, name) }
+}
 
-pub fn remember_setup(song: Song, setup: Setup) {
-  _ = Storage.set(:local, key_for(song), json.encode(setup))
+pub fn remember_setup(piece: Piece, setup: Setup) {
+  if key_for(piece) is some(key) { _ = Storage.set(:local, key, json.encode(setup)) }
 }

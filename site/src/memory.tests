@@ -4,6 +4,7 @@ import ./helpers {
   untouched, voices,
 }
 import ./speaker { Speaker }
+import ./songs { Song }
 
 with test_tabs, Speaker = FakeSpeaker {}
 

@@ -9,35 +9,44 @@ import ./judging { Verdict }
 import ./piece
 import ./register { Register }
 import ./roster
+import ./solo { Solo }
 import ./songs { Song }
 
 pub view Result() {
   <section class="panel">
     <header>
       <h2>{piece.title_of(game.current)}</h2>
-      <button class="ghost small" on.click={game.next_hint()}>
-        <Icon name={icons.lightbulb}/>{game.hint.offer}
-      </button>
+      if game.phrase is not none {
+        <button class="ghost small" on.click={game.next_hint()}>
+          <Icon name={icons.lightbulb}/>{game.hint.offer}
+        </button>
+      }
     </header>
     <p class="tip">{piece.tip_for(game.current)}</p>
     <dl>
-      <dt>"Wanted"</dt>
-      <dd class="wanted"><Route registers={curve.route(game.phrase.notes)}/></dd>
+      if game.phrase is some(phrase) {
+        <dt>"Wanted"</dt>
+        <dd class="wanted"><Route registers={curve.route(phrase.notes)}/></dd>
+      }
       <dt>"You sang"</dt>
       <dd class="sung"><Route registers={curve.route(game.sung)}/></dd>
     </dl>
-    <div class="outcome" role="status">
-      if game.is_flying {
-        <p class="waiting">"Listening…"</p>
-      } else if game.last is some(solo) and game.verdict is some(verdict) {
-        <Score verdict={verdict}/>
-        <p>{coach.advise(game.phrase, solo)}</p>
-        if verdict.stars() > 0 and game.current is :song(song) { <Reward song={song}/> }
-      } else {
-        <p class="waiting">"Throw the dart to see how well it matches."</p>
-      }
-    </div>
+    if game.phrase is some(phrase) { <Outcome phrase={phrase}/> }
   </section>
+}
+
+view Outcome(phrase: Solo) {
+  <div class="outcome" role="status">
+    if game.is_flying {
+      <p class="waiting">"Listening…"</p>
+    } else if game.last is some(solo) and game.verdict is some(verdict) {
+      <Score verdict={verdict}/>
+      <p>{coach.advise(phrase, solo)}</p>
+      if verdict.stars() > 0 and game.current is :song(song) { <Reward song={song}/> }
+    } else {
+      <p class="waiting">"Throw the dart to see how well it matches."</p>
+    }
+  </div>
 }
 
 view Route(registers: [Register]) {

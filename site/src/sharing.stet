@@ -16,7 +16,7 @@ pub view DareButton() {
   <button
     id="dare"
     class="small ghost"
-    on.click={copy_link(Dare { venue: game.current.model().venue, throw: solo.throw })}
+    on.click={copy_link(Dare { venue: game.venue, throw: solo.throw })}
   >
     <Icon name={icons.link}/>
     "Dare a friend"

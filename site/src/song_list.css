@@ -1,5 +1,6 @@
 .song-list { display: flex; flex: 1 1 0; align-items: center; justify-content: center; gap: 12px; min-width: 0 }
 .song-scroller { overflow: auto hidden; scrollbar-width: thin }
+.write { flex: none; flex-direction: column; gap: 1px; padding: 3px 8px; color: var(--gold); font-size: 0.8125rem; line-height: 1.3 }
 
 /* A box that's taller than the page is always in view, so only the list scrolls to show this. */
 #chosen-song { scroll-margin: 99999px 24px }

@@ -1,4 +1,5 @@
-// The list of songs, which scrolls sideways when they don't all fit.
+// The list of songs, which scrolls sideways when they don't all fit, and the way to the workshop.
+import icons { Icon }
 import widgets/tabs
 import ./commands
 import ./game
@@ -38,5 +39,12 @@ pub view SongList() {
         }
       </tabs.Tabs>
     </div>
+    <button
+      class="ghost write"
+      aria-pressed={game.current == :workshop}
+      on.click={commands.choose(:workshop)}
+    >
+      <Icon name={icons.pencil}/>"Write a song"
+    </button>
   </div>
 }
