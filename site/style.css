@@ -41,6 +41,8 @@ body {
 
 .panel { background: var(--panel); border: 1px solid var(--edge); border-radius: 14px; padding: 12px 14px }
 
+.refusal { margin: 0; color: #ffb3a7; font-size: 0.8125rem }
+
 .songs { width: max-content; overflow: visible; border: 0; box-shadow: none; gap: 18px }
 .songs [role=tab] { flex-direction: column; gap: 1px; padding-block: 2px 5px; white-space: nowrap }
 .songs .stars { font-size: 0.625rem }

@@ -70,6 +70,38 @@ pub fn open_workshop() -> BrowserTab {
   tab
 }
 
+// Types an awning's ends, in meters, and leaves the dialog open if they're refused.
+pub fn move_awning(tab: BrowserTab, number: Int, left: (F64, F64), right: (F64, F64)) {
+  tab.click("Move awning {number}")
+  tab.type("Left end across", "{left.0}")
+  tab.type("Left end up", "{left.1}")
+  tab.type("Right end across", "{right.0}")
+  tab.type("Right end up", "{right.1}")
+  tab.click("Move")
+}
+
+// The workshop, with just one awning.
+pub fn open_with_one_stall() -> BrowserTab {
+  tab = open_workshop()
+  for _ in 0..4 { tab.click("Remove awning 2") }
+  move_awning(tab, 1, (6.0, 2.0), (10.0, 2.0))
+  tab
+}
+
+// The workshop, after `two_stalls_throw` in `two_stalls`.
+pub fn open_with_two_stalls() -> BrowserTab {
+  tab = open_with_one_stall()
+  tab.type("Perch", "the balcony")
+  tab.type("Wind", "2 m/s to the right")
+  tab.click("Add an awning")
+  move_awning(tab, 2, (18.0, 3.0), (22.0, 5.0))
+  set_up(tab, 0, 50, 120, 60)
+  throw_and_wait(tab)
+  tab
+}
+
+pub fn refusals(tab: BrowserTab) -> List<Text> { tab.texts(css(".refusal")) }
+
 // The angle, the speed and the listener's place, as the sliders show them.
 pub fn readings(tab: BrowserTab) -> List<Text> { tab.texts(css(".reading")) }
 

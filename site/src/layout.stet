@@ -47,6 +47,11 @@ pub fn Peg.nearest(point: Vector) -> Peg {
 
 pub fn Peg.position(self) -> Vector { Vector { x: F64(@across) / 10.0, y: F64(@up) / 10.0 } }
 
+// Such as "(6.0, 2.0)", in meters.
+pub fn Peg.label(self) -> Text { "({@position().x.to_fixed(1)}, {@position().y.to_fixed(1)})" }
+
+pub fn Span.label(self) -> Text { "{@left.label()} to {@right.label()}" }
+
 pub fn Span.awning(self) -> Awning { Awning { left: @left.position(), right: @right.position() } }
 
 pub fn Layout.setting(self) -> Setting {

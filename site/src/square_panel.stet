@@ -1,9 +1,11 @@
-// The workshop's choice of perch and wind.
+// The workshop's perch and wind, and its awnings as a list of numbers.
 import icons { Icon }
+import widgets/dialog
 import ./commands
 import ./game
-import ./layout { Layout }
+import ./layout { Fault, Layout, Peg, Span }
 import ./square { Perch }
+import ./vector { Vector }
 
 pub view SquarePanel() {
   <section class="panel" aria-label="Your square">
@@ -33,7 +35,90 @@ pub view SquarePanel() {
         </select>
       </label>
     </div>
+    <Awnings/>
   </section>
+}
+
+view Awnings() {
+  var edited: Size? = none
+
+  <ol tabindex="-1" aria-label="Awnings">
+    for i, span in game.built.spans key i {
+      <li>
+        <span class="ends">{span.label()}</span>
+        <button class="ghost icon small" aria-label="Move awning {i + 1}" on.click={@edited = i}>
+          <Icon name={icons.pencil}/>
+        </button>
+        <button
+          class="ghost icon small"
+          aria-label="Remove awning {i + 1}"
+          on.click={commands.rebuild(game.built.without_span(i))}
+        >
+          <Icon name={icons.trash_2}/>
+        </button>
+      </li>
+    }
+  </ol>
+  <AddButton/>
+  if @edited is some(index) { <MoveDialog index={index} on.close={@edited = none}/> }
+}
+
+view AddButton() {
+  // A refusal is shown for as long as the square that it was about.
+  var refused: (Layout, Fault)? = none
+
+  fn add() {
+    added = game.built.with_another_span() catch fault {
+      @refused = (game.built, fault)
+      return
+    }
+
+    @refused = none
+    commands.rebuild(added)
+  }
+
+  <button class="small" on.click={add()}><Icon name={icons.plus}/>"Add an awning"</button>
+  if @refused is some((square, fault)) and square == game.built {
+    <p class="refusal" role="alert">{fault.reason}</p>
+  }
+}
+
+// Both ends move at once, so an awning can be put on the far side of another.
+view MoveDialog(index: Size, on.close) {
+  var left = game.built.spans[index].left.position()
+  var right = game.built.spans[index].right.position()
+  var refusal: Fault? = none
+
+  fn move() {
+    span = Span { left: Peg.nearest(@left), right: Peg.nearest(@right) }
+    moved = game.built.with_span_at(index, span) catch fault {
+      @refusal = fault
+      return
+    }
+
+    commands.rebuild(moved)
+    on.close()
+  }
+
+  <dialog.Dialog aria-label="Awning {index + 1}" on.close={on.close()}>
+    <form on.submit={move()}>
+      <h2>"Awning {index + 1}, in meters"</h2>
+      <EndFields name="Left end" point={edit @left}/>
+      <EndFields name="Right end" point={edit @right}/>
+      if @refusal is some(fault) { <p class="refusal" role="alert">{fault.reason}</p> }
+      <footer>
+        <button type="button" on.click={on.close()}>"Cancel"</button>
+        <button class="primary">"Move"</button>
+      </footer>
+    </form>
+  </dialog.Dialog>
+}
+
+view EndFields(name: Str, edit point: Vector) {
+  <div class="end-fields">
+    <label>"{name} across" <input type="number" step="0.1" required value={edit @point.x}/></label>
+    <label>"{name} up" <input type="number" step="0.1" required value={edit @point.y}/></label>
+  </div>
 }
 
 fn words_for(wind: Int) -> Text {

@@ -1,8 +1,10 @@
 import test_tabs { css, open_tab, wait }
 import ./helpers {
-  FakeSpeaker, choose_song, chosen, drawn_awnings, on_balcony, open_workshop, readings, score,
-  set_up, throw_and_wait, untouched, usual_drawn, voices,
+  FakeSpeaker, choose_song, chosen, drawn_awnings, on_balcony, open_workshop, move_awning,
+  open_with_one_stall, open_with_two_stalls, refusals, two_stalls, two_stalls_drawn,
+  two_stalls_throw, readings, score, set_up, throw_and_wait, untouched, usual_drawn, voices,
 }
+import ./solo { Solo }
 import ./speaker { Speaker }
 
 with test_tabs, Speaker = FakeSpeaker {}
@@ -86,4 +88,72 @@ test "a workshop whose square can't be read starts as new" {
   tab.reload()
   expect drawn_awnings(tab) == usual_drawn and tab.value("Perch") == "barrel"
   expect readings(tab) == untouched and tab.count(css(".trail")) == 0
+}
+
+test "a throw bounces off the writer's own awnings, and a reload brings it all back" {
+  path = Solo(two_stalls.setting(), two_stalls_throw).path
+  ticks = [0, 1].filter_map(awning => path.find_where(dart => dart.bounce == awning))
+  expect ticks.map(tick => (F64(tick) / 50.0).to_fixed(1)) == ["1.2", "3.6"] and path.size == 300
+
+  tab = open_with_two_stalls()
+  trail = tab.attribute(css(".trail .in-head polyline"), "points")
+  if each(false, true) { tab.reload() }
+  expect tab.texts(css(".sung .chip")) == ["Hum", "Chest", "Hum", "Chest", "Head", "Chest"]
+  expect score(tab) is none and voices(tab) == "0 voices"
+  expect drawn_awnings(tab) == two_stalls_drawn and tab.value("Wind") == "2"
+  expect tab.texts(css(".ends")) == ["(6.0, 2.0) to (10.0, 2.0)", "(18.0, 3.0) to (22.0, 5.0)"]
+  expect readings(tab) == ["0°", "5.0 m/s", "12.0 m", "6.0 m"]
+  expect tab.attribute(css(".trail .in-head polyline"), "points") == trail
+  tab.click("Dare a friend")
+  expect (tab.copied() else "").ends_with("=balcony_2_60-20-100-20_180-30-220-50.0.50.120.60")
+  tab.type("Wind", "3 m/s to the right")
+  expect tab.count(css(".sung .chip")) == 0
+}
+
+test "an awning may be put just at a limit" {
+  tab = open_with_one_stall()
+  tab.click("Add an awning")
+  (left, right, drawn) = each(
+    ((6.0, 3.0), (10.0, 3.0), "6.0 3.0 10.0 3.0"),
+    ((10.6, 2.8), (14.0, 2.8), "10.6 2.8 14.0 2.8"),
+    ((12.0, 2.0), (14.0, 4.0), "12.0 2.0 14.0 4.0"),
+  )
+
+  move_awning(tab, 2, left, right)
+  expect drawn_awnings(tab) == ["6.0 2.0 10.0 2.0", drawn] and refusals(tab) == []
+}
+
+test "an awning that breaks a limit is refused with the reason, and the last throw stays" {
+  tab = open_with_one_stall()
+  tab.click("Add an awning")
+  throw_and_wait(tab)
+  before = drawn_awnings(tab)
+  (left, right, reason) = each(
+    ((6.0, 2.9), (10.0, 2.9), "That's too close. Awnings have to be 1.0 m apart."),
+    ((10.5, 2.8), (14.0, 2.8), "That's too close. Awnings have to be 1.0 m apart."),
+    ((7.0, 1.0), (10.0, 4.0), "That crosses another awning."),
+    ((12.0, 2.0), (14.0, 4.1), "That's too steep. An awning slopes 45° at most."),
+    ((12.0, 2.0), (13.9, 2.0), "That's too short. An awning spans at least 2.0 m across."),
+    ((12.0, 2.0), (1e30, 2.0), "An awning's ends have to be 3.5 to 23.5 m across."),
+  )
+
+  move_awning(tab, 2, left, right)
+  expect refusals(tab) == [reason]
+  tab.click("Cancel")
+  expect drawn_awnings(tab) == before and tab.count(css(".trail")) == 1
+}
+
+test "there may be six awnings, or none" {
+  tab = open_workshop()
+  tab.click("Add an awning")
+  expect drawn_awnings(tab).size == 6 and refusals(tab) == []
+  tab.click("Add an awning")
+  expect drawn_awnings(tab).size == 6
+  expect refusals(tab) == ["A square has room for six awnings at most."]
+  for _ in 0..6 { tab.click("Remove awning 1") }
+  expect refusals(tab) == []
+  tab.reload()
+  expect drawn_awnings(tab) == []
+  tab.click("The usual square")
+  expect drawn_awnings(tab) == usual_drawn
 }
