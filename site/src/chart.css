@@ -1,5 +1,6 @@
 .panel { padding: 8px 14px }
-header { display: flex; flex-wrap: wrap; align-items: center; gap: 4px 16px; min-height: 28px }
+header { display: flex; flex-wrap: wrap; align-items: center; gap: 4px 16px }
+.no-phrase { color: var(--faint); font-size: 0.8125rem; line-height: 26px }
 .dare { margin-inline-start: auto }
 
 .legend { display: flex; flex-wrap: wrap; gap: 0 16px; margin: 0; padding: 0; list-style: none; color: var(--faint); font-size: 0.8125rem }

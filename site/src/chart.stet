@@ -22,6 +22,8 @@ pub view Chart() {
         <button class="small" on.click={game.hear_phrase()}>
           <Icon name={icons.play}/>"Hear the phrase"
         </button>
+      } else {
+        <span class="no-phrase">"There's no phrase to match."</span>
       }
       <Legend/>
       <span class="dare"><DareButton/></span>
@@ -56,7 +58,7 @@ view Legend() {
       <li class="solo">"The choir"</li>
     } else {
       if game.phrase is not none { <li class="phrase">"The phrase"</li> }
-      if game.last is not none { <li class="solo">"Your solo"</li> }
+      if game.last is not none or game.phrase is none { <li class="solo">"Your solo"</li> }
       if game.has_moved_listener { <li class="preview">"Heard from the new spot"</li> }
     }
   </ul>

@@ -1,15 +1,18 @@
-// Dragging in the square. A drag that starts on the balloon carries the listener. Any other aims,
-// and throws when it's let go.
+// Dragging in the square. A drag that starts on the balloon carries the listener, and one that
+// starts on an awning in the workshop moves that. Any other aims, and throws when it's let go.
 import ./aiming
+import ./arranging
 import ./concert
 import ./game
+import ./grasp { Grasp }
+import ./layout { Span }
 import ./picture
 import ./solo { Spot }
 import ./square
 import ./vector { Vector }
 
 // `offset` is from the pointer to the listener, so that the balloon doesn't jump when it's taken.
-type Hold = aiming | carrying(offset: Vector)
+type Hold = aiming | carrying(offset: Vector) | moving(Grasp, from: Vector)
 
 data Grip { pointer: Int, hold: Hold }
 
@@ -21,11 +24,22 @@ pub live is_aiming = @grip?.hold == :aiming
 pub fn press(event: PointerEvent) {
   if event.button != 0 or @is_held { return }
   if concert.is_on { return concert.stop() }
-  offset = game.throw.listener.position() - position_of(event)
-  hold = if is_on_balloon(event) { Hold.carrying(offset) } else { Hold.aiming }
+  hold = hold_at(event)
   @grip = Grip { pointer: event.id, hold }
-  game.begin_draft()
+  if hold is not :moving(_, _) { game.begin_draft() }
   drag(event)
+}
+
+// Handles are drawn over the balloon, and that over the awnings. A finger can take a handle from
+// further off, if the balloon isn't there.
+fn hold_at(event: PointerEvent) -> Hold {
+  (point, pixel) = (position_of(event), meters_per_pixel(event))
+  spans: List<Span> = if game.current == :workshop { game.built.spans } else { [] }
+  if grasp.handle_near(spans, point, 10.0 * pixel) is some(held) { return :moving(held, point) }
+  if is_on_balloon(event) { return :carrying(game.throw.listener.position() - point) }
+  reach = if event.touch { 22.0 } else { 14.0 }
+  held = grasp.handle_near(spans, point, reach * pixel) else grasp.cloth_near(spans, point)
+  :moving(held else return :aiming, point)
 }
 
 pub fn drag(event: PointerEvent) {
@@ -34,12 +48,14 @@ pub fn drag(event: PointerEvent) {
   match held.hold {
     :aiming => game.set_aim(aiming.aim_at(game.setting.perch, position_of(event)))
     :carrying(offset) => game.place_listener(Spot.nearest(position_of(event) + offset))
+    :moving(taken, from) => arranging.propose(taken, position_of(event) - from)
   }
 }
 
 pub fn release(event: PointerEvent) {
   if @grip?.pointer != event.id { return }
   game.keep_draft()
+  arranging.settle()
   if @is_aiming { game.throw_dart() }
   @grip = none
 }
@@ -51,6 +67,7 @@ pub fn lose(event: PointerEvent) {
 pub fn call_off() {
   if @is_held { concert.stop() }
   game.drop_draft()
+  arranging.call_off()
   @grip = none
 }
 

@@ -31,6 +31,11 @@ pub view Help(on.close) {
       "Then each note is compared, and may be 0.16 s early or late. "
       "Stars come at 80%, 90% and 97%."
     </p>
+    <h3>"Writing a song"</h3>
+    <p>
+      "In the workshop, drag an awning by its middle or by an end. "
+      "Or tab to a handle, and the arrow keys move it by 0.1 m, or by 1 m with Shift."
+    </p>
     <h3>"Keys"</h3>
     <shortcuts.Sheet commands={commands.commands}/>
   </dialog.Dialog>

@@ -8,6 +8,7 @@ import ./figures { Listener, Thrower }
 import ./game
 import ./grip
 import ./guides { Gusts, Hints, Instructions, Markers, WindSign }
+import ./handles { Handles, Outline }
 import ./part { awnings_at }
 import ./picture { line_through, point }
 import ./scenery { Scenery }
@@ -21,7 +22,7 @@ pub view Scene() {
   live awnings =
     if concert.is_on { awnings_at(stage.parts, stage.playhead) } else { game.setting.awnings }
 
-  <div class="scene" class.held={grip.is_held} class.aiming={grip.is_aiming}>
+  <div class="scene" class.arranged={game.current == :workshop} class.held={grip.is_held} class.aiming={grip.is_aiming}>
     <svg
       viewBox="0 0 {picture.width} {picture.height}"
       role="img"
@@ -37,6 +38,7 @@ pub view Scene() {
     </svg>
     <Markers/>
     if not concert.is_on {
+      if game.current == :workshop { <Handles/> }
       if game.setting.wind != 0 { <WindSign wind={game.setting.wind}/> }
       if not game.has_thrown { <Instructions/> }
     }
@@ -78,6 +80,7 @@ view Practice() {
 
   if game.setting.wind != 0 { <Gusts wind={game.setting.wind}/> }
   <Hints/>
+  <Outline/>
   if game.last is some(solo) {
     if game.is_flying {
       <Rings solo={solo} playhead={stage.playhead}/>

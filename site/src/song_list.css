@@ -1,5 +1,16 @@
 .song-list { display: flex; flex: 1 1 0; align-items: center; justify-content: center; gap: 12px; min-width: 0 }
-.song-scroller { overflow: auto hidden; scrollbar-width: thin }
+
+/* A side that has more songs glows. The first two layers scroll along, and cover a glow at its end. */
+.song-scroller {
+  overflow: auto hidden;
+  scrollbar-width: thin;
+  background:
+    linear-gradient(var(--night) 0 0) left / 16px 100% no-repeat local,
+    linear-gradient(var(--night) 0 0) right / 16px 100% no-repeat local,
+    radial-gradient(farthest-side at left, #f6b94d80, transparent) left / 12px 100% no-repeat,
+    radial-gradient(farthest-side at right, #f6b94d80, transparent) right / 12px 100% no-repeat;
+}
+
 .write { flex: none; flex-direction: column; gap: 1px; padding: 3px 8px; color: var(--gold); font-size: 0.8125rem; line-height: 1.3 }
 
 /* A box that's taller than the page is always in view, so only the list scrolls to show this. */

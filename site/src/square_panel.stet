@@ -35,6 +35,7 @@ pub view SquarePanel() {
         </select>
       </label>
     </div>
+    <AddButton/>
     <Awnings/>
   </section>
 }
@@ -59,7 +60,6 @@ view Awnings() {
       </li>
     }
   </ol>
-  <AddButton/>
   if @edited is some(index) { <MoveDialog index={index} on.close={@edited = none}/> }
 }
 
