@@ -2,22 +2,29 @@
 import json { Json }
 import ./judging { Percent, Verdict }
 import ./solo { Solo, Throw }
-import ./songs { Song }
+import ./songbook { SongId, Songbook }
 
 pub const seats = 3
 
 // A throw is all that's saved of a singer. Its solo and its score are worked out again from that.
-pub data Entry is Json { song: Song, throw: Throw }
+pub data Entry is Json { song: SongId, throw: Throw }
 
-pub fn Entry.solo(self) -> Solo { Solo(@song.setting(), @throw) }
+// It flies in its own song's square, so it has no solo if that song isn't in the book.
+pub fn Entry.solo(self, book: Songbook) -> Solo? {
+  Solo((try book.model(@song)).venue.setting(), @throw)
+}
 
-fn Entry.verdict(self) -> Verdict { judging.judge(@song.phrase().notes, @solo().notes) }
+fn Entry.verdict(self, book: Songbook) -> Verdict {
+  model = book.model(@song) else return :out_of_order
+  solo = @solo(book) else return :out_of_order
+  judging.judge(model.solo().notes, solo.notes)
+}
 
 // Both are throws at one song, and this is the better.
-pub spec fn Entry.outsings(self, other: Entry) -> Bool {
+pub spec fn Entry.outsings(self, other: Entry, book: Songbook) -> Bool {
   @song == other.song
-    and @verdict() is :matched(percent)
-    and other.verdict() is :matched(others)
+    and @verdict(book) is :matched(percent)
+    and other.verdict(book) is :matched(others)
     and percent > others
 }
 
@@ -80,59 +87,61 @@ pub fn Section.audition(edit self, throw: Throw, verdict: Verdict) {
 }
 
 // The throw has a seat, or doesn't deserve one.
-pub spec fn Section.does_justice_to(self, entry: Entry) -> Bool {
-  :matched(percent) = entry.verdict() else return true
+pub spec fn Section.does_justice_to(self, entry: Entry, book: Songbook) -> Bool {
+  :matched(percent) = entry.verdict(book) else return true
   percent < 80
     or @singers.has(Singer { throw: entry.throw, percent })
     or (@singers.size == 3 and @singers[2].percent >= percent)
 }
 
-pub type Choir { sections: List<Section> } where sections.size == Song.all.size
+// The sections are in the order that their songs are listed in.
+pub type Choir { sections: Map<SongId, Section> }
 
 // The choir that these throws would make, if they were thrown in this order.
-pub fn Choir.of(entries: [Entry]) -> Choir {
+pub fn Choir.of(entries: [Entry], book: Songbook) -> Choir {
   // Each singer was thrown for its own song, and has the score that it earned against that phrase.
-  claim every song: Song {
+  claim every song: SongId {
     every singer in result.section(song).singers {
       entries.has(Entry { song, throw: singer.throw })
-        and Entry { song, throw: singer.throw }.verdict() == :matched(singer.percent)
+        and Entry { song, throw: singer.throw }.verdict(book) == :matched(singer.percent)
     }
   }
 
   // A good throw is left out only for three that are at least as good.
-  claim every entry in entries { result.section(entry.song).does_justice_to(entry) }
+  claim every entry in entries { result.section(entry.song).does_justice_to(entry, book) }
 
-  var sections = List.filled(Song.all.size, Section())
+  var choir = Choir { sections: Map.of(book.ids(), song => (song, Section())) }
   for i, entry in entries {
     // Both claims hold of the throws so far. A throw has one score, so hearing it again changes
     // nothing.
-    invariant every song: Song {
-      every singer in sections[Int(song)].singers {
-        Entry { song, throw: singer.throw }.verdict() == :matched(singer.percent)
+    invariant every song: SongId {
+      every singer in choir.section(song).singers {
+        entries.has(Entry { song, throw: singer.throw })
+          and Entry { song, throw: singer.throw }.verdict(book) == :matched(singer.percent)
       }
     }
 
-    invariant every heard in entries[..i] { sections[Int(heard.song)].does_justice_to(heard) }
+    invariant every heard in entries[..i] { choir.section(heard.song).does_justice_to(heard, book) }
 
-    sections[Int(entry.song)].audition(entry.throw, entry.verdict())
+    choir.audition(entry, book)
   }
 
-  Choir { sections }
+  choir
 }
 
-pub fn Choir.audition(edit self, entry: Entry) {
-  @sections[Int(entry.song)].audition(entry.throw, entry.verdict())
+pub fn Choir.audition(edit self, entry: Entry, book: Songbook) {
+  @sections.get_or_insert(entry.song, Section()).audition(entry.throw, entry.verdict(book))
 }
 
-pub fn Choir.section(self, song: Song) -> read Section { @sections[Int(song)] }
+pub fn Choir.section(self, song: SongId) -> Section { @sections.get(song) else Section() }
 
 pub fn Choir.has(self, entry: Entry) -> Bool { @section(entry.song).has(entry.throw) }
 
 pub fn Choir.entries(self) -> List<Entry> {
   // What's saved and replayed is every singer once, and nobody else.
   claim every entry: Entry { result.has(entry) == @section(entry.song).has(entry.throw) }
-  claim result.size == Song.all.sum(song => @section(song).singers.size)
+  claim result.size == @sections.keys().sum(song => @section(song).singers.size)
 
-  Song.all.flat_map(song => @section(song).singers
-    .map(singer => Entry { song, throw: singer.throw }))
+  @sections.keys()
+    .flat_map(song => @section(song).singers.map(singer => Entry { song, throw: singer.throw }))
 }

@@ -1,8 +1,17 @@
+import uuid
+import ./dare { Dare }
+import ./helpers { two_stalls, two_stalls_throw }
 import ./solo { Across, Spot }
+import ./songs { Song }
+
+const eight = Songbook {}
 
 // The song's model throw, heard from somewhere else along the square.
 fn heard_at(song: Song, across: Across) -> Entry {
-  Entry { song, throw: Throw { ..song.model, listener: Spot { ..song.model.listener, across } } }
+  Entry {
+    song: :given(song),
+    throw: Throw { ..song.model, listener: Spot { ..song.model.listener, across } },
+  }
 }
 
 fn section_of(auditions: [(Across, Percent)]) -> List<(Int, Int)> {
@@ -24,16 +33,34 @@ test "a poor throw and a repeated one get no seat" {
 }
 
 test "each throw is judged against its own song" {
-  choir = Choir.of([
-    Entry { song: :hiccup, throw: Song.hiccup.model },
-    Entry { song: :boing, throw: Song.hiccup.model },
-  ])
+  choir = Choir.of(
+    [
+      Entry { song: :given(:hiccup), throw: Song.hiccup.model },
+      Entry { song: :given(:boing), throw: Song.hiccup.model },
+    ],
+    eight,
+  )
 
-  expect choir.entries() == [Entry { song: :hiccup, throw: Song.hiccup.model }]
-  expect choir.section(:hiccup).stars() == 3 and choir.section(:boing).stars() == 0
+  expect choir.entries() == [Entry { song: :given(:hiccup), throw: Song.hiccup.model }]
+  expect choir.section(:given(:hiccup)).stars() == 3 and choir.section(:given(:boing)).stars() == 0
 }
 
 test "a choir that's saved and read back is the same choir" (places: List<Across>, song: Song) {
-  choir = Choir.of(places.map(across => heard_at(song, across)))
-  expect Choir.of(json.decode<List<Entry>>(json.encode(choir.entries()))) == choir
+  choir = Choir.of(places.map(across => heard_at(song, across)), eight)
+  expect Choir.of(json.decode<List<Entry>>(json.encode(choir.entries())), eight) == choir
+}
+
+test "a kept song's singers are judged in its own square, follow the eight's, and need their song" {
+  model = Dare { venue: :built(two_stalls), throw: two_stalls_throw }
+  book = Songbook { kept: [eight.compose(uuid.nil, "Two Stalls", model)] }
+  entries = [160, 140, 120].map(across => Entry {
+    song: :kept(uuid.nil),
+    throw: Throw { ..two_stalls_throw, listener: Spot { across, up: 60 } },
+  })
+
+  encore = heard_at(:encore, 75)
+  choir = Choir.of(entries + [encore], book)
+  expect choir.section(:kept(uuid.nil)).singers.map(singer => singer.percent) == [100, 90]
+  expect choir.entries() == [encore, entries[2], entries[1]]
+  expect Choir.of(entries + [encore], eight).entries() == [encore]
 }

@@ -1,12 +1,17 @@
 // The choir's sections, and the buttons that make it sing.
 import icons { Icon }
 import ./concert
+import ./library
 import ./part { Arrangement }
+import ./piece
 import ./roster
-import ./songs { Song }
+import ./songbook { SongId }
 
 pub view ChoirPanel() {
-  live seated = Song.all.filter(song => not roster.shown.section(song).singers.is_empty())
+  live seated = piece.songs_in(library.book).filter_map(it => {
+    song = try piece.id_of(it)
+    if roster.shown.section(song).singers.is_empty() { none } else { (song, Text(piece.title_of(it))) }
+  })
 
   <section class="panel choir">
     <header>
@@ -19,8 +24,13 @@ pub view ChoirPanel() {
       </p>
     } else {
       <ul>
-        for song in @seated { <Section song={song}/> }
+        for (song, title) in @seated key song { <Section song={song} title={title}/> }
       </ul>
+    }
+    if not library.unread.is_empty() {
+      <p class="unread">
+        "{library.unread.size.with_noun("kept song", "kept songs")} couldn't be read."
+      </p>
     }
     if roster.is_unreadable {
       <p class="unread">"Your saved choir couldn't be read."</p>
@@ -57,18 +67,18 @@ pub view ChoirPanel() {
   </section>
 }
 
-view Section(song: Song) {
+view Section(song: SongId, title: Str) {
   singers = roster.shown.section(song).singers
 
   <li>
     <label>
       <input
         type="checkbox"
-        aria-label="{song.title} sings"
+        aria-label="{title} sings"
         checked={not concert.is_resting(song)}
         on.change={concert.toggle_rest(song)}
       />
-      <span class="title">{song.title}</span>
+      <span class="title">{title}</span>
       <span class="scores">{singers.map(singer => "{singer.percent}%").join(" · ")}</span>
     </label>
   </li>

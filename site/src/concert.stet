@@ -1,18 +1,21 @@
 // Who sings when the choir performs, and starting that.
+import ./library
 import ./part { Arrangement }
 import ./roster
-import ./songs { Song }
+import ./songbook { SongId }
 import ./stage
 
 // The songs whose singers have been asked to sit out.
-var resting = Set<Song>()
+var resting = Set<SongId>()
 
-pub live performers = roster.shown.entries().filter(entry => not @resting.has(entry.song))
+pub live performers = roster.shown.entries()
+  .filter(entry => not @resting.has(entry.song) and library.book.model(entry.song) is not none)
+
 pub live is_on = stage.show == :choir
 
-pub fn is_resting(song: Song) -> Bool { @resting.has(song) }
+pub fn is_resting(song: SongId) -> Bool { @resting.has(song) }
 
-pub fn toggle_rest(song: Song) {
+pub fn toggle_rest(song: SongId) {
   stop()
   if @resting.has(song) { _ = @resting.swap_remove(song) } else { _ = @resting.add(song) }
 }
@@ -21,7 +24,10 @@ pub fn start(arrangement: Arrangement) {
   // This lands a dart that's still in the air, so that it can join in if it was good.
   stage.stop()
   if @performers.is_empty() { return }
-  stage.perform(:choir, part.arrange(@performers.map(entry => entry.solo()), arrangement))
+  stage.perform(
+    :choir,
+    part.arrange(@performers.filter_map(entry => entry.solo(library.book)), arrangement),
+  )
 }
 
 pub fn stop() {

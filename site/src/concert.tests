@@ -3,6 +3,7 @@ import test_tabs { BrowserTab, css, open_tab, role, wait }
 import ./choir { Entry }
 import ./helpers { FakeSpeaker, set_up }
 import ./register { Register }
+import ./songs { Song }
 import ./speaker { Speaker }
 import ./synth
 
@@ -10,7 +11,7 @@ with test_tabs, Speaker = FakeSpeaker {}
 
 // A page whose choir has the model throws of Boing, which lasts 2.42 s, and Hiccup, 2.2 s.
 fn open_with_duet() -> BrowserTab {
-  entries = [Song.boing, Song.hiccup].map(song => Entry { song, throw: song.model })
+  entries = [Song.boing, Song.hiccup].map(song => Entry { song: :given(song), throw: song.model })
   tab = open_tab("/")
   tab.store(:local, "choir", "\{\"entries\":{json.encode(entries)}}")
   tab

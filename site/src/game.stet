@@ -7,12 +7,13 @@ import ./dare { Venue }
 import ./flight { Aim }
 import ./judging { Verdict }
 import ./layout { Layout }
+import ./library
 import ./memory { Setup }
 import ./part { Part }
 import ./piece { Piece }
 import ./roster
 import ./solo { Solo, Spot, Throw }
-import ./songs { Song }
+import ./songs
 import ./stage
 
 // How much of the model throw is given away. `offer` is the button that leads on from there.
@@ -76,7 +77,7 @@ fn sung_so_far() -> List<Note> {
   solo.notes[..solo.ticks_sung(stage.playhead)]
 }
 
-fn remembered_pieces() -> List<Piece> { Song.all.map(song => Piece.song(song)) + [Piece.workshop] }
+fn remembered_pieces() -> List<Piece> { piece.songs_in(library.book) + [Piece.workshop] }
 
 fn recall_practices() -> Map<Piece, Practice> {
   Map.of(remembered_pieces(), it => (it, recall_practice(it) else Practice {}))
@@ -141,7 +142,7 @@ pub fn hear_phrase() {
 
 pub fn throw_dart() {
   solo = Solo(@setting, @throw)
-  roster.audition(if @current is :song(song) { Entry { song, throw: @throw } } else { none })
+  roster.audition(piece.id_of(@current).map(song => Entry { song, throw: solo.throw }))
   change_setup(@practice.throw, solo)
   @has_thrown = true
   stage.perform(:throw, [Part { solo }])

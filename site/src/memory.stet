@@ -18,6 +18,7 @@ const choice_key = "song"
 // Nothing is remembered of a dare.
 table name_of(piece: Piece) -> Text? {
   :song(song) => song.name
+  :kept(song) => "{song.id}"
   :dare(_)    => none
   :workshop   => "workshop"
 }

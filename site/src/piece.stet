@@ -1,25 +1,41 @@
-// What's being practiced: one of the songs, a friend's throw that came in a link as a dare, or
-// nothing in particular, in the workshop.
+// What's being practiced: one of the eight songs, a kept one, a friend's throw that came in a link
+// as a dare, or nothing in particular, in the workshop.
 import ./dare { Dare }
+import ./songbook { Kept, SongId, Songbook }
 import ./songs { Song }
 
-pub type Piece = song(Song) | dare(Dare) | workshop
+pub type Piece = song(Song) | kept(Kept) | dare(Dare) | workshop
+
+// Every song, in the order that they're listed in.
+pub fn songs_in(book: Songbook) -> List<Piece> {
+  Song.all.map(song => Piece.song(song)) + book.kept.map(song => Piece.kept(song))
+}
+
+// Only a song has singers.
+pub table id_of(piece: Piece) -> SongId? {
+  :song(song) => SongId.given(song)
+  :kept(song) => SongId.kept(song.id)
+  else        => none
+}
 
 // The throw whose solo is the phrase.
 pub table model_of(piece: Piece) -> Dare? {
   :song(song) => Dare { venue: :song(song), throw: song.model }
+  :kept(song) => song.model()
   :dare(dare) => dare
   :workshop   => none
 }
 
 pub table title_of(piece: Piece) -> Str {
   :song(song) => song.title
+  :kept(song) => song.title
   :dare(_)    => "A Dare"
   :workshop   => "The workshop"
 }
 
 pub table tip_for(piece: Piece) -> Str {
   :song(song) => songs.tip_for(song)
+  :kept(_)    => "You kept this one, in a square of its own. Can you sing it again?"
   :dare(_)    => "Someone sang this, and dares you to match it. It's only for glory, and not for the choir."
   :workshop   => "Arrange the awnings, and throw until you like what you hear."
 }

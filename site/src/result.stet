@@ -6,11 +6,12 @@ import ./commands
 import ./curve
 import ./game
 import ./judging { Verdict }
+import ./library
 import ./piece
 import ./register { Register }
 import ./roster
 import ./solo { Solo }
-import ./songs { Song }
+import ./songbook { SongId }
 
 pub view Result() {
   <section class="panel">
@@ -42,7 +43,7 @@ view Outcome(phrase: Solo) {
     } else if game.last is some(solo) and game.verdict is some(verdict) {
       <Score verdict={verdict}/>
       <p>{coach.advise(phrase, solo)}</p>
-      if verdict.stars() > 0 and game.current is :song(song) { <Reward song={song}/> }
+      if verdict.stars() > 0 and piece.id_of(game.current) is some(song) { <Reward song={song}/> }
     } else {
       <p class="waiting">"Throw the dart to see how well it matches."</p>
     }
@@ -69,10 +70,11 @@ view Score(verdict: Verdict) {
 }
 
 // What a good throw leads to.
-view Reward(song: Song) {
+view Reward(song: SongId) {
   solo = game.last else return
   some(:matched(percent)) = game.verdict else return
   section = roster.shown.section(song)
+  songs = piece.songs_in(library.book)
 
   <footer>
     <span>
@@ -85,8 +87,8 @@ view Reward(song: Song) {
         "Not in the choir"
       }
     </span>
-    if song.next() is some(next) {
-      <button class="link next" on.click={commands.choose(:song(next))}>
+    if songs.find(game.current) is some(place) and songs.get(place + 1) is some(next) {
+      <button class="link next" on.click={commands.choose(next)}>
         "Next song" <Icon name={icons.arrow_right}/>
       </button>
     }

@@ -1,6 +1,7 @@
 // The choir as the browser keeps it. An entry that can't be read costs no other its seat.
 import json { Json, RawJson }
 import ./choir { Choir, Entry }
+import ./songbook { Songbook }
 
 // `unread` has the entries that are damaged, or that a newer page wrote for a song of its own.
 // They're written back as they were, among the others, for a page that can read them.
@@ -11,23 +12,25 @@ pub Saved is Json {
   skip unread
 }
 
-// An entry that earns no seat here is kept too, since it may on the page that wrote it.
-pub fn Saved.audition(edit self, candidate: Entry) {
+// An entry that earns no seat here is kept too, since it may on the page that wrote it, or once
+// its song can be read again.
+pub fn Saved.audition(edit self, candidate: Entry, book: Songbook) {
   // An entry leaves the save only as it gives up its seat to a better throw at its own song.
   claim every entry in old @entries {
-    @entries.has(entry) or (Choir.of(old @entries).has(entry) and candidate.outsings(entry))
+    @entries.has(entry)
+      or (Choir.of(old @entries, book).has(entry) and candidate.outsings(entry, book))
   }
 
   // A good throw is saved, unless its song already has three that are as good.
   claim @entries.has(candidate)
-    or Choir.of(old @entries).section(candidate.song).does_justice_to(candidate)
+    or Choir.of(old @entries, book).section(candidate.song).does_justice_to(candidate, book)
 
   claim every entry in @entries { entry == candidate or (old @entries).has(entry) }
   claim identical(@unread, old @unread)
 
-  var choir = Choir.of(@entries)
+  var choir = Choir.of(@entries, book)
   seatless = @entries.filter(entry => not choir.has(entry))
-  choir.audition(candidate)
+  choir.audition(candidate, book)
   @entries = choir.entries() + seatless
 }
 

@@ -5,7 +5,7 @@ const boing =
   `{"song":"boing","throw":{"aim":{"angle":-26,"speed":91},"listener":{"across":130,"up":40}}}`
 
 test "a singer is saved as its song and its throw" {
-  saved = Saved { entries: [Entry { song: :boing, throw: Song.boing.model }] }
+  saved = Saved { entries: [Entry { song: :given(:boing), throw: Song.boing.model }] }
   expect write(saved) == "\{\"entries\":[{boing}]}"
 }
 
@@ -26,7 +26,7 @@ test "a bad entry costs no other, wherever it is, and is written back as it was"
 
   listed = each("{bad},{boing},{boing}", "{boing},{bad},{boing}", "{boing},{boing},{bad}")
   saved = read("\{\"entries\":[{listed}]}") else panic("the whole save was refused")
-  expect saved.entries == List.filled(2, Entry { song: :boing, throw: Song.boing.model })
+  expect saved.entries == List.filled(2, Entry { song: :given(:boing), throw: Song.boing.model })
   expect saved.unread.size == 1
   expect write(saved) == "\{\"entries\":[{boing},{boing},{bad}]}"
 }
@@ -40,18 +40,18 @@ test "whichever character is damaged, the save is refused or still has its singe
   at = each(0..sound.size)
   var saved = read(sound[..at] + each("", "1", "-", "]", `"`) + sound[at + 1..]) else return
   before = write(saved)
-  saved.audition(Entry { song: :boing, throw: songs.first_throw })
+  saved.audition(Entry { song: :given(:boing), throw: songs.first_throw }, Songbook {})
   expect saved.entries.size + saved.unread.size == 1 and write(saved) == before
 }
 
 test "throws that are saved one by one leave just the choir that they make" (places: List<Across>) {
   (aim, spot) = (Song.boing.model.aim, Song.boing.model.listener)
   throws = places.map(across => Entry {
-    song: :boing,
+    song: :given(:boing),
     throw: Throw { aim, listener: Spot { ..spot, across } },
   })
 
   var saved = Saved {}
-  for entry in throws { saved.audition(entry) }
-  expect saved.entries == Choir.of(throws).entries()
+  for entry in throws { saved.audition(entry, Songbook {}) }
+  expect saved.entries == Choir.of(throws, Songbook {}).entries()
 }

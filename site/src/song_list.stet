@@ -3,13 +3,13 @@ import icons { Icon }
 import widgets/tabs
 import ./commands
 import ./game
-import ./piece { Piece }
+import ./library
+import ./piece
 import ./result { Stars }
 import ./roster
-import ./songs { Song }
 
 pub view SongList() {
-  live pieces = [game.linked].filter_map(dare => dare) + Song.all.map(song => Piece.song(song))
+  live pieces = [game.linked].filter_map(dare => dare) + piece.songs_in(library.book)
 
   task follow_choice {
     restart on game.current
@@ -35,7 +35,7 @@ pub view SongList() {
           <span id={if item == game.current { "chosen-song" } else { "" }}>
             {piece.title_of(item)}
           </span>
-          if item is :song(song) { <Stars count={roster.shown.section(song).stars()}/> }
+          if piece.id_of(item) is some(song) { <Stars count={roster.shown.section(song).stars()}/> }
         }
       </tabs.Tabs>
     </div>

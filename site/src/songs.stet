@@ -29,8 +29,6 @@ pub fn Song.setting(self) -> Setting { Setting { perch: @perch, wind: @wind } }
 
 pub fn Song.phrase(self) -> Solo { Solo(@setting(), @model) }
 
-pub fn Song.next(self) -> Song? { Song.all.get(Int(self) + 1) }
-
 pub table tip_for(song: Song) -> Str {
   :first_flight   => "A hard throw squeaks until it slows down, and slides flat as it passes the listener."
   :boing          => "An awning kicks the dart back. A triangle on the chart marks each bounce."
