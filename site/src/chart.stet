@@ -19,7 +19,7 @@ pub view Chart() {
   <section class="panel" aria-label="Pitch chart">
     <header>
       if game.phrase is not none {
-        <button class="small" on.click={game.hear_phrase()}>
+        <button id="hear" class="small" on.click={game.hear_phrase()}>
           <Icon name={icons.play}/>"Hear the phrase"
         </button>
       } else {

@@ -1,9 +1,10 @@
 // The piece that's being practiced, and what the player has set up and thrown for it.
 import router
+import storage
 import ./choir { Entry }
 import ./concert
 import ./curve { Note }
-import ./dare { Venue }
+import ./dare { Dare, Venue }
 import ./flight { Aim }
 import ./judging { Verdict }
 import ./layout { Layout }
@@ -13,6 +14,7 @@ import ./part { Part }
 import ./piece { Piece }
 import ./roster
 import ./solo { Solo, Spot, Throw }
+import ./songbook { Refusal }
 import ./songs
 import ./stage
 
@@ -104,6 +106,23 @@ pub fn choose(choice: Piece) {
   stage.stop()
   @current = choice
   memory.remember_choice(choice)
+}
+
+live other_tabs = storage.watch(library.prefix, on.outside_change: reread_songs())
+
+// A song's setup is recalled as the song appears, and never after that.
+fn reread_songs() {
+  known = copy library.book.kept
+  library.reread()
+  for song in library.book.kept {
+    if not known.has(song) { @practices[:kept(song)] = recall_practice(:kept(song)) else Practice {} }
+  }
+}
+
+pub fn keep(title: Str, sung: Dare) fails Refusal {
+  song = library.store(title, sung)
+  reread_songs()
+  choose(:kept(song))
 }
 
 // The last throw goes, even in mid-air, since it would fly another way now.

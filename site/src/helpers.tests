@@ -25,6 +25,27 @@ pub const two_stalls =
 pub const two_stalls_throw =
   Throw { aim: Aim { angle: 0, speed: 50 }, listener: Spot { across: 120, up: 60 } }
 
+pub const two_stalls_link = "/?dare=balcony_2_60-20-100-20_180-30-220-50.0.50.120.60"
+
+// On the kept song Two Stalls, which has singers of 90% and 100%.
+pub fn open_with_kept_song() -> BrowserTab {
+  tab = open_tab(two_stalls_link)
+  keep_as(tab, "Two Stalls")
+  tab.visit("/")
+  for across in [140, 120] {
+    set_up(tab, 0, 50, across, 60)
+    throw_and_land(tab)
+  }
+
+  tab
+}
+
+// Throws, and cuts the flight short.
+pub fn throw_and_land(tab: BrowserTab) {
+  tab.click("Throw")
+  tab.press("escape")
+}
+
 // Each awning's ends as they're drawn, in meters.
 pub fn drawn_awnings(tab: BrowserTab) -> List<Text> {
   List.filled_by(tab.count(css(".awning")), i => {
@@ -98,6 +119,19 @@ pub fn open_with_two_stalls() -> BrowserTab {
   set_up(tab, 0, 50, 120, 60)
   throw_and_wait(tab)
   tab
+}
+
+// This leaves the dialog open if the song is refused.
+pub fn keep_as(tab: BrowserTab, title: Str) {
+  tab.click("Keep as a song")
+  tab.type("Title", title)
+  tab.click("Keep")
+}
+
+// The titles that are listed after Encore.
+pub fn kept_titles(tab: BrowserTab) -> List<Text> {
+  titles = tab.texts(css("[role=tab]"))
+  titles[(titles.find("Encore") else panic("Encore is always listed")) + 1..]
 }
 
 pub fn refusals(tab: BrowserTab) -> List<Text> { tab.texts(css(".refusal")) }

@@ -1,9 +1,11 @@
 // The songs that are kept in this browser. Each is written once, under a key of its own, so that no
 // tab's change and no damage to one can cost another anything.
 import json
-import ./songbook { Kept, Songbook }
+import uuid
+import ./dare { Dare }
+import ./songbook { Kept, Refusal, Songbook }
 
-const prefix = "kept/"
+pub const prefix = "kept/"
 
 // `unread` has the ids, as they're stored, of the songs that can't be read.
 data Shelf { book: Songbook = Songbook {}, unread: List<Text> = [] }
@@ -12,6 +14,20 @@ var shelf = read_shelf()
 
 pub live book = @shelf.book
 pub live unread = @shelf.unread
+
+pub fn reread() {
+  found = read_shelf()
+  if found != @shelf { @shelf = found }
+}
+
+// The song is only in the book once that's read again, so none is listed that isn't stored.
+pub fn store(title: Str, model: Dare) -> Kept fails Refusal {
+  latest = stored_ids().filter_map(id => uuid.parse(id)).last()
+  id = uuid.v7_after(latest, Clock.now(), Random.bytes(16))
+  song = read_shelf().book.compose(id, title, model)
+  if not Storage.set(:local, "{prefix}{id}", json.encode(song)) { fail Refusal.unstored }
+  song
+}
 
 // They're sorted, and a later song's id sorts later.
 fn stored_ids() -> List<Text> {

@@ -6,6 +6,7 @@ import ./commands
 import ./curve
 import ./game
 import ./judging { Verdict }
+import ./keeping { KeepButton }
 import ./library
 import ./piece
 import ./register { Register }
@@ -33,6 +34,7 @@ pub view Result() {
       <dd class="sung"><Route registers={curve.route(game.sung)}/></dd>
     </dl>
     if game.phrase is some(phrase) { <Outcome phrase={phrase}/> }
+    if game.current is :workshop | :dare(_) { <KeepButton/> }
   </section>
 }
 

@@ -4,7 +4,7 @@ import ./copier { Copier }
 import ./flight { Angle }
 import ./helpers {
   FakeSpeaker, choose_song, chosen, drawn_awnings, on_balcony, score, set_up, throw_and_wait,
-  two_stalls_drawn, voices,
+  two_stalls_drawn, two_stalls_link, voices,
 }
 import ./speaker { Speaker }
 
@@ -53,8 +53,6 @@ test "a dare that's sent back keeps its perch and its wind" {
   tab.click("Dare a friend")
   expect (tab.copied() else "").ends_with("/?dare=headwind.40.60.185.80")
 }
-
-const two_stalls_link = "/?dare=balcony_2_60-20-100-20_180-30-220-50.0.50.120.60"
 
 test "a link brings its own square to a new browser, stores nothing, and is sent back with it" {
   tab = open_tab(two_stalls_link)

@@ -44,6 +44,7 @@ pub table Refusal | reason: Str {
   no_title        | "Give the song a title."
   long_title      | "A title can have 24 characters at most."
   taken_title     | "Another song already has that title."
+  unstored | "The song couldn't be stored. This browser's storage may be full."
 }
 
 const most_kept = 8

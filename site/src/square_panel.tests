@@ -107,7 +107,9 @@ test "a throw bounces off the writer's own awnings, and a reload brings it all b
   tab.click("Dare a friend")
   expect (tab.copied() else "").ends_with("=balcony_2_60-20-100-20_180-30-220-50.0.50.120.60")
   tab.type("Wind", "3 m/s to the right")
-  expect tab.count(css(".sung .chip")) == 0
+  expect tab.count(css(".sung .chip")) == 0 and tab.is_disabled("Keep as a song")
+  throw_and_wait(tab)
+  expect tab.is_enabled("Keep as a song")
 }
 
 test "an awning may be put just at a limit" {

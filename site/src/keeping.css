@@ -1,0 +1,3 @@
+.keep { width: 100%; margin-top: 6px }
+h2 { margin: 0; font-family: var(--font-heading); font-size: 1.1rem }
+input { width: 100% }

@@ -1,0 +1,70 @@
+// Keeping the workshop's last throw, or a dare's phrase, as a song.
+import icons { Icon }
+import widgets/dialog
+import ./dare { Dare }
+import ./game
+import ./grip
+import ./library
+import ./songbook { Refusal }
+
+pub view KeepButton() {
+  var is_asking = false
+  live model = game.model else game.last.map(solo => Dare { venue: game.venue, throw: solo.throw })
+
+  <button
+    class="small keep"
+    disabled={@model is none}
+    on.click={
+      grip.call_off()
+      @is_asking = true
+    }
+  >
+    <Icon name={icons.bookmark_plus}/>"Keep as a song"
+  </button>
+  if @is_asking and @model is some(model) {
+    <TitleDialog model={model} on.close={@is_asking = false}/>
+  }
+}
+
+view TitleDialog(model: Dare, on.close) {
+  var title = ""
+  var refused: Refusal? = none
+
+  // A refusal that no title could mend is given before one is typed.
+  live refusal = library.book.refusal_of(model) else @refused
+
+  fn keep() {
+    game.keep(@title, model) catch reason {
+      @refused = reason
+      return
+    }
+
+    on.close()
+    focus_phrase()
+  }
+
+  <dialog.Dialog aria-label="Your new song" on.close={on.close()}>
+    <form on.submit={keep()}>
+      <h2>"Your new song"</h2>
+      <label>
+        "Title"
+        <input autofocus autocomplete="off" aria-describedby="why-unkept" value={edit @title}/>
+      </label>
+      <div id="why-unkept" role="alert">
+        if @refusal is some(it) { <p class="refusal">{it.reason}</p> }
+      </div>
+      <footer>
+        <button type="button" on.click={on.close()}>"Cancel"</button>
+        <button class="primary">"Keep"</button>
+      </footer>
+    </form>
+  </dialog.Dialog>
+}
+
+// The button that had the focus has gone.
+action focus_phrase() {
+  restart if running
+
+  await next_draw()
+  Window.focus("hear")
+}
