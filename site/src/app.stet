@@ -1,5 +1,6 @@
 // A game in which the player throws a whistling dart, so that it sings a phrase.
 import icons { Icon }
+import widgets/dialog
 import widgets/tabs
 import widgets/toasts
 import ./chart { Chart }
@@ -49,6 +50,7 @@ view Page() {
       </div>
     </tabs.Panel>
     if commands.shows_help { <Help on.close={commands.show_help(false)}/> }
+    <dialog.ConfirmDialog/>
     <toasts.ToastList/>
   </main>
 }

@@ -1,6 +1,7 @@
 // The piece that's being practiced, and what the player has set up and thrown for it.
 import router
 import storage
+import widgets/toasts
 import ./choir { Entry }
 import ./concert
 import ./curve { Note }
@@ -14,7 +15,7 @@ import ./part { Part }
 import ./piece { Piece }
 import ./roster
 import ./solo { Solo, Spot, Throw }
-import ./songbook { Refusal }
+import ./songbook { Kept, Refusal }
 import ./songs
 import ./stage
 
@@ -30,6 +31,9 @@ data Practice { throw: Throw = songs.first_throw, last: Solo? = none, hint: Hint
 
 // The dare that the page was opened with, if any.
 pub var linked = dare.read(router.query("dare") else "").map(it => Piece.dare(it))
+
+// That dare, and each song that went while this tab was on it.
+pub var dares = [@linked].filter_map(it => it)
 
 // These are recalled only as the page opens, so another tab never moves them.
 pub var current = @linked else memory.recall_choice(remembered_pieces()) else Piece.song(:first_flight)
@@ -93,6 +97,7 @@ fn recall_practice(recalled: Piece) -> Practice? {
 
 // Every change to a setup comes through here. It's remembered, unless it's a dare's.
 fn change_setup(choice: Throw, solo: Solo?) {
+  catch_up()
   @practices[@current] = Practice { ..@practice, throw: choice, last: solo }
   square: Layout? = if @current == :workshop { @built } else { none }
   memory.remember_setup(@current, Setup { throw: choice, last: solo?.throw, square })
@@ -117,9 +122,35 @@ fn reread_songs() {
   for song in library.book.kept {
     if not known.has(song) { @practices[:kept(song)] = recall_practice(:kept(song)) else Practice {} }
   }
+
+  if @current is :kept(song) and not library.book.kept.has(song) { carry_on_as_dare(copy song) }
+}
+
+fn carry_on_as_dare(song: Kept) {
+  successor = Piece.dare(song.model())
+  if not @dares.has(successor) { @dares.push(successor) }
+  @practices[successor] = @practice
+  @current = successor
+  toasts.show("“{song.title}” is gone from your songs, and carries on here as a dare.")
+}
+
+// A tab may not have heard yet that its song was deleted, and mustn't store anything more for it.
+fn catch_up() {
+  if @current is :kept(_) { reread_songs() }
+}
+
+// Returns false, with nothing lost, if the browser refuses.
+pub fn delete(song: Kept) -> Bool {
+  if not library.remove(song) { return false }
+  memory.forget(:kept(song))
+  roster.dismiss(song.id)
+  reread_songs()
+  true
 }
 
 pub fn keep(title: Str, sung: Dare) fails Refusal {
+  // Another tab may have taken the title or the last place, unheard.
+  reread_songs()
   song = library.store(title, sung)
   reread_songs()
   choose(:kept(song))
@@ -160,6 +191,7 @@ pub fn hear_phrase() {
 }
 
 pub fn throw_dart() {
+  catch_up()
   solo = Solo(@setting, @throw)
   roster.audition(piece.id_of(@current).map(song => Entry { song, throw: solo.throw }))
   change_setup(@practice.throw, solo)

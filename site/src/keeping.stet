@@ -1,11 +1,12 @@
-// Keeping the workshop's last throw, or a dare's phrase, as a song.
+// Keeping the workshop's last throw, or a dare's phrase, as a song, and deleting one.
 import icons { Icon }
 import widgets/dialog
+import widgets/toasts
 import ./dare { Dare }
 import ./game
 import ./grip
 import ./library
-import ./songbook { Refusal }
+import ./songbook { Kept, Refusal }
 
 pub view KeepButton() {
   var is_asking = false
@@ -30,12 +31,12 @@ view TitleDialog(model: Dare, on.close) {
   var title = ""
   var refused: Refusal? = none
 
-  // A refusal that no title could mend is given before one is typed.
+  // A refusal that no title could mend is given before one is typed, and only while it holds.
   live refusal = library.book.refusal_of(model) else @refused
 
   fn keep() {
     game.keep(@title, model) catch reason {
-      @refused = reason
+      @refused = if library.book.refusal_of(model) is none { reason } else { none }
       return
     }
 
@@ -59,6 +60,31 @@ view TitleDialog(model: Dare, on.close) {
       </footer>
     </form>
   </dialog.Dialog>
+}
+
+pub view DeleteButton(song: Kept) {
+  <button class="ghost icon small" aria-label="Delete this song" on.click={ask_to_delete(song)}>
+    <Icon name={icons.trash_2}/>
+  </button>
+}
+
+action ask_to_delete(song: Kept) {
+  skip if running
+
+  // Nothing is deleted without a yes.
+  claim before game.delete(_) { last dialog.confirm returned true }
+
+  grip.call_off()
+  is_sure = await dialog.confirm(
+    "Delete “{song.title}”?",
+    detail: "Its singers, its stars and its setup go with it.",
+    accept: "Delete",
+    is_destructive: true,
+  )
+
+  if not is_sure { return }
+  if not game.delete(song) { toasts.show("The song couldn't be deleted.", kind: :error) }
+  focus_phrase()
 }
 
 // The button that had the focus has gone.

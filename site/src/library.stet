@@ -24,10 +24,13 @@ pub fn reread() {
 pub fn store(title: Str, model: Dare) -> Kept fails Refusal {
   latest = stored_ids().filter_map(id => uuid.parse(id)).last()
   id = uuid.v7_after(latest, Clock.now(), Random.bytes(16))
-  song = read_shelf().book.compose(id, title, model)
+  song = @book.compose(id, title, model)
   if not Storage.set(:local, "{prefix}{id}", json.encode(song)) { fail Refusal.unstored }
   song
 }
+
+// Returns false if the browser refuses.
+pub fn remove(song: Kept) -> Bool { Storage.set(:local, "{prefix}{song.id}", none) }
 
 // They're sorted, and a later song's id sorts later.
 fn stored_ids() -> List<Text> {

@@ -1,7 +1,8 @@
 import test_tabs { BrowserTab, css, open_tab, wait }
 import ./helpers {
   FakeSpeaker, choose_song, chosen, keep_as, kept_titles, open_with_kept_song, open_workshop,
-  readings, refusals, score, stars_on, throw_and_land, untouched, voices,
+  readings, refusals, drawn_awnings, set_up, two_stalls_drawn, score, stars_on, throw_and_land,
+  untouched, voices,
 }
 import ./speaker { Speaker }
 
@@ -63,4 +64,109 @@ test "a song that can't be read is reported, costs no other, and comes back with
   expect tab.texts(css(".scores")) == ["100% · 90%", "100%"] and stars_on(tab, "Lob") == "3 stars"
   choose_song(tab, "Two Stalls")
   expect score(tab) == "100% match"
+}
+
+fn delete_song(tab: BrowserTab, title: Str) {
+  choose_song(tab, title)
+  tab.click("Delete this song")
+  tab.click("Delete")
+}
+
+// All that's stored, by key.
+fn storage_of(tab: BrowserTab) -> Map<Text, Text?> {
+  Map.of(tab.stored_keys(:local), key => (key, tab.stored(:local, key)))
+}
+
+test "a deleted song takes its singers, and carries on as a dare in each tab that's on it" {
+  first = open_with_kept_song()
+  choose_song(first, "Boing")
+  set_up(first, -26, 91, 110, 50)
+  throw_and_land(first)
+  expect score(first) == "97% match" and voices(first) == "3 voices"
+  second = open_tab("/")
+  choose_song(second, "Two Stalls")
+  second.type("Angle", "10")
+  phrase = second.attribute(css(".phrase .in-head"), "points")
+
+  delete_song(first, "Two Stalls")
+  for tab in [first, second] {
+    expect voices(tab) == "1 voice" and chosen(tab) == "A Dare" and kept_titles(tab) == []
+    expect tab.attribute(css(".phrase .in-head"), "points") == phrase
+    expect drawn_awnings(tab) == two_stalls_drawn and tab.count(css(".unread")) == 0
+  }
+
+  expect readings(first)[0] == "0°" and readings(second) == ["10°", "5.0 m/s", "12.0 m", "6.0 m"]
+  second.type("Angle", "0")
+  throw_and_land(second)
+  expect score(second) == "100% match" and voices(second) == "1 voice"
+  keep_as(second, "Two Stalls")
+  expect chosen(second) == "Two Stalls" and readings(second) == untouched
+  expect stars_on(second, "Two Stalls") == "0 stars" and voices(second) == "1 voice"
+}
+
+test "deleting needs a yes, and leaves storage as it was before the song was kept" {
+  tab = open_tab("/")
+  set_up(tab, 41, 166, 90, 70)
+  throw_and_land(tab)
+  keep_lob(tab, "Lob")
+  throw_and_land(tab)
+  without = storage_of(tab).filter((key, _) => key != "song")
+  keep_lob(tab, "Twin")
+  throw_and_land(tab)
+  stored = storage_of(tab)
+  expect voices(tab) == "3 voices"
+
+  tab.click("Delete this song")
+  if each(true, false) { tab.click("Cancel") } else { tab.press("escape") }
+  expect storage_of(tab) == stored and chosen(tab) == "Twin"
+  delete_song(tab, "Twin")
+  expect storage_of(tab) == without and tab.is_focused("Hear the phrase")
+  tab.reload()
+  expect chosen(tab) == "First Flight" and kept_titles(tab) == ["Lob"]
+}
+
+test "a ninth song is refused until one is deleted" {
+  tab = open_tab("/")
+  for i in 1..=9 { keep_lob(tab, "Lob {i}") }
+  expect refusals(tab) == ["You can keep eight songs at most. Delete one first."]
+  delete_song(open_tab("/"), "Lob 3")
+  expect refusals(tab) == []
+  tab.click("Keep")
+  expect kept_titles(tab) == [1, 2, 4, 5, 6, 7, 8, 9].map(i => "Lob {i}")
+}
+
+test "a tab that missed a deletion stores nothing more for that song" {
+  tab = open_tab("/")
+  keep_lob(tab, "Lob")
+  tab.store(:local, first_key(tab), none, is_heard: false)
+  stored = storage_of(tab)
+  if each(true, false) { throw_and_land(tab) } else { tab.type("Angle", "10") }
+  expect chosen(tab) == "A Dare" and storage_of(tab) == stored
+}
+
+test "a deleted song's dare doesn't replace the link's" {
+  tab = open_tab("/?dare=boing.-26.91.130.40")
+  tab.type("Angle", "10")
+  keep_lob(tab, "Lob")
+  delete_song(tab, "Lob")
+  expect tab.texts(css("[role=tab]"))[..3] == ["A Dare", "A Dare (2)", "First Flight"]
+  choose_song(tab, "A Dare")
+  expect readings(tab)[0] == "10°" and tab.texts(css(".wanted .chip")) == ["Chest", "Head"]
+}
+
+test "a song that's deleted while a dart is in the air leaves the choir at once" {
+  first = open_with_kept_song()
+  second = open_tab("/")
+  choose_song(second, each("Boing", "Two Stalls"))
+  second.click("Throw")
+  delete_song(first, "Two Stalls")
+  expect second.is_visible("Listening…") and voices(second) == "0 voices"
+  expect second.is_disabled("Together")
+}
+
+test "a song can be deleted when storage is full" {
+  tab = open_with_kept_song()
+  tab.set_storage_full(true)
+  delete_song(tab, "Two Stalls")
+  expect kept_titles(tab) == [] and voices(tab) == "0 voices" and tab.count(css(".unread")) == 0
 }

@@ -44,3 +44,8 @@ pub fn remember_choice(piece: Piece) {
 pub fn remember_setup(piece: Piece, setup: Setup) {
   if key_for(piece) is some(key) { _ = Storage.set(:local, key, json.encode(setup)) }
 }
+
+pub fn forget(piece: Piece) {
+  if key_for(piece) is some(key) { _ = Storage.set(:local, key, none) }
+  if recall_choice([piece]) is not none { _ = Storage.set(:local, choice_key, none) }
+}

@@ -6,7 +6,7 @@ import ./commands
 import ./curve
 import ./game
 import ./judging { Verdict }
-import ./keeping { KeepButton }
+import ./keeping { DeleteButton, KeepButton }
 import ./library
 import ./piece
 import ./register { Register }
@@ -18,6 +18,7 @@ pub view Result() {
   <section class="panel">
     <header>
       <h2>{piece.title_of(game.current)}</h2>
+      if game.current is :kept(song) { <DeleteButton song={song}/> }
       if game.phrase is not none {
         <button class="ghost small" on.click={game.next_hint()}>
           <Icon name={icons.lightbulb}/>{game.hint.offer}

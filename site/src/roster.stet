@@ -1,5 +1,6 @@
 // The player's choir, which is kept in the browser.
 import storage
+import uuid { Uuid }
 import ./choir { Choir, Entry }
 import ./library
 import ./save { Saved }
@@ -29,4 +30,9 @@ pub fn audition(candidate: Entry?) {
   entry = candidate else return
   book = library.book
   @saved.change(it => it.audition(entry, book))
+}
+
+// A save that can't be read is left as it is, for the next good throw to set aside.
+pub fn dismiss(id: Uuid) {
+  if not @is_unreadable { @saved.change(it => it.dismiss(id)) }
 }

@@ -1,7 +1,8 @@
 // The choir as the browser keeps it. An entry that can't be read costs no other its seat.
 import json { Json, RawJson }
+import uuid { Uuid }
 import ./choir { Choir, Entry }
-import ./songbook { Songbook }
+import ./songbook { SongId, Songbook }
 
 // `unread` has the entries that are damaged, or that a newer page wrote for a song of its own.
 // They're written back as they were, among the others, for a page that can read them.
@@ -32,6 +33,14 @@ pub fn Saved.audition(edit self, candidate: Entry, book: Songbook) {
   seatless = @entries.filter(entry => not choir.has(entry))
   choir.audition(candidate, book)
   @entries = choir.entries() + seatless
+}
+
+// Takes out a kept song's singers, and any that are damaged but still name it.
+pub fn Saved.dismiss(edit self, id: Uuid) {
+  claim @entries == (old @entries).filter(entry => entry.song != SongId.kept(id))
+
+  @entries.retain(entry => entry.song != SongId.kept(id))
+  @unread.retain(raw => not raw.text().contains("{id}"))
 }
 
 data Written is Json { entries: List<RawJson> }

@@ -9,7 +9,7 @@ import ./result { Stars }
 import ./roster
 
 pub view SongList() {
-  live pieces = [game.linked].filter_map(dare => dare) + piece.songs_in(library.book)
+  live pieces = game.dares + piece.songs_in(library.book)
 
   task follow_choice {
     restart on game.current
@@ -34,6 +34,7 @@ pub view SongList() {
         view label(item) {
           <span id={if item == game.current { "chosen-song" } else { "" }}>
             {piece.title_of(item)}
+            if game.dares.find(item) is some(place) and place > 0 { " ({place + 1})" }
           </span>
           if piece.id_of(item) is some(song) { <Stars count={roster.shown.section(song).stars()}/> }
         }
