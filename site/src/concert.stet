@@ -24,10 +24,8 @@ pub fn start(arrangement: Arrangement) {
   // This lands a dart that's still in the air, so that it can join in if it was good.
   stage.stop()
   if @performers.is_empty() { return }
-  stage.perform(
-    :choir,
-    part.arrange(@performers.filter_map(entry => entry.solo(library.book)), arrangement),
-  )
+  cast = part.arrange(@performers.filter_map(entry => entry.solo(library.book)), arrangement)
+  stage.perform(:choir, cast, may_be_alike: @performers.any(entry => entry.song is :kept(_)))
 }
 
 pub fn stop() {

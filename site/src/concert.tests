@@ -3,6 +3,7 @@ import test_tabs { BrowserTab, css, open_tab, role, wait }
 import ./choir { Entry }
 import ./helpers { FakeSpeaker, set_up }
 import ./register { Register }
+import ./solo { Spot, Throw }
 import ./songs { Song }
 import ./speaker { Speaker }
 import ./synth
@@ -132,4 +133,16 @@ test "in a round, each singer's own curve is charted, and its trail waits for it
   expect lines == [[0, 1, 1, 0], [0, 0, 2, 1]]
   wait(300ms)
   expect tab.count(css(".trail polyline")) == 1
+}
+
+test "a full choir of the eight songs is played as loud as it always was" {
+  entries = Song.all.flat_map(song => [-1, 0, 1].map(by => {
+    listener = Spot { ..song.model.listener, across: song.model.listener.across + by }
+    Entry { song: :given(song), throw: Throw { ..song.model, listener } }
+  }))
+
+  tab = open_tab("/")
+  tab.store(:local, "choir", "\{\"entries\":{json.encode(entries)}}")
+  tab.click("Together")
+  expect Speaker.playing.size == 24 and Speaker.gain == 1.0 / F64(24).sqrt()
 }

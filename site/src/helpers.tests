@@ -188,10 +188,14 @@ fn resonance(window: [F32], cents: Int) -> F64 {
   real.hypot(imaginary)
 }
 
-// This keeps the tracks that would be playing.
-pub data FakeSpeaker { playing: List<Track> = [] }
+// This keeps the tracks that would be playing, and their gain.
+pub data FakeSpeaker { playing: List<Track> = [], gain: F64 = 0.0 }
 
 pub FakeSpeaker is Speaker {
-  fn play(edit self, tracks: [Track]) { @playing.extend(tracks) }
+  fn play(edit self, tracks: [Track], gain: F64) {
+    @playing.extend(tracks)
+    @gain = gain
+  }
+
   fn hush(edit self) { @playing.clear() }
 }

@@ -6,7 +6,7 @@ import ./synth
 pub data Track { samples: List<F32>, delay: F64 = 0.0, pan: F64 = 0.0 }
 
 pub port Speaker {
-  play(tracks: [Track])
+  play(tracks: [Track], gain: F64)
   hush()
 }
 
@@ -19,18 +19,16 @@ var fader: GainNode? = none
 pub data BrowserSpeaker {}
 
 pub BrowserSpeaker is Speaker {
-  fn play(self, tracks: [Track]) { start(tracks) }
+  fn play(self, tracks: [Track], gain: F64) { start(tracks, gain) }
   fn hush(self) { fade_out() }
 }
 
-fn start(tracks: [Track]) {
+fn start(tracks: [Track], gain: F64) {
   if @audio is none and window.supports("AudioContext") { @audio = AudioContext() }
   context = @audio else return
   wake(context)
 
-  // Voices that aren't in step add up by their power, so this keeps a choir about as loud as a
-  // solo.
-  mix = GainNode(context, gain: 1.0 / F64(max(tracks.size, 1)).sqrt())
+  mix = GainNode(context, gain: gain)
   send_to_square(context, mix)
   @fader = mix
 

@@ -1,6 +1,7 @@
 // What's being performed, and how far it has got. Only one thing is performed at a time.
 import storage
 import ./curve { ticks_per_second }
+import ./mixing
 import ./part { Part }
 import ./speaker { Speaker, Track }
 import ./square
@@ -25,14 +26,18 @@ pub live is_muted = @muting.value
 // The show goes on for this many ticks after its last note, while the awnings settle.
 const settling_ticks = 15
 
-pub action perform(kind: Show, cast: List<Part>) {
+pub action perform(kind: Show, cast: List<Part>, may_be_alike: Bool = false) {
   restart if running
 
   @show = kind
   @parts = cast
   @playhead = 0.0
   Speaker.hush()
-  if not @is_muted { Speaker.play(cast.map(track_for)) }
+  if not @is_muted {
+    tracks = cast.map(track_for)
+    gain = if may_be_alike { mixing.safe_gain(tracks) } else { mixing.usual_gain(tracks) }
+    Speaker.play(tracks, gain)
+  }
 
   // The sound won't wait for a slow or hidden tab, so the picture goes by the clock from the moment
   // that it began. A frame's own time won't do, since that can be from before the sound was made.
