@@ -1,4 +1,5 @@
 import test_tabs { css, open_tab, role, wait }
+import ./helpers { open_with_kept_song, open_workshop }
 
 with test_tabs
 
@@ -98,4 +99,10 @@ test "in any window, each control that the keyboard reaches can be seen" {
   }
 
   expect tab.is_focused("Hear the phrase")
+}
+
+test "nothing that's clicked or typed at random breaks the workshop or a kept song" {
+  set_time_limit(120s)
+  tab = if each(true, false) { open_workshop() } else { open_with_kept_song() }
+  tab.run_random_steps(60)
 }

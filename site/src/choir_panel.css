@@ -7,7 +7,7 @@ ul { display: grid; grid-template-columns: repeat(2, minmax(0, 1fr)); gap: 3px 4
 li { margin: 0 }
 label { display: grid; grid-template-columns: auto minmax(0, 1fr); gap: 0 6px; align-items: center; line-height: 1.2; white-space: nowrap; cursor: pointer }
 input { grid-row: span 2; margin: 0 }
-.title { overflow: hidden; text-overflow: ellipsis; font-size: 0.8125rem }
+.title { white-space: normal; overflow-wrap: anywhere; font-size: 0.8125rem }
 .scores { grid-column: 2; color: var(--faint); font-size: 0.6875rem; font-weight: 400 }
 
 footer { display: flex; gap: 6px; margin-top: auto }

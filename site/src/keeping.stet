@@ -63,8 +63,8 @@ view TitleDialog(model: Dare, on.close) {
 }
 
 pub view DeleteButton(song: Kept) {
-  <button class="ghost icon small" aria-label="Delete this song" on.click={ask_to_delete(song)}>
-    <Icon name={icons.trash_2}/>
+  <button class="ghost small delete" on.click={ask_to_delete(song)}>
+    <Icon name={icons.trash_2}/>"Delete this song"
   </button>
 }
 

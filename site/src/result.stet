@@ -18,7 +18,6 @@ pub view Result() {
   <section class="panel">
     <header>
       <h2>{piece.title_of(game.current)}</h2>
-      if game.current is :kept(song) { <DeleteButton song={song}/> }
       if game.phrase is not none {
         <button class="ghost small" on.click={game.next_hint()}>
           <Icon name={icons.lightbulb}/>{game.hint.offer}
@@ -36,6 +35,7 @@ pub view Result() {
     </dl>
     if game.phrase is some(phrase) { <Outcome phrase={phrase}/> }
     if game.current is :workshop | :dare(_) { <KeepButton/> }
+    if game.current is :kept(song) { <DeleteButton song={song}/> }
   </section>
 }
 

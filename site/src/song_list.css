@@ -11,6 +11,7 @@
     radial-gradient(farthest-side at right, #f6b94d80, transparent) right / 12px 100% no-repeat;
 }
 
+.name { max-width: min(14em, 45vw); overflow: hidden; text-overflow: ellipsis }
 .write { flex: none; flex-direction: column; gap: 1px; padding: 3px 8px; color: var(--gold); font-size: 0.8125rem; line-height: 1.3 }
 
 /* A box that's taller than the page is always in view, so only the list scrolls to show this. */

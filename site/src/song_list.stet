@@ -12,7 +12,7 @@ pub view SongList() {
   live pieces = game.dares + piece.songs_in(library.book)
 
   task follow_choice {
-    restart on game.current
+    restart on game.current, @pieces
 
     loop {
       await next_draw()
@@ -32,7 +32,7 @@ pub view SongList() {
         on.select={commands.choose(value)}
       >
         view label(item) {
-          <span id={if item == game.current { "chosen-song" } else { "" }}>
+          <span class="name" id={if item == game.current { "chosen-song" } else { "" }}>
             {piece.title_of(item)}
             if game.dares.find(item) is some(place) and place > 0 { " ({place + 1})" }
           </span>

@@ -1,5 +1,7 @@
-import test_tabs { BrowserTab, css, open_tab }
-import ./helpers { FakeSpeaker, choose_song, set_up, throw_and_wait }
+import test_tabs { BrowserTab, css, open_tab, role }
+import ./helpers {
+  FakeSpeaker, choose_song, chosen, keep_as, open_workshop, set_up, throw_and_land, throw_and_wait,
+}
 import ./speaker { Speaker }
 
 with test_tabs, Speaker = FakeSpeaker {}
@@ -28,4 +30,34 @@ test "the list follows the next song and a narrower window, and leaves the page 
   throw_and_wait(tab)
   tab.click("Next song")
   expect is_in_view(tab, "Encore") and tab.bounding_box(css("h1")).y < 0.0
+}
+
+test "with sixteen songs and long titles, each can be reached and seen, and the square still fits" {
+  set_time_limit(120s)
+  tab = open_workshop()
+  throw_and_land(tab)
+  titles =
+    List.filled_by(8, i => "{if i == 7 { "W".repeat(23) } else { "The long, long way home" }}{i}")
+  for title in titles {
+    tab.click("Write a song")
+    keep_as(tab, title)
+    expect is_in_view(tab, title)
+    throw_and_land(tab)
+  }
+
+  for (width, height) in [(320, 568), (844, 390), (1280, 720)] {
+    tab.resize(width, height)
+    tab.reload()
+    expect chosen(tab) == titles[7] and is_in_view(tab, titles[7])
+    expect not tab.overflows_horizontally(css("html"))
+      and not tab.overflows_horizontally(css(".choir"))
+    expect tab.bounding_box(role(:img, "The square")).y < 100.0
+  }
+
+  tab.resize(390, 700)
+  tab.focus(css("[role=tab]", text: titles[7]))
+  for title in tab.texts(css("[role=tab]")) {
+    tab.press("right")
+    expect chosen(tab) == title and is_in_view(tab, title)
+  }
 }
