@@ -124,12 +124,41 @@ pub fn Choir.of(entries: [Entry], book: Songbook) -> Choir {
     invariant every heard in entries[..i] { choir.section(heard.song).does_justice_to(heard, book) }
 
     choir.audition(entry, book)
+    prove choir.section(entry.song).does_justice_to(entry, book)
+    prove every heard in entries[..i] { choir.section(heard.song).does_justice_to(heard, book) }
   }
 
   choir
 }
 
 pub fn Choir.audition(edit self, entry: Entry, book: Songbook) {
+  spec before = (old self).section(entry.song)
+
+  // Only the throw's own section changes, and only to seat it in place of a worse one.
+  claim every song: SongId {
+    song == entry.song or @section(song) == (old self).section(song)
+  }
+
+  claim every singer in @section(entry.song).singers {
+    before.singers.has(singer)
+      or (singer.throw == entry.throw and entry.verdict(book) == :matched(singer.percent))
+  }
+
+  claim every singer in before.singers {
+    @section(entry.song).singers.has(singer)
+      or (entry.verdict(book) is :matched(percent)
+        and percent > singer.percent
+        and @section(entry.song).singers.size == 3
+        and @section(entry.song).singers[2].percent >= singer.percent)
+  }
+
+  claim if before.singers.size == 3 {
+    @section(entry.song).singers.size == 3
+      and @section(entry.song).singers[2].percent >= before.singers[2].percent
+  }
+
+  claim @section(entry.song).does_justice_to(entry, book) or before.has(entry.throw)
+
   @sections.get_or_insert(entry.song, Section()).audition(entry.throw, entry.verdict(book))
 }
 

@@ -10,7 +10,11 @@ import ./songbook { SongId }
 pub view ChoirPanel() {
   live seated = piece.songs_in(library.book).filter_map(it => {
     song = try piece.id_of(it)
-    if roster.shown.section(song).singers.is_empty() { none } else { (song, Text(piece.title_of(it))) }
+    if roster.shown.section(song).singers.is_empty() {
+      none
+    } else {
+      (song, Text(piece.title_of(it)))
+    }
   })
 
   <section class="panel choir">

@@ -1,6 +1,6 @@
 // A throw that a friend is dared to match, and how it's written in a link.
 import ./flight { Aim, Angle, Setting, Speed }
-import ./layout { Layout, Peg, Span, Wind }
+import ./layout { Layout, Peg, Span, Spans, Wind }
 import ./solo { Across, Solo, Spot, Throw, Up }
 import ./songs { Song }
 import ./square { Perch }
@@ -10,7 +10,7 @@ pub type Venue = song(Song) | built(Layout)
 
 pub fn Venue.layout(self) -> Layout {
   match self {
-    :song(song) => Layout { ..layout.usual, perch: song.perch, wind: song.wind }
+    :song(song) => Layout { ..layout.usual(), perch: song.perch, wind: song.wind }
     :built(built) => built
   }
 }
@@ -37,33 +37,66 @@ pub fn read(text: Str) -> Dare? {
 }
 
 // A friend is dared to match the very throw that was made, in the very same square.
-pub proof fn a_dare_reads_back(dare: Dare) { claim read(write(dare)) == dare }
+pub proof fn a_dare_reads_back(dare: Dare) {
+  claim read(write(dare)) == dare
+
+  a_venue_reads_back(dare.venue)
+}
 
 // A song's name, or a perch, a wind and each awning's ends, as in "balcony_2_60-20-100-20".
 fn write_venue(venue: Venue) -> Text {
   match venue {
     :song(song) => song.name
-    :built(built) => {
-      var text = "{built.perch.name}_{built.wind}"
-      for span in built.spans { text.add("_{write_span(span)}") }
-      text
-    }
+    :built(built) => write_layout(built)
   }
 }
 
-fn read_venue(text: Str) -> Venue? {
-  if Song.from_name(text) is some(song) { return :song(song) }
-  parts = text.split('_').list()
-  [perch, wind, ..] = parts else return none
-  var spans = List<Span>()
-  for part in parts[2..] { spans.push(try read_span(part)) }
-  bare = Layout {
-    perch: try Perch.from_name(perch),
-    wind: try Wind.of(try wind.to_int()),
-    spans: [],
+fn write_layout(built: Layout) -> Text {
+  spec parts = result.bytes.parts('_')
+  claim not result.bytes.has('.')
+  claim parts.size == 2 + built.spans.size
+  claim parts[0] == built.perch.name and parts[1] == "{built.wind}"
+  claim every i, span in built.spans { parts[2 + i] == write_span(span) }
+
+  var text = "{built.perch.name}_{built.wind}"
+  for done, span in built.spans {
+    invariant not text.bytes.has('.')
+    invariant text.bytes.parts('_').size == 2 + done
+    invariant text.bytes.parts('_')[0] == built.perch.name
+    invariant text.bytes.parts('_')[1] == "{built.wind}"
+    invariant every i in 0..done { text.bytes.parts('_')[2 + i] == write_span(built.spans[i]) }
+
+    proof a_span_reads_back(span)
+    proof parts_join(text, '_', write_span(span))
+    text = "{text}_{write_span(span)}"
   }
 
-  :built(bare.with_spans(spans) catch _ { return none })
+  text
+}
+
+fn read_venue(text: Str) -> Venue? {
+  if Song.from_name(text) is some(song) { :song(song) } else { :built(try read_layout(text)) }
+}
+
+fn read_layout(text: Str) -> Layout? {
+  parts = text.split('_').list()
+  [perch, wind, ..] = parts else return none
+  Layout {
+    perch: try Perch.from_name(perch),
+    wind: try Wind.of(try wind.to_int()),
+    spans: try Spans.of(try read_spans(parts[2..])),
+  }
+}
+
+fn read_spans(parts: [Str]) -> List<Span>? {
+  claim (result is none) == any part in parts { read_span(part) is none }
+  claim if result is some(spans) {
+    spans.size == parts.size and every i, span in spans { read_span(parts[i]) == span }
+  }
+
+  var spans = List<Span>()
+  for part in parts { spans.push(try read_span(part)) }
+  spans
 }
 
 fn write_span(span: Span) -> Text {
@@ -71,9 +104,49 @@ fn write_span(span: Span) -> Text {
 }
 
 fn read_span(text: Str) -> Span? {
-  [left, left_up, right, right_up] = text.split('-').list() else return none
+  (left, some(last_three)) = text.cut('-') else return none
+  (left_up, some(last_two)) = last_three.cut('-') else return none
+  (right, some(right_up)) = last_two.cut('-') else return none
   Span {
     left: Peg { across: try left.to_int(), up: try left_up.to_int() },
     right: Peg { across: try right.to_int(), up: try right_up.to_int() },
+  }
+}
+
+proof fn a_span_reads_back(span: Span) {
+  require span.left.across >= 0, span.left.up >= 0, span.right.across >= 0, span.right.up >= 0
+  claim read_span(write_span(span)) == span
+  claim not write_span(span).bytes.has('_') and not write_span(span).bytes.has('.')
+
+  spec last_two = "{span.right.across}-{span.right.up}"
+  spec last_three = "{span.left.up}-{last_two}"
+  prove write_span(span) == "{span.left.across}-{last_three}"
+  cut_join("{span.left.across}", '-', last_three)
+  cut_join("{span.left.up}", '-', last_two)
+  cut_join("{span.right.across}", '-', "{span.right.up}")
+}
+
+proof fn a_layout_reads_back(built: Layout) {
+  claim read_layout(write_layout(built)) == built
+
+  spec parts = write_layout(built).split('_').list()
+  prove every span in built.spans { read_span(write_span(span)) == span } by {
+    a_span_reads_back(span)
+  }
+
+  prove every i, part in parts[2..] { part == write_span(built.spans[i]) }
+  prove every i, part in parts[2..] { read_span(part) == built.spans[i] }
+  prove if read_spans(parts[2..]) returns spans { spans == built.spans }
+  prove Perch.from_name(parts[0]) == built.perch
+  prove parts[1].to_int() == built.wind
+}
+
+proof fn a_venue_reads_back(venue: Venue) {
+  claim read_venue(write_venue(venue)) == venue
+  claim not write_venue(venue).bytes.has('.')
+
+  if venue is :built(built) {
+    a_layout_reads_back(built)
+    prove Song.from_name(write_layout(built)) is none
   }
 }

@@ -36,11 +36,13 @@ pub var linked = dare.read(router.query("dare") else "").map(it => Piece.dare(it
 pub var dares = [@linked].filter_map(it => it)
 
 // These are recalled only as the page opens, so another tab never moves them.
-pub var current = @linked else memory.recall_choice(remembered_pieces()) else Piece.song(:first_flight)
+pub var current =
+  @linked else memory.recall_choice(remembered_pieces()) else Piece.song(:first_flight)
+
 var practices = recall_practices()
 
 // The workshop's square.
-pub var built = memory.recall_setup(:workshop)?.square else layout.usual
+pub var built = memory.recall_setup(:workshop)?.square else layout.usual()
 
 pub var has_thrown = @practices.any((_, other) => other.last is not none)
 
@@ -67,8 +69,11 @@ pub live rehearsal = Solo(@setting, @throw)
 
 pub live is_flying = stage.show == :throw
 
-pub live verdict: Verdict? =
-  if @phrase is some(wanted) and @last is some(solo) { judging.judge(wanted.notes, solo.notes) } else { none }
+pub live verdict: Verdict? = if @phrase is some(wanted) and @last is some(solo) {
+  judging.judge(wanted.notes, solo.notes)
+} else {
+  none
+}
 
 // Whether the last throw's aim is still set up, with the listener somewhere else.
 pub live has_moved_listener =
@@ -120,7 +125,9 @@ fn reread_songs() {
   known = copy library.book.kept
   library.reread()
   for song in library.book.kept {
-    if not known.has(song) { @practices[:kept(song)] = recall_practice(:kept(song)) else Practice {} }
+    if not known.has(song) {
+      @practices[:kept(song)] = recall_practice(:kept(song)) else Practice {}
+    }
   }
 
   if @current is :kept(song) and not library.book.kept.has(song) { carry_on_as_dare(copy song) }

@@ -52,9 +52,11 @@ pub fn handle_near(spans: [Span], point: Vector, reach: F64) -> Grasp? {
 const cloth_reach = 0.5
 
 pub fn cloth_near(spans: [Span], point: Vector) -> Grasp? {
-  index = try spans.map(span => span.awning()).find_where(
-    it => it.left.x <= point.x <= it.right.x and it.clearance(point).abs() < cloth_reach
-  )
+  index = try spans
+    .map(span => span.awning())
+    .find_where(
+      it => it.left.x <= point.x <= it.right.x and it.clearance(point).abs() < cloth_reach
+    )
 
   Grasp { index, handle: :whole }
 }

@@ -58,7 +58,9 @@ pub view Hints() {
 
 pub view Instructions() {
   <ol class="instructions">
-    <li>if game.current == :workshop { "Drag the awnings" } else { "Hear the phrase" }</li>
+    <li>
+      if game.current == :workshop { "Drag the awnings" } else { "Hear the phrase" }
+    </li>
     <li>"Drag the listener's balloon"</li>
     <li>"Drag anywhere else to aim, and let go to throw"</li>
   </ol>

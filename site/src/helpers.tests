@@ -19,11 +19,16 @@ pub fn span(left: Int, left_up: Int, right: Int, right_up: Int) -> Span {
   Span { left: Peg { across: left, up: left_up }, right: Peg { across: right, up: right_up } }
 }
 
-pub const two_stalls =
-  Layout { perch: :balcony, wind: 2, spans: [span(60, 20, 100, 20), span(180, 30, 220, 50)] }
+pub const two_stalls = Layout {
+  perch: :balcony,
+  wind: 2,
+  spans: [span(60, 20, 100, 20), span(180, 30, 220, 50)],
+}
 
-pub const two_stalls_throw =
-  Throw { aim: Aim { angle: 0, speed: 50 }, listener: Spot { across: 120, up: 60 } }
+pub const two_stalls_throw = Throw {
+  aim: Aim { angle: 0, speed: 50 },
+  listener: Spot { across: 120, up: 60 },
+}
 
 pub const two_stalls_link = "/?dare=balcony_2_60-20-100-20_180-30-220-50.0.50.120.60"
 
@@ -56,8 +61,10 @@ pub fn drawn_awnings(tab: BrowserTab) -> List<Text> {
   })
 }
 
-pub const usual_drawn: List<Text> =
-  ["4.8 3.3 8.2 2.5", "10.2 2.4 13.8 2.4", "15.8 2.5 19.2 3.3", "12.4 6.9 15.4 6.2", "20.6 3.9 23.4 5.7"]
+pub const usual_drawn: List<Text> = [
+  "4.8 3.3 8.2 2.5", "10.2 2.4 13.8 2.4", "15.8 2.5 19.2 3.3", "12.4 6.9 15.4 6.2",
+  "20.6 3.9 23.4 5.7",
+]
 
 pub const two_stalls_drawn: List<Text> = ["6.0 2.0 10.0 2.0", "18.0 3.0 22.0 5.0"]
 pub const on_balcony = "translate(76 216) scale(1 1)"

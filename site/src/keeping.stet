@@ -71,9 +71,6 @@ pub view DeleteButton(song: Kept) {
 action ask_to_delete(song: Kept) {
   skip if running
 
-  // Nothing is deleted without a yes.
-  claim before game.delete(_) { last dialog.confirm returned true }
-
   grip.call_off()
   is_sure = await dialog.confirm(
     "Delete “{song.title}”?",

@@ -12,18 +12,15 @@ pub type Wind = Int where -4 <= it <= 4
 pub data Peg is Json { across: Int, up: Int }
 pub data Span is Json { left: Peg, right: Peg }
 
-type Spans = List<Span> where fault_in(it) is none
+pub type Spans = List<Span> where fault_in(it) is none
 
 // No field has a default, so a saved one that's lost can't pass for another square.
 pub data Layout is Json { perch: Perch, wind: Wind, spans: Spans }
 
-pub const usual = Layout {
-  perch: :barrel,
-  wind: 0,
-  spans: square.awnings.map(it => Span {
-    left: Peg.nearest(it.left),
-    right: Peg.nearest(it.right),
-  }),
+pub fn usual() -> Layout {
+  spans =
+    square.awnings.map(it => Span { left: Peg.nearest(it.left), right: Peg.nearest(it.right) })
+  Layout { perch: :barrel, wind: 0, spans: Spans.of(spans) else panic("they keep to the limits") }
 }
 
 pub table Fault | reason: Str {

@@ -25,11 +25,11 @@ test fault_beside_stall {
 }
 
 test "the usual square is the one that the eight songs have" {
-  expect usual.setting() == Setting { perch: :barrel }
+  expect usual().setting() == Setting { perch: :barrel }
 }
 
 test "awnings can be added to an empty square until there are six" {
-  var layout = usual.with_spans([])
+  var layout = usual().with_spans([])
   for _ in 0..6 { layout = layout.with_another_span() }
   expect layout.spans.size == 6 and layout.spans[0] == span(35, 50, 55, 50)
   expect layout.with_another_span() fails Fault.too_many

@@ -32,6 +32,10 @@ pub fn Saved.audition(edit self, candidate: Entry, book: Songbook) {
   var choir = Choir.of(@entries, book)
   seatless = @entries.filter(entry => not choir.has(entry))
   choir.audition(candidate, book)
+  prove every entry: Entry {
+    if choir.has(entry) { entry == candidate or @entries.has(entry) }
+  }
+
   @entries = choir.entries() + seatless
 }
 

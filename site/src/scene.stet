@@ -19,10 +19,18 @@ import ./stage
 const previewed_ticks = 30
 
 pub view Scene() {
-  live awnings =
-    if concert.is_on { awnings_at(stage.parts, stage.playhead) } else { game.setting.awnings }
+  live awnings = if concert.is_on {
+    awnings_at(stage.parts, stage.playhead)
+  } else {
+    game.setting.awnings
+  }
 
-  <div class="scene" class.arranged={game.current == :workshop} class.held={grip.is_held} class.aiming={grip.is_aiming}>
+  <div
+    class="scene"
+    class.arranged={game.current == :workshop}
+    class.held={grip.is_held}
+    class.aiming={grip.is_aiming}
+  >
     <svg
       viewBox="0 0 {picture.width} {picture.height}"
       role="img"

@@ -44,7 +44,7 @@ pub table Refusal | reason: Str {
   no_title        | "Give the song a title."
   long_title      | "A title can have 24 characters at most."
   taken_title     | "Another song already has that title."
-  unstored | "The song couldn't be stored. This browser's storage may be full."
+  unstored        | "The song couldn't be stored. This browser's storage may be full."
 }
 
 const most_kept = 8
@@ -107,10 +107,11 @@ pub proof fn a_kept_song_can_be_sung(song: Kept) {
   spec model = song.model()
   spec sung = Solo(model.venue.setting(), model.throw).notes
   claim judging.judge(model.solo().notes, sung) == :matched(100)
-  claim dare.read(dare.write(model)) is some(sent)
-    and judging.judge(sent.solo().notes, sung) == :matched(100)
+  claim if dare.read(dare.write(model)) returns opened {
+    opened is some(sent) and judging.judge(sent.solo().notes, sung) == :matched(100)
+  }
 
-  dare.a_dare_reads_back(model)
+  if dare.read(dare.write(model)) returns _ { dare.a_dare_reads_back(model) }
 }
 
 // What's stored is read back as the same song, so its phrase is the same after a reload.

@@ -6,14 +6,14 @@ import ./solo { Across, Solo, Spot, Throw, Up }
 import ./square { Perch }
 
 pub table Song   | title: Str       | perch: Perch | wind: Wind | model: Throw {
-  first_flight   | "First Flight"   | :barrel      | 0         | throw(41, 166, 90, 70)
-  boing          | "Boing"          | :balcony     | 0         | throw(-26, 91, 130, 40)
-  long_sigh      | "Long Sigh"      | :barrel      | 0         | throw(49, 128, 130, 45)
-  hiccup         | "Hiccup"         | :tower       | 0         | throw(-47, 120, 95, 50)
-  downstairs     | "Downstairs"     | :balcony     | 0         | throw(13, 117, 135, 90)
-  headwind       | "Headwind"       | :balcony     | -4        | throw(28, 77, 70, 45)
-  there_and_back | "There and Back" | :tower       | -4        | throw(-17, 90, 115, 80)
-  encore         | "Encore"         | :tower       | 4         | throw(-73, 58, 75, 75)
+  first_flight   | "First Flight"   | :barrel      | 0          | throw(41, 166, 90, 70)
+  boing          | "Boing"          | :balcony     | 0          | throw(-26, 91, 130, 40)
+  long_sigh      | "Long Sigh"      | :barrel      | 0          | throw(49, 128, 130, 45)
+  hiccup         | "Hiccup"         | :tower       | 0          | throw(-47, 120, 95, 50)
+  downstairs     | "Downstairs"     | :balcony     | 0          | throw(13, 117, 135, 90)
+  headwind       | "Headwind"       | :balcony     | -4         | throw(28, 77, 70, 45)
+  there_and_back | "There and Back" | :tower       | -4         | throw(-17, 90, 115, 80)
+  encore         | "Encore"         | :tower       | 4          | throw(-73, 58, 75, 75)
 }
 
 pub Song is Json
