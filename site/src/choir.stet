@@ -124,7 +124,6 @@ pub fn Choir.of(entries: [Entry], book: Songbook) -> Choir {
     invariant every heard in entries[..i] { choir.section(heard.song).does_justice_to(heard, book) }
 
     choir.audition(entry, book)
-    prove choir.section(entry.song).does_justice_to(entry, book)
     prove every heard in entries[..i] { choir.section(heard.song).does_justice_to(heard, book) }
   }
 
