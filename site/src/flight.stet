@@ -49,9 +49,17 @@ pub fn fly(setting: Setting, aim: Aim) -> List<Dart> {
   claim result[0].position.x == setting.perch.x and result[0].position.y == setting.perch.y
   claim every dart in result { dart.position.y > 0.0 and 0.0 <= dart.position.x <= 24.0 }
 
+  // No step goes through an awning.
+  claim every i in 1..result.size {
+    is_clear(setting, result[i - 1].position, result[i].position)
+  }
+
   var dart = launch(setting.perch, aim)
   var path: List<Dart> = [dart]
   while path.size < most_ticks {
+    invariant identical(dart, path[path.size - 1])
+    invariant every i in 1..path.size { is_clear(setting, path[i - 1].position, path[i].position) }
+
     dart = dart.advanced(setting)
     if not dart.is_in_play() { break }
     path.push(dart)
@@ -63,6 +71,8 @@ pub fn fly(setting: Setting, aim: Aim) -> List<Dart> {
 fn Dart.is_in_play(self) -> Bool { @position.y > 0.0 and 0.0 <= @position.x <= square.width }
 
 fn Dart.advanced(self, setting: Setting) -> Dart {
+  claim is_clear(setting, @position, result.position)
+
   air = @through_air(setting.wind)
   velocity = @velocity + (gravity - air * (drag * air.length())) * tick
   step = velocity * tick
@@ -71,15 +81,21 @@ fn Dart.advanced(self, setting: Setting) -> Dart {
   for index, awning in setting.awnings {
     fraction = awning.crossing(@position, @position + step) else continue
 
-    // Stopping just short keeps the dart on the side that it came from.
+    // Stopping just short keeps the dart on the side that it came from. If it's already so near
+    // that rounding would carry it across, it stays where it is.
+    stop = @position + step * (fraction * 0.9)
     return Dart {
-      position: @position + step * (fraction * 0.9),
+      position: if is_clear(setting, @position, stop) { stop } else { @position },
       velocity: rebound(velocity, awning),
       bounce: index,
     }
   }
 
   Dart { position: @position + step, velocity }
+}
+
+fn is_clear(setting: Setting, from: Vector, to: Vector) -> Bool {
+  setting.awnings.all(awning => awning.crossing(from, to) is none)
 }
 
 fn rebound(velocity: Vector, awning: Awning) -> Vector {

@@ -96,3 +96,18 @@ test "no dart goes through an awning where they're as close as they can be" {
     for speed in 30..=180 by 10 { expect_no_way_through(setting, Aim { angle, speed }) }
   }
 }
+
+test "a dart that's a hair above an awning isn't rounded through it" {
+  setting = Layout { perch: :barrel, wind: 0, spans: [span(60, 20, 100, 43)] }.setting()
+  awning = setting.awnings[0]
+  var tried = 0
+  for i in 1..1000 {
+    position = awning.left + (awning.right - awning.left) * (F64(i) / 1000.0)
+    if awning.clearance(position) <= 0.0 { continue }
+    tried += 1
+    dart = Dart { position, velocity: Vector { x: 3.0, y: -8.0 } }
+    expect awning.clearance(dart.advanced(setting).advanced(setting).position) > 0.0
+  }
+
+  expect tried > 100
+}
