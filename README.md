@@ -20,6 +20,8 @@ Your solo is drawn over the phrase, with a line of advice. Get the registers rig
 
 There are eight songs. A match of 80% earns a star and a place in **the choir,** which replays your good throws together or in a round. **Dare a friend** copies a link that makes your last throw their phrase. If the browser won't copy it, it's shown in a field, ready to copy by hand.
 
+**Write a song** opens the workshop. Drag an awning by its middle or by an end. Or tab to one of its handles, and the arrow keys move it by 0.1 m, or 1 m with Shift. The pencil beside it in the list takes both ends as numbers.
+
 ## Songs of your own
 
 **The workshop.** "Write a song" has the usual sliders, trail and chart, but no phrase, score or hint. It starts with the usual five awnings, the barrel and no wind, and a button brings those back. It's remembered, square included, as a song's setup is.
@@ -81,14 +83,19 @@ There are eight songs. A match of 80% earns a star and a place in **the choir,**
 | Matching forgives small timing differences | Such a solo scores 100% exactly when each note of either curve has one in the other that's in the same register, within 0.16 s and 20 cents. So an exact copy always does. A lower score is at least the share of notes that have such a partner, and at most the share that have one within 0.16 s and 120 cents. Stars come at 80%, 90% and 97% | Where between those two shares a score falls |
 | Good throws can be replayed as a choir | Each song seats at most three of its own throws, all different and all of 80% or more. A throw that good is left out only for three that are as good, and it never unseats one that it ties. No seat's score ever falls, and a song has its best singer's stars. The list of singers for saving and replaying has each of them once and nobody else. In a round, each comes in 0.6 s after the last | That the score a throw auditions with is against its own song's phrase. Saving that list, reading it back and replaying it |
 | A save's good singers outlast a bad one | A throw removes an entry from the save only if that had a seat, and the throw is a better one at the same song. A good throw is added unless its song has three as good | Reading and writing the save's text, and that the unseated singer is removed. An entry that can't be read, or earns no seat, costs no other its own and is reported |
-| Saved singers, stars and dares keep their meaning | A dare's text reads back as the same throw | That a throw still sings and scores what it did (see below), and putting that text in a link |
+| Saved singers, stars and dares keep their meaning | A dare's text reads back as the same throw in the same square | That a throw still sings and scores what it did (see below), and putting that text in a link |
+| A built square keeps to its limits | Every square, even from a link or storage, has at most six awnings, a wind of at most 4 m/s, and ends, spans and slopes within their limits. Awnings are accepted exactly when they keep to those and no two clash | That two clash just when they come within 1.0 m, which is compared with points along both. The reasons, finding room for a new awning, and the controls |
+| No dart passes through an awning | In any square, no step of a flight crosses one, by the flight's own test for a crossing | That test itself, which is compared with another on random squares and on the tightest |
+| What can be kept as a song | A song is accepted exactly when its solo lasts a second and changes register, fewer than eight are kept, and its trimmed title has 1 to 24 characters and is no other song's. It has the very throw and square that were offered | That the page offers the last throw or the dare's, and counts the songs that are stored. Which reason is given |
+| A kept song's phrase never changes, and its throw scores 100% | Its stored text reads back as the same song. Its own throw scores 100% against it, and against its dare's text once that's read back | That the page stores it once and never changes it, and that the physics stays as it is |
+| Deleting a song takes its singers and nothing else | Of the singers that can be read, just that song's leave the save | The confirmation, its setup, the other songs, and carrying on as a dare |
 | The page never says that a link was copied when it wasn't | A press shows its notice only after the clipboard has accepted a write | That it's the right link, and that a refused one is shown, focused and selected. test/clipboard.py has Chromium itself refuse it |
 
 It's also proved that a solo's path is the flight of its own throw, which starts at its own perch, stays above the ground and between the square's sides, and lasts at most six seconds. The stretches that the chart and the trail are drawn from are proved to cover each note once, in its own register. These proofs are about calls that return, and don't rule out a panic.
 
-The rest is only tested: the physics of the flight and its bounces, muting, remembering setups, the markers, the advice, the controls and all that the page draws. The ranges of an aim and a listener's place are checked at run time, as a save, a link or a slider is read, and so is the judge's need for a phrase with at least one note.
+The rest is only tested: the physics of the flight and its bounces, muting, remembering setups, listing kept songs and sharing them between tabs, the markers, the advice, the controls and all that the page draws. The ranges of an aim and a listener's place are checked at run time, as a save, a link or a slider is read, and so is the judge's need for a phrase with at least one note.
 
-**What's heard.** test/sound.py opens the built page in Chromium, and records its Web Audio output on an offline context. With the echoes off, every phrase and one throw have to be within 10 cents of the line on the chart, at every third tick but for cracks and bounces. With them on, each phrase's median error has to be under 5 cents. It also checks that the picture keeps time with the start of the sound on a page that stalls, a round's entrance, the panning, the echo, muting, and that 24 voices don't clip. No test uses a real loudspeaker, or judges the tone.
+**What's heard.** test/sound.py opens the built page in Chromium, and records its Web Audio output on an offline context. With the echoes off, every phrase and one throw have to be within 10 cents of the line on the chart, at every third tick but for cracks and bounces. With them on, each phrase's median error has to be under 5 cents. It also checks that the picture keeps time with the start of the sound on a page that stalls, a round's entrance, the panning, the echo, muting, and that 24 or 48 voices don't clip, even if all eight kept songs are one loud phrase. No test uses a real loudspeaker, or judges the tone.
 
 **What's pinned.** site/src/pinned.tests has the recorded notes of all eight phrases and of about a thousand throws for each song, some scores, an old save and an old dare. A change to the physics, the square, a song or the judge fails there if it alters any of those, since it would change what players have earned.
 
@@ -102,6 +109,14 @@ The rest is only tested: the physics of the flight and its bounces, muting, reme
 - The coach asks to move the listener only when it has found a place that scores more, and otherwise points to the aim.
 - The choir and the mute button are saved in the browser, and shared by its tabs. Unmuting takes effect from the next sound.
 - The song that's remembered as chosen is the last that was chosen or changed, in any tab. It's under the key "song", and each setup under one such as "setup/boing".
+- The workshop's setup and square are under "setup/workshop". A kept song is under "kept/ID" and its setup under "setup/ID", and its singers are in the choir's save with the rest.
+- "Keep as a song" is in the workshop and on dares, and not in a song. A title's characters are counted as a reader would, so an emoji is one.
+- A kept song that can't be read is reported in the choir's panel, and holds neither its title nor one of the eight places. If it comes back it's listed, even as a ninth or with a title that has since been taken.
+- A deleted song becomes a dare in the tab that deleted it too, so it can be kept again until that tab is reloaded. It doesn't replace a link's dare. A tab whose song can no longer be read does the same.
+- A dragged awning can pass over others, and is judged where it's let go. A new one is 2.0 m wide, and goes in the first place that has room.
+- In the choir, an awning that several singers share is drawn once, and the last dart to land leaves its awnings there until the show ends.
+- A choir with a kept song in it is turned down if its voices could add up to more than full scale. A choir of just the eight songs is as loud as it always was.
+- A built square's link has its perch, its wind and its awnings in tenths of a meter, and then the throw, as in `?dare=balcony_2_60-20-100-20.0.50.120.60`.
 - A good throw that comes back without its singer, as when the choir's save was lost, says "Not in the choir".
 - On a phone, the wind's sign steps down while there's a marker.
 - A singer is saved as its throw and flown again, so changing the square, the physics or a song can cost it its seat. It then stays in the save, and the choir's panel says how many have none.
@@ -113,8 +128,8 @@ It's all in site/src, but for the scripts in test/.
 
 | | Files |
 |-|-|
-| Rules, with no vars or views | register, curve, square, flight, solo, judging, songs, piece, choir, save, part, coach, synth, aiming, plot, picture, vector |
-| State | game, stage, roster, concert, grip, commands, memory, and the ports speaker, to Web Audio, and copier, to the clipboard |
-| Views | app, scene, scenery, awnings, figures, darts, guides, chart, result, controls, choir_panel, sharing, help |
+| Rules, with no vars or views | register, curve, square, layout, flight, solo, judging, songs, songbook, dare, piece, choir, save, part, coach, synth, mixing, aiming, grasp, plot, picture, vector |
+| State | game, stage, roster, concert, grip, arranging, commands, memory, library, and the ports speaker, to Web Audio, and copier, to the clipboard |
+| Views | app, song_list, scene, scenery, awnings, handles, figures, darts, guides, chart, result, controls, square_panel, keeping, choir_panel, sharing, help |
 
-The page uses Stet's look, icons, tabs, dialog, toasts and shortcuts. It leaves extra/gestures, which pans and zooms, since a drag here aims or carries. It leaves extra/data_table, since the choir is a short list of checkboxes with nothing to sort or filter. A link that can't be copied is in the chart's panel and not in a dialog, which would cover the score.
+The page uses Stet's look, icons, tabs, dialog, toasts and shortcuts. It leaves extra/gestures, which pans and zooms, since a drag here aims or carries. It leaves extra/data_table, since the choir and the awnings are short lists with nothing to sort or filter. "Write a song" is a button beside the tabs and not one of them, so that it stays in sight when they scroll. A link that can't be copied is in the chart's panel and not in a dialog, which would cover the score.
