@@ -158,6 +158,9 @@ pub fn Choir.audition(edit self, entry: Entry, book: Songbook) {
 
   claim @section(entry.song).does_justice_to(entry, book) or before.has(entry.throw)
 
+  // A throw that's left out changes nothing.
+  claim @has(entry) or @section(entry.song) == before
+
   @sections.get_or_insert(entry.song, Section()).audition(entry.throw, entry.verdict(book))
 }
 

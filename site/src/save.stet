@@ -31,7 +31,15 @@ pub fn Saved.audition(edit self, candidate: Entry, book: Songbook) {
 
   var choir = Choir.of(@entries, book)
   seatless = @entries.filter(entry => not choir.has(entry))
+
+  // A throw that already has a seat has it with the score that it earns now.
+  prove if choir.has(candidate) {
+    choir.section(candidate.song).does_justice_to(candidate, book)
+  }
+
   choir.audition(candidate, book)
+  prove choir.has(candidate)
+    or Choir.of(@entries, book).section(candidate.song).does_justice_to(candidate, book)
   prove every entry: Entry {
     if choir.has(entry) { entry == candidate or @entries.has(entry) }
   }
