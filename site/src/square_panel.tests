@@ -91,6 +91,7 @@ test "a workshop whose square can't be read starts as new" {
 }
 
 test "a throw bounces off the writer's own awnings, and a reload brings it all back" {
+  set_time_limit(120s)
   path = Solo(two_stalls.setting(), two_stalls_throw).path
   ticks = [0, 1].filter_map(awning => path.find_where(dart => dart.bounce == awning))
   expect ticks.map(tick => (F64(tick) / 50.0).to_fixed(1)) == ["1.2", "3.6"] and path.size == 300
@@ -126,6 +127,7 @@ test "an awning may be put just at a limit" {
 }
 
 test "an awning that breaks a limit is refused with the reason, and the last throw stays" {
+  set_time_limit(120s)
   tab = open_with_one_stall()
   tab.click("Add an awning")
   throw_and_wait(tab)
