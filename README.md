@@ -95,7 +95,7 @@ It's also proved that a solo's path is the flight of its own throw, which starts
 
 The rest is only tested: the physics of the flight and its bounces, muting, remembering setups, listing kept songs and sharing them between tabs, the markers, the advice, the controls and all that the page draws. The ranges of an aim and a listener's place are checked at run time, as a save, a link or a slider is read, and so is the judge's need for a phrase with at least one note.
 
-**What's heard.** test/sound.py opens the built page in Chromium, and records its Web Audio output on an offline context. With the echoes off, every phrase and one throw have to be within 10 cents of the line on the chart, at every third tick but for cracks and bounces. With them on, each phrase's median error has to be under 5 cents. It also checks that the picture keeps time with the start of the sound on a page that stalls, a round's entrance, the panning, the echo, muting, and that 24 or 48 voices don't clip, even if all eight kept songs are one loud phrase. No test uses a real loudspeaker, or judges the tone.
+**What's heard.** test/sound.py opens the built page in Chromium, and records its Web Audio output on an offline context. With the echoes off, every phrase and one throw have to be within 10 cents of the line on the chart, at every third tick but for cracks and bounces. With them on, each phrase's median error has to be under 5 cents. It also checks that the picture keeps time with the start of the sound on a page that stalls, a round's entrance, the panning, the echo, muting, and that 24 voices don't clip. test/clipping.py checks that 48 don't, even if all eight kept songs are one loud phrase. No test uses a real loudspeaker, or judges the tone.
 
 **What's pinned.** site/src/pinned.tests has the recorded notes of all eight phrases and of about a thousand throws for each song, some scores, an old save and an old dare. A change to the physics, the square, a song or the judge fails there if it alters any of those, since it would change what players have earned.
 

@@ -1,29 +1,14 @@
 #!/usr/bin/env python3
 """Records what the built page sends to the loudspeakers, and compares it with what the page draws."""
 import itertools
-import json
 import os
-import pathlib
 import statistics
 import sys
 import unittest
 
 sys.dont_write_bytecode = True
-from support.chromium import Browser, Tab
-
-RECORDER = (pathlib.Path(__file__).parent / "support/recorder.js").read_text()
-
-# Each song's name in a save, and a throw that sings it: its angle, speed, across and up.
-SONGS = {
-    "First Flight": ("first_flight", 41, 166, 90, 70),
-    "Boing": ("boing", -26, 91, 130, 40),
-    "Long Sigh": ("long_sigh", 49, 128, 130, 45),
-    "Hiccup": ("hiccup", -47, 120, 95, 50),
-    "Downstairs": ("downstairs", 13, 117, 135, 90),
-    "Headwind": ("headwind", 28, 77, 70, 45),
-    "There and Back": ("there_and_back", -17, 90, 115, 80),
-    "Encore": ("encore", -73, 58, 75, 75),
-}
+from support.chromium import Browser
+from support.recording import SONGS, recorded_tab, singer
 
 CENTS = {"F4": 6500, "C5": 7200, "F5": 7700, "A5": 8100}
 
@@ -35,40 +20,15 @@ SILENT = 0.001
 AUDIBLE = 0.05
 
 
-def singer(title, moved_by=0):
-    song, angle, speed, across, up = SONGS[title]
-    listener = {"across": across + moved_by, "up": up}
-    return {"song": song, "throw": {"aim": {"angle": angle, "speed": speed}, "listener": listener}}
-
-
-USUAL_SQUARE = [(48, 33, 82, 25), (102, 24, 138, 24), (158, 25, 192, 33), (124, 69, 154, 62), (206, 39, 234, 57)]
-TUNNEL = [(left, up, left + 50, up) for left in (35, 95, 155) for up in (17, 27)]
-
-
-def copies(perch, wind, awnings, angle, speed, across, up):
-    """Eight kept songs with one phrase, and their singers. Those are in step, which is the loudest."""
-    spans = [{"left": {"across": a, "up": b}, "right": {"across": c, "up": d}} for a, b, c, d in awnings]
-    throws = [
-        {"aim": {"angle": angle, "speed": speed}, "listener": {"across": across, "up": up + higher}}
-        for higher in range(3)]
-    songs = [
-        {"id": f"00000000-0000-7000-8000-00000000000{i}", "title": f"Copy {i}", "throw": throws[0],
-         "square": {"perch": perch, "wind": wind, "spans": spans}}
-        for i in range(8)]
-    return songs, [{"song": song["id"], "throw": throw} for song in songs for throw in throws]
-
-
 class Sound(unittest.TestCase):
     @classmethod
     def setUpClass(cls):
         cls.browser = Browser(os.environ["SITE"])
         cls.addClassCleanup(cls.browser.close)
 
-    def open(self, choir=(), has_echoes=True, kept=()):
+    def open(self, choir=(), has_echoes=True):
         """The audio's clock is already at 1 s, so that a sound which ignores it comes out wrong."""
-        stored = {f"kept/{song['id']}": json.dumps(song) for song in kept}
-        stored["choir"] = json.dumps({"entries": choir})
-        self.tab = Tab(self.browser, f"{RECORDER}; Object.assign(localStorage, {json.dumps(stored)})")
+        self.tab = recorded_tab(self.browser, choir)
         self.addCleanup(self.tab.close)
         if not has_echoes:
             self.tab.run("recorder.dampEchoes")
@@ -224,24 +184,6 @@ class Sound(unittest.TestCase):
         self.tab.click("Together")
         self.tab.run("recorder.finish")
         self.assertTrue(0.2 < self.peak(0, 12) < 1.0, self.peak(0, 12))
-
-    def test_a_choir_with_eight_kept_songs_does_not_clip_even_if_they_are_all_alike(self):
-        eight = [singer(title, moved_by) for title in SONGS for moved_by in (-1, 0, 1)]
-        phrases = {
-            "Boing again": copies("balcony", 0, USUAL_SQUARE, *SONGS["Boing"][1:]),
-            "a rattle at the left ear": copies("barrel", -4, TUNNEL, 12, 180, 10, 22),
-            "a rattle at the right ear": copies("barrel", 4, TUNNEL, -10, 180, 230, 22),
-            "six seconds": copies("balcony", 2, [(60, 20, 100, 20), (180, 30, 220, 50)], 0, 50, 120, 60),
-        }
-        for (name, (kept, singers)), others in itertools.product(phrases.items(), [eight, []]):
-            with self.subTest(name, others=len(others)):
-                self.open(others + singers, kept=kept)
-                voices = self.tab.run("() => document.querySelector('.voices').textContent")
-                self.assertEqual(voices, f"{len(others) + 24} voices")
-                self.tab.click("Together")
-                self.tab.run("recorder.finish")
-                self.assertTrue(0.2 < self.peak(0, 12) < 1.0, self.peak(0, 12))
-                self.doCleanups()
 
     def test_muting_ends_the_sound_within_a_tenth_of_a_second_but_for_its_echo(self):
         self.open()
