@@ -10,6 +10,10 @@ It's written in Stet, whose pages are experimental. It has only been tried in Ch
     stet test --scripts   # also checks the built page in Chromium, and needs Python 3.10 or later
     stet release          # writes the site to site/dist
 
+## An open question
+
+**Which register should the gauge name while the whistle holds one on the way down?** Its ticket lists only the speeds at which the whistle jumps up, but the brief has it always in exactly one register, and dropping back at a lower speed. Where they differ, the gauge keeps to the brief and names the one that's sung. So 0.40 s into First Flight's own throw it reads 13.80 m/s and Squeak, as the chart and the sound have it, and not Head, 0.70 m/s short of Squeak.
+
 ## How to play
 
 1. **Hear the phrase.** It's drawn on the chart too, in the colors of its registers.
@@ -21,6 +25,23 @@ Your solo is drawn over the phrase, with a line of advice. Get the registers rig
 There are eight songs. A match of 80% earns a star and a place in **the choir,** which replays your good throws together or in a round. **Dare a friend** copies a link that makes your last throw their phrase. If the browser won't copy it, it's shown in a field, ready to copy by hand.
 
 **Write a song** opens the workshop. Drag an awning by its middle or by an end. Or tab to one of its handles, and the arrow keys move it by 0.1 m, or 1 m with Shift. The pencil beside it in the list takes both ends as numbers.
+
+## The gauge, and looking back
+
+**The gauge** is under the chart, in every song, on dares and in the workshop. It follows the player's dart as it flies, and gives:
+
+- the time and the dart's airspeed, each to two decimal places
+- the register, by name and in its color. That's Hum, or Chest from 6.5 m/s, Head from 10.5 and Squeak from 14.5, unless the whistle is still holding a higher one as it slows
+- how far short of the next register up that speed is, except in Squeak.
+
+**Looking back.** Once the flight is over or stopped, the slider "Moment" goes through the last throw in steps of 0.02 s, by mouse, touch or keyboard, and the gauge reads that moment. A line marks it on the chart, and a dot on the trail, or the usual marker if it's above the picture. Moving the slider makes no sound. It starts at the throw's last moment, and goes back there after a new throw, a change of song or a reload.
+
+There's no gauge, slider or mark without a last throw, or while the phrase or the choir is playing. Their coming and going doesn't shift the rest of the page, and they can be read and used on a phone.
+
+**These must always hold:**
+
+- The gauge reads the throw that was made, whatever the aim and the listener have been set to since.
+- Looking back never changes a score, a singer or anything that's remembered.
 
 ## Songs of your own
 
@@ -66,6 +87,8 @@ There are eight songs. A match of 80% earns a star and a place in **the choir,**
 **The echoes stay,** though they aren't in the curve that's scored. In the eight phrases they take the measured pitch over 20 cents from the line at 3 of 1,068 ticks, and 26 at the most.
 
 **A notice about a saved singer can't be dismissed.** It stays as long as its entry does.
+
+**A limit: in the choir, a dart can seem to cross another singer's awning.** The singers' squares share one picture, and each dart bounces only off its own awnings.
 
 **A limit: a singer thrown seconds before the browser is killed may be lost.** In Chromium one was lost after 3 s and kept after 8 s. Two tabs that save within a few milliseconds can lose a singer too.
 
