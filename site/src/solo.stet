@@ -42,7 +42,7 @@ pub type Solo {
   claim every i, note in @notes { note.is_bounce == (@path[i].bounce is not none) }
 
 // In centimeters a second. The wind is level.
-spec fn airspeed_of(dart: Dart, wind: Int) -> Airspeed {
+pub spec fn airspeed_of(dart: Dart, wind: Int) -> Airspeed {
   air = dart.velocity - Vector { x: F64(wind), y: 0.0 }
   ((air.x * air.x + air.y * air.y).sqrt() * 100.0).round().to_int_clamped(0)
 }
@@ -75,6 +75,11 @@ pub proof fn listener_never_changes_register(first: Solo, second: Solo, tick: Si
 }
 
 pub fn Solo.seconds(self) -> F64 { curve.seconds(@notes.size) }
+
+// The very speed that chose that tick's register.
+pub fn Solo.airspeed_at(self, tick: Size) -> Airspeed {
+  motion_of(@path[tick], @setting.wind, @throw.listener.position()).airspeed
+}
 
 // How many of its notes have begun by `playhead`.
 pub fn Solo.ticks_sung(self, playhead: F64) -> Int {
