@@ -3,6 +3,7 @@ import icons { Icon }
 import ./concert
 import ./curve { Note, ticks_per_second }
 import ./game
+import ./gauge { Instruments }
 import ./part { Part }
 import ./plot { Plot }
 import ./sharing { DareButton, UncopiedLink }
@@ -49,6 +50,7 @@ pub view Chart() {
         <div class="playhead" style.left="{min(@span.x(stage.playhead), 100.0)}%"></div>
       }
     </div>
+    <Instruments/>
   </section>
 }
 

@@ -45,6 +45,15 @@ pub fn open_with_kept_song() -> BrowserTab {
   tab
 }
 
+// On Boing, after a throw of 100%.
+pub fn open_with_boing_sung() -> BrowserTab {
+  tab = open_tab("/")
+  choose_song(tab, "Boing")
+  set_up(tab, -26, 91, 130, 40)
+  throw_and_wait(tab)
+  tab
+}
+
 // Throws, and cuts the flight short.
 pub fn throw_and_land(tab: BrowserTab) {
   tab.click("Throw")
@@ -145,6 +154,11 @@ pub fn refusals(tab: BrowserTab) -> List<Text> { tab.texts(css(".refusal")) }
 
 // The angle, the speed and the listener's place, as the sliders show them.
 pub fn readings(tab: BrowserTab) -> List<Text> { tab.texts(css(".reading")) }
+
+// All that the gauge says, if there is one.
+pub fn gauge(tab: BrowserTab) -> Text? {
+  if tab.count(css(".gauge")) == 0 { none } else { tab.texts(css(".gauge span")).join(", ") }
+}
 
 pub const untouched: List<Text> = ["40°", "6.0 m/s", "18.5 m", "8.0 m"]
 
