@@ -11,6 +11,7 @@ import ./judging { Verdict }
 import ./layout { Layout }
 import ./library
 import ./memory { Setup }
+import ./moment
 import ./part { Part }
 import ./piece { Piece }
 import ./roster
@@ -114,6 +115,7 @@ fn change_setup(choice: Throw, solo: Solo?) {
 pub fn choose(choice: Piece) {
   if choice == @current { return }
   stage.stop()
+  moment.go_to_end()
   @current = choice
   memory.remember_choice(choice)
 }
@@ -201,6 +203,7 @@ pub fn throw_dart() {
   catch_up()
   solo = Solo(@setting, @throw)
   roster.audition(piece.id_of(@current).map(song => Entry { song, throw: solo.throw }))
+  moment.go_to_end()
   change_setup(@practice.throw, solo)
   @has_thrown = true
   stage.perform(:throw, [Part { solo }])

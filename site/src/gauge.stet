@@ -1,12 +1,17 @@
-// The gauge of the dart's airspeed.
+// The gauge of the dart's airspeed, and the slider for looking back through the last throw.
 import ./curve
+import ./game
 import ./moment
 import ./reading { Reading, Shortfall }
 import ./register { Airspeed }
 
 pub view Instruments() {
-  <div class="instruments">
+  // If the slider goes while it has the focus, that waits here, so Tab leads back to it.
+  <div class="instruments" tabindex="-1">
     if moment.gauged is some(reading) { <Gauge reading={reading}/> }
+    if moment.looked_at is some(reading) and game.last is some(solo) {
+      <Slider reading={reading} last_tick={solo.notes.size - 1}/>
+    }
   </div>
 }
 
@@ -17,6 +22,26 @@ view Gauge(reading: Reading) {
     <span class="register">{reading.register.label}</span>
     if reading.shortfall is some(short) { <span class="shortfall">{short_of(short)}</span> }
   </div>
+}
+
+view Slider(reading: Reading, last_tick: Int) {
+  <div class="slider">
+    <span aria-hidden="true">"Moment"</span>
+    <input
+      type="range"
+      aria-label="Moment"
+      aria-valuetext={spoken(reading)}
+      min="0"
+      max={last_tick}
+      value={Int(reading.tick)}
+      on.input={moment.look_at(value.clamp(0, last_tick))}
+    />
+  </div>
+}
+
+fn spoken(reading: Reading) -> Text {
+  words = "{time_of(reading)}, {speed(reading.airspeed)}, {reading.register.label}"
+  if reading.shortfall is some(short) { "{words}, {short_of(short)}" } else { words }
 }
 
 fn time_of(reading: Reading) -> Text { "{curve.seconds(reading.tick).to_fixed(2)} s" }

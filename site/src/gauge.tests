@@ -1,12 +1,11 @@
 import test_tabs { css, open_tab, wait }
 import ./helpers {
-  FakeSpeaker, choose_song, gauge, open_with_boing_sung, set_up, throw_and_land, two_stalls_link,
+  FakeSpeaker, boing_end, choose_song, gauge, open_with_boing_sung, set_up, throw_and_land,
+  two_stalls_link,
 }
 import ./speaker { Speaker }
 
 with test_tabs, Speaker = FakeSpeaker {}
-
-const boing_end = "2.40 s, 10.82 m/s, Head, 3.68 m/s short of Squeak"
 
 test "there's no gauge without a last throw, and then it reads that throw's end" {
   tab = open_with_boing_sung()

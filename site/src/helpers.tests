@@ -160,6 +160,15 @@ pub fn gauge(tab: BrowserTab) -> Text? {
   if tab.count(css(".gauge")) == 0 { none } else { tab.texts(css(".gauge span")).join(", ") }
 }
 
+// Moves "Moment" to a time in seconds, and reads the gauge.
+pub fn gauge_at(tab: BrowserTab, seconds: F64) -> Text? {
+  tab.type("Moment", (seconds * 50.0).to_fixed(0))
+  gauge(tab)
+}
+
+pub const boing_start = "0.00 s, 9.10 m/s, Chest, 1.40 m/s short of Head"
+pub const boing_end = "2.40 s, 10.82 m/s, Head, 3.68 m/s short of Squeak"
+
 pub const untouched: List<Text> = ["40°", "6.0 m/s", "18.5 m", "8.0 m"]
 
 pub fn chosen(tab: BrowserTab) -> Text { tab.texts(css("h2"))[0] }

@@ -116,9 +116,9 @@ class Tab:
         }""", label)
 
     def set_up(self, *numbers):
-        """Moves the sliders, in order."""
+        """Moves the throw's sliders, in order."""
         self.run("""async numbers => {
-          for (const [i, slider] of document.querySelectorAll("[type=range]").entries()) {
+          for (const [i, slider] of document.querySelectorAll("[aria-label='Your throw'] [type=range]").entries()) {
             slider.value = numbers[i]
             slider.dispatchEvent(new Event("input", { bubbles: true }))
             await new Promise(requestAnimationFrame)
