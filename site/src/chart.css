@@ -32,6 +32,7 @@ g.preview .crack { display: none }
 .bounce.of-phrase { opacity: 0.35 }
 .bounce.of-solo { width: 8px; height: 7px }
 .playhead { top: 0; bottom: 0; border-left: 1.5px solid var(--cream); opacity: 0.6 }
+.moment-line { top: 0; bottom: 0; width: 2px; translate: -50% 0; background: var(--gold); opacity: 0.8 }
 
 /* The legend has its own line, so that the sliders don't move when it grows. */
 @media (max-width: 860px) {

@@ -4,6 +4,7 @@ import ./concert
 import ./curve { Note, ticks_per_second }
 import ./game
 import ./gauge { Instruments }
+import ./moment
 import ./part { Part }
 import ./plot { Plot }
 import ./sharing { DareButton, UncopiedLink }
@@ -48,6 +49,9 @@ pub view Chart() {
       }
       if stage.show is not none {
         <div class="playhead" style.left="{min(@span.x(stage.playhead), 100.0)}%"></div>
+      }
+      if moment.looked_at is some(reading) {
+        <div class="moment-line" style.left="{@span.x(F64(reading.tick))}%"></div>
       }
     </div>
     <Instruments/>

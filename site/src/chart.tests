@@ -1,5 +1,5 @@
 import test_tabs { BrowserTab, css, open_tab, wait }
-import ./helpers { FakeSpeaker, choose_song, set_up, throw_and_wait }
+import ./helpers { FakeSpeaker, choose_song, open_with_boing_sung, set_up, throw_and_wait }
 import ./speaker { Speaker }
 
 with test_tabs, Speaker = FakeSpeaker {}
@@ -70,6 +70,13 @@ test "the playhead, the labels and a bounce are at their times" {
 
   // The dart falls 3.8 m to the awning, starting at 4 m/s, which takes about 0.63 s.
   expect seconds_at(tab, ".bounce.of-phrase").is_near(0.63, 0.03)
+}
+
+test "a line marks the moment that's looked back at" {
+  tab = open_with_boing_sung()
+  expect seconds_at(tab, ".moment-line").is_near(2.4, 0.005)
+  tab.type("Moment", "32")
+  expect seconds_at(tab, ".moment-line").is_near(0.64, 0.005)
 }
 
 test "each register's line is at its own pitch" {

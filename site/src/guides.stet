@@ -1,10 +1,13 @@
-// What's drawn over the square to help the player: the wind, the hints, the first instructions
-// and the markers for darts that are out of sight.
+// What's drawn over the square to help the player: the wind, the hints, the first instructions,
+// the markers for darts that are out of sight and the dot for a moment that's looked back at.
 import icons { Icon }
 import ./game
+import ./moment
 import ./picture { line_through, x, y }
+import ./register { Register }
 import ./square
 import ./stage
+import ./vector { Vector }
 
 pub view Gusts(wind: Int) {
   <g class="gusts" class.leftward={wind < 0}>
@@ -31,14 +34,30 @@ pub view Markers() {
     dart = part.solo.dart_at(playhead) else continue
     if dart.position.y <= square.height { continue }
     register = part.solo.notes[part.solo.ticks_sung(playhead) - 1].register
-    <div
-      class="marker in-{register.name}"
-      style.--across="{100.0 * dart.position.x / square.width}%"
-    >
-      <span class="pointer"></span>
-      <span class="height">"{dart.position.y.round()} m"</span>
-    </div>
+    <Marker position={dart.position} register={register}/>
   }
+  if moment.looked_at is some(reading) {
+    if reading.position.y > square.height {
+      <Marker position={reading.position} register={reading.register}/>
+    } else {
+      <Dot position={reading.position} register={reading.register}/>
+    }
+  }
+}
+
+view Marker(position: Vector, register: Register) {
+  <div class="marker in-{register.name}" style.--across="{100.0 * position.x / square.width}%">
+    <span class="pointer"></span>
+    <span class="height">"{position.y.round()} m"</span>
+  </div>
+}
+
+view Dot(position: Vector, register: Register) {
+  <div
+    class="moment-dot in-{register.name}"
+    style.--across="{100.0 * x(position) / picture.width}%"
+    style.--down="{100.0 * y(position) / picture.height}%"
+  ></div>
 }
 
 pub view Hints() {

@@ -1,5 +1,7 @@
 import test_tabs { BrowserTab, css, open_tab, role, wait }
-import ./helpers { FakeSpeaker, choose_song, set_up, throw_and_wait }
+import ./helpers {
+  FakeSpeaker, choose_song, gauge_at, open_with_boing_sung, set_up, throw_and_wait,
+}
 import ./speaker { Speaker }
 
 with test_tabs, Speaker = FakeSpeaker {}
@@ -97,6 +99,9 @@ test "in a round, each dart's marker waits its turn" {
     throw_and_wait(tab)
   }
 
+  // This throw's last moment has a marker of its own, which would come back as the choir stops.
+  expect tab.texts(css(".in-hum .height")) == ["12 m"]
+  tab.type("Moment", "0")
   tab.click("Together")
   wait(3s)
   expect tab.count(css(".marker")) == 2
@@ -126,4 +131,41 @@ test "on a phone, a marker can be read from side to side, and is clear of the wi
   }
 
   expect places[0] > 19.0 and places[places.size - 1] < 1.0
+}
+
+// Where the middle of the dot is, in meters across and up.
+fn dotted(tab: BrowserTab) -> (F64, F64) {
+  (frame, dot) = (tab.bounding_box(role(:img, "The square")), tab.bounding_box(css(".moment-dot")))
+  (across, down) = (dot.x + dot.width / 2.0 - frame.x, dot.y + dot.height / 2.0 - frame.y)
+  ((24.0 * across / frame.width).round_to(1), (12.0 - 24.0 * down / frame.width).round_to(1))
+}
+
+test "a dot marks the moment that's looked back at, and is on the awning at a bounce" {
+  tab = open_with_boing_sung()
+  tab.resize(each(390, 1280), 720)
+  set_up(tab, 60, 150, 60, 90)
+
+  // Boing ends at the square's very edge.
+  (frame, dot) = (tab.bounding_box(css(".scene")), tab.bounding_box(css(".moment-dot")))
+  expect (dot.x + dot.width).is_near(frame.x + frame.width, 0.1)
+  tab.type("Moment", "0")
+  expect dotted(tab) == (1.9, 6.6) and tab.count(css(".moment-dot.in-chest")) == 1
+
+  // The first awning falls from (4.8, 3.3) to (8.2, 2.5).
+  tab.type("Moment", "32")
+  expect dotted(tab) == (6.8, 2.8) and tab.count(css(".moment-dot.in-head")) == 1
+  expect tab.count(css(".marker")) == 0
+}
+
+test "on a phone, a moment above the picture has a marker in place of the dot" {
+  tab = open_tab("/")
+  tab.resize(390, 800)
+  set_up(tab, 85, 180, 185, 80)
+  throw_and_wait(tab)
+  expect gauge_at(tab, 2.0) == "2.00 s, 1.86 m/s, Hum, 4.64 m/s short of Chest"
+  expect tab.texts(css(".in-hum .height")) == ["20 m"] and marked_across(tab).is_near(4.9, 0.05)
+  expect is_legible(tab) and tab.count(css(".moment-dot")) == 0
+  expect not tab.overflows_horizontally(css("html"))
+  tab.click("Hear the phrase")
+  expect tab.count(css(".marker")) == 0
 }

@@ -6,7 +6,12 @@ import ./helpers {
 
 with test_tabs, Speaker = FakeSpeaker {}
 
-fn has_slider(tab: BrowserTab) -> Bool { tab.count(css("[aria-label=Moment]")) == 1 }
+// Whether there's a slider. The line and the dot have to come and go with it.
+fn can_look_back(tab: BrowserTab) -> Bool {
+  sliders = tab.count(css("[aria-label=Moment]"))
+  expect tab.count(css(".moment-line")) == sliders and tab.count(css(".moment-dot")) == sliders
+  sliders == 1
+}
 
 fn all_stored(tab: BrowserTab) -> List<(Text, Text?)> {
   tab.stored_keys(:local).map(key => (key, tab.stored(:local, key)))
@@ -51,7 +56,7 @@ test "looking back reads the throw that was made, and plays and stores nothing" 
   expect score(tab) == "100% match" and voices(tab) == "1 voice"
 
   tab.click(each("Hear the phrase", "Together"))
-  expect gauge(tab) is none and not has_slider(tab)
+  expect gauge(tab) is none and not can_look_back(tab)
   wait(3s)
   expect gauge(tab) == boing_start and tab.value("Moment") == "0"
   tab.reload()
@@ -62,8 +67,9 @@ test "in the workshop, there's no looking back once the square has changed" {
   tab = open_with_two_stalls()
   expect gauge(tab) == "5.98 s, 8.83 m/s, Chest, 1.67 m/s short of Head"
   expect gauge_at(tab, 1.16) == "1.16 s, 10.02 m/s, Chest, 0.48 m/s short of Head"
+  expect can_look_back(tab)
   tab.type("Wind", "3 m/s to the right")
-  expect gauge(tab) is none and not has_slider(tab)
+  expect gauge(tab) is none and not can_look_back(tab)
 }
 
 test "the slider comes once the flight is over or stopped, at the last moment of even the same throw" {
@@ -71,9 +77,9 @@ test "the slider comes once the flight is over or stopped, at the last moment of
   expect gauge_at(tab, 0.0) == boing_start
   tab.click("Throw")
   wait(1s)
-  expect not has_slider(tab)
+  expect not can_look_back(tab)
   if each(true, false) { tab.press("escape") } else { wait(2s) }
-  expect has_slider(tab) and gauge(tab) == boing_end
+  expect can_look_back(tab) and gauge(tab) == boing_end
 }
 
 // A browser holds a slider's value within its ends, so the order in which they change matters.
@@ -81,7 +87,7 @@ test "a change of song puts the slider at that song's last moment, sooner or lat
   tab = open_tab("/")
   throw_and_land(tab)
   choose_song(tab, "Boing")
-  expect not has_slider(tab)
+  expect not can_look_back(tab)
   set_up(tab, -26, 91, 130, 40)
   throw_and_land(tab)
   expect tab.value("Moment") == "120"

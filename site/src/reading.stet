@@ -1,15 +1,22 @@
-// What the gauge says of a solo at one tick.
+// What the gauge says of a solo at one tick, and where its dart is then.
 import ./register { Airspeed, Register }
 import ./solo { Solo }
+import ./vector { Vector }
 
 // The next register up, and how much more airspeed would reach it.
 pub data Shortfall { register: Register, airspeed: Airspeed }
 
-pub data Reading { tick: Size, airspeed: Airspeed, register: Register, shortfall: Shortfall? }
+pub data Reading {
+  tick: Size,
+  position: Vector,
+  airspeed: Airspeed,
+  register: Register,
+  shortfall: Shortfall?,
+}
 
 pub fn Reading.new(sung: Solo, tick: Size) -> Reading {
   require tick < sung.notes.size
-  claim result.tick == tick
+  claim result.tick == tick and identical(result.position, sung.path[tick].position)
   claim result.airspeed == solo.airspeed_of(sung.path[tick], sung.setting.wind)
 
   // It never disagrees with what's heard and drawn, or says that the dart is short of that.
@@ -30,7 +37,7 @@ pub fn Reading.new(sung: Solo, tick: Size) -> Reading {
   shortfall = Register.all.get(Int(register) + 1)
     .map(next => Shortfall { register: next, airspeed: next.jumps_at - airspeed })
 
-  Reading { tick, airspeed, register, shortfall }
+  Reading { tick, position: sung.path[tick].position, airspeed, register, shortfall }
 }
 
 spec fn register_for(airspeed: Airspeed) -> Register {
