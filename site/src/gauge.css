@@ -1,5 +1,5 @@
 /* This keeps its height when it's empty, so that nothing moves as the gauge comes and goes. */
-.instruments { display: grid; grid-template-rows: 1.375rem 1.5rem; font-size: 0.8125rem; white-space: nowrap; outline: none }
+.instruments { display: grid; grid-template-rows: 1.375rem 1.5rem; margin-top: 4px; font-size: 0.8125rem; white-space: nowrap; outline: none }
 
 /* The columns are fixed, so that the figures hold still while the dart flies. */
 .gauge { display: grid; grid-template-columns: 4.75em 5.6em 4.8em auto; align-items: center; column-gap: 8px; font-variant-numeric: tabular-nums }

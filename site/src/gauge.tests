@@ -1,4 +1,4 @@
-import test_tabs { css, open_tab, wait }
+import test_tabs { BoundingBox, BrowserTab, css, open_tab, wait }
 import ./helpers {
   FakeSpeaker, boing_end, choose_song, gauge, open_with_boing_sung, set_up, throw_and_land,
   two_stalls_link,
@@ -33,6 +33,7 @@ test "the gauge follows the dart, in the dart's own register" {
 }
 
 test "there's no gauge while the phrase or the choir is playing" {
+  set_time_limit(120s)
   tab = open_with_boing_sung()
   tab.click(each("Hear the phrase", "Together", "In a round"))
   always(() => gauge(tab) is none, () => wait(2500ms))
@@ -46,4 +47,54 @@ test "on a dare, the gauge reads a stopped throw's end, in the dare's own wind" 
   set_up(tab, 0, 50, 120, 60)
   throw_and_land(tab)
   expect gauge(tab) == "5.98 s, 8.83 m/s, Chest, 1.67 m/s short of Head"
+}
+
+// The chart and the panels, measured from the top of the page.
+fn places(tab: BrowserTab) -> List<BoundingBox> {
+  top = tab.bounding_box(css(".page")).y
+  tab.bounding_boxes(css(".plot, .panel")).map(box => BoundingBox { ..box, y: box.y - top })
+}
+
+test "nothing shifts as the gauge and the slider come and go" {
+  set_time_limit(120s)
+  tab = open_tab("/")
+  tab.resize(each(320, 390, 600, 880, 1280), 720)
+
+  // The first throw of all takes away the instructions.
+  throw_and_land(tab)
+  choose_song(tab, "Boing")
+  before = places(tab)
+  for key in ["t", "escape", "h", "escape"] {
+    tab.press(key)
+    expect places(tab) == before and (gauge(tab) is none) == (key == "h")
+  }
+}
+
+test "in any window, the longest reading and the slider fit their panel, clear of each other" {
+  set_time_limit(120s)
+  tab = open_tab("/")
+  set_up(tab, 41, 166, 90, 70)
+  throw_and_land(tab)
+  tab.type("Moment", "70")
+  expect gauge(tab) == "1.40 s, 10.13 m/s, Head, 4.37 m/s short of Squeak"
+  for width in [320, 390, 481, 861, 1280] {
+    tab.resize(width, 720)
+    room = tab.bounding_box(css(".instruments"))
+    boxes = tab.bounding_boxes(css(".instruments span, .instruments input"))
+    for i, box in boxes {
+      expect room.x <= box.x and box.x + box.width <= room.x + room.width + 0.1
+      expect room.y <= box.y and box.y + box.height <= room.y + room.height + 0.1
+      expect box.height >= 16.0 and not boxes[..i].any(other => other.overlaps(box))
+    }
+
+    for part in ["html", ".time", ".airspeed", ".register", ".shortfall"] {
+      expect not tab.overflows_horizontally(css(part))
+    }
+
+    expect tab.bounding_box("Moment").width >= 200.0 and tab.bounding_box("Moment").height >= 24.0
+  }
+
+  // On a laptop, it shares the screen with the square.
+  slider = tab.bounding_box("Moment")
+  expect slider.y + slider.height - tab.bounding_box(css(".page")).y < 720.0
 }
