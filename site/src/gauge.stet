@@ -4,6 +4,7 @@ import ./game
 import ./moment
 import ./reading { Reading, Shortfall }
 import ./register { Airspeed }
+import ./speaker { Speaker }
 
 pub view Instruments() {
   // If the slider goes while it has the focus, that waits here, so Tab leads back to it.
@@ -25,6 +26,10 @@ view Gauge(reading: Reading) {
 }
 
 view Slider(reading: Reading, last_tick: Int) {
+  // Looking back makes no sound, and changes nothing that's remembered.
+  claim never uses Speaker
+  claim never uses Storage
+
   <div class="slider">
     <span aria-hidden="true">"Moment"</span>
     <input

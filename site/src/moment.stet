@@ -1,7 +1,6 @@
 // The moment of the last throw that the gauge reads, and looking back at another.
 import ./game
 import ./reading { Reading }
-import ./speaker { Speaker }
 import ./stage
 
 // The tick that the slider has been moved to. Until it has, it's at the throw's last.
@@ -21,12 +20,7 @@ fn read_last_throw() -> Reading? {
   }
 }
 
-pub fn look_at(tick: Size) {
-  claim never uses Speaker
-  claim never uses Storage
-
-  @chosen = tick
-}
+pub fn look_at(tick: Size) { @chosen = tick }
 
 // Call this before the last throw becomes another, which may be shorter.
 pub fn go_to_end() { @chosen = none }

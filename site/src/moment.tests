@@ -3,6 +3,7 @@ import ./helpers {
   FakeSpeaker, boing_end, boing_start, choose_song, chosen, gauge, gauge_at, open_with_boing_sung,
   open_with_kept_song, open_with_two_stalls, score, set_up, throw_and_land, throw_and_wait, voices,
 }
+import ./speaker { Speaker }
 
 with test_tabs, Speaker = FakeSpeaker {}
 
