@@ -40,3 +40,9 @@ g.preview .crack { display: none }
   .legend li::before { width: 14px }
   .plot { height: 130px }
 }
+
+/* This leaves room for "Dare a friend", which comes and goes with the gauge. */
+@media (max-width: 359px) {
+  header { column-gap: 4px }
+  .no-phrase { font-size: 0.6875rem }
+}

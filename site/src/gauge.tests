@@ -68,6 +68,12 @@ test "nothing shifts as the gauge and the slider come and go" {
     tab.press(key)
     expect places(tab) == before and (gauge(tab) is none) == (key == "h")
   }
+
+  // Here the panels below grow with what's sung, so this measures just the chart's.
+  tab.click("Write a song")
+  chart = tab.bounding_box(css(".stage .panel"))
+  tab.press("t")
+  expect tab.bounding_box(css(".stage .panel")) == chart and gauge(tab) is not none
 }
 
 test "in any window, the longest reading and the slider fit their panel, clear of each other" {
