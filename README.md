@@ -20,7 +20,7 @@ It's written in Stet, whose pages are experimental. It has only been tried in Ch
 2. **Drag the balloon** to place the listener.
 3. **Drag anywhere else to aim,** and let go to throw. Escape calls a drag off. The sliders do the same more finely, and `?` lists the keys.
 
-Your solo is drawn over the phrase, with a line of advice. Get the registers right with your aim first. Then move the balloon, and a dotted line shows how the same flight would sound there. **Hint** shows a path that works, and then where to listen.
+Your solo is drawn over the phrase, with a line of advice, and **Moment** goes back through it to show the airspeed. Get the registers right with your aim first. Then move the balloon, and a dotted line shows how the same flight would sound there. **Hint** shows a path that works, and then where to listen.
 
 There are eight songs. A match of 80% earns a star and a place in **the choir,** which replays your good throws together or in a round. **Dare a friend** copies a link that makes your last throw their phrase. If the browser won't copy it, it's shown in a field, ready to copy by hand.
 
@@ -107,6 +107,8 @@ There's no gauge, slider or mark without a last throw, or while the phrase or th
 | Good throws can be replayed as a choir | Each song seats at most three of its own throws, all different and all of 80% or more. A throw that good is left out only for three that are as good, and it never unseats one that it ties. No seat's score ever falls, and a song has its best singer's stars. The list of singers for saving and replaying has each of them once and nobody else. In a round, each comes in 0.6 s after the last | That the score a throw auditions with is against its own song's phrase. Saving that list, reading it back and replaying it |
 | A save's good singers outlast a bad one | A throw removes an entry from the save only if that had a seat, and the throw is a better one at the same song. A good throw is added unless its song has three as good | Reading and writing the save's text, and that the unseated singer is removed. An entry that can't be read, or earns no seat, costs no other its own and is reported |
 | Saved singers, stars and dares keep their meaning | A dare's text reads back as the same throw in the same square | That a throw still sings and scores what it did (see below), and putting that text in a link |
+| The gauge reads the throw that was made | A solo's reading at any tick has the dart's place, its speed through the wind to the nearest cm/s, and the register that's sung. That's the register for that speed, or a higher one that's still held. The shortfall is above zero and is just what's missing to 6.5, 10.5 or 14.5 m/s, whichever is next, and only Squeak has none | That the page reads the last throw at the right moment, and how it shows that: the figures, the slider, the marks and the layout |
+| Looking back changes nothing | Moving "Moment" never reaches the speaker or the browser's storage | That the score and the singers on the page stay as they were |
 | A built square keeps to its limits | Every square, even from a link or storage, has at most six awnings, a wind of at most 4 m/s, and ends, spans and slopes within their limits. Awnings are accepted exactly when they keep to those and no two clash | That two clash just when they come within 1.0 m, which is compared with points along both. The reasons, finding room for a new awning, and the controls |
 | No dart passes through an awning | In any square, no step of a flight crosses one, by the flight's own test for a crossing | That test itself, which is compared with another on random squares and on the tightest |
 | What can be kept as a song | A song is accepted exactly when its solo lasts a second and changes register, fewer than eight are kept, and its trimmed title has 1 to 24 characters and is no other song's. It has the very throw and square that were offered | That the page offers the last throw or the dare's, and counts the songs that are stored. Which reason is given |
@@ -141,7 +143,10 @@ The rest is only tested: the physics of the flight and its bounces, muting, reme
 - A choir with a kept song in it is turned down if its voices could add up to more than full scale. A choir of just the eight songs is as loud as it always was.
 - A built square's link has its perch, its wind and its awnings in tenths of a meter, and then the throw, as in `?dare=balcony_2_60-20-100-20.0.50.120.60`.
 - A good throw that comes back without its singer, as when the choir's save was lost, says "Not in the choir".
-- On a phone, the wind's sign steps down while there's a marker.
+- On a phone, the wind's sign steps down while there's a marker, even one for a moment that's looked back at.
+- While the dart flies there's a gauge, but no slider, line or dot. They come with the score. A throw that's stopped can be looked back at to its very end.
+- "Moment" stays where it is while the phrase or the choir plays, and when a deleted song carries on as a dare.
+- The gauge's room under the chart stays blank while there's none. At the picture's edge the dot stops a few pixels short, so that it's whole.
 - A singer is saved as its throw and flown again, so changing the square, the physics or a song can cost it its seat. It then stays in the save, and the choir's panel says how many have none.
 - If some of a save's entries can't be read, the choir's panel says how many, for as long as they're there. They're kept for a page that can read them, such as a newer one with more songs. If the save can't be read at all, the panel says so, and the next good throw starts a new one and sets the old text aside under the key "choir.unread".
 
@@ -151,8 +156,8 @@ It's all in site/src, but for the scripts in test/.
 
 | | Files |
 |-|-|
-| Rules, with no vars or views | register, curve, square, layout, flight, solo, judging, songs, songbook, dare, piece, choir, save, part, coach, synth, mixing, aiming, grasp, plot, picture, vector |
-| State | game, stage, roster, concert, grip, arranging, commands, memory, library, and the ports speaker, to Web Audio, and copier, to the clipboard |
-| Views | app, song_list, scene, scenery, awnings, handles, figures, darts, guides, chart, result, controls, square_panel, keeping, choir_panel, sharing, help |
+| Rules, with no vars or views | register, curve, square, layout, flight, solo, reading, judging, songs, songbook, dare, piece, choir, save, part, coach, synth, mixing, aiming, grasp, plot, picture, vector |
+| State | game, stage, moment, roster, concert, grip, arranging, commands, memory, library, and the ports speaker, to Web Audio, and copier, to the clipboard |
+| Views | app, song_list, scene, scenery, awnings, handles, figures, darts, guides, chart, gauge, result, controls, square_panel, keeping, choir_panel, sharing, help |
 
 The page uses Stet's look, icons, tabs, dialog, toasts and shortcuts. It leaves extra/gestures, which pans and zooms, since a drag here aims or carries. It leaves extra/data_table, since the choir and the awnings are short lists with nothing to sort or filter. "Write a song" is a button beside the tabs and not one of them, so that it stays in sight when they scroll. A link that can't be copied is in the chart's panel and not in a dialog, which would cover the score.
