@@ -96,29 +96,33 @@ There's no gauge, slider or mark without a last throw, or while the phrase or th
 
 ## The rules, and what's proved
 
+A *solo* is what a throw sings, and a *phrase* is what it has to match. Each has one *note* for every *tick* of 0.02 s. A *singer* is a throw that has a *seat* in the choir, and *the save* is the list of them that the browser keeps.
+
+**The proofs are mostly about the rules, and not the page around them.** In every row, it's only tested that the page gives a rule the right throw, song and square, shows its answer, and gets it into and out of the browser's storage. Nor do the proofs rule out an error that stops a rule before it answers.
+
 | Rule | Proved | Only tested |
 |-|-|-|
-| The whistle is always in exactly one of four registers, and airspeed chooses it | Each note of a solo has one register, which follows from the last note's and from the dart's speed through the wind at that tick. It reaches a higher one exactly at 6.5, 10.5 or 14.5 m/s. Moving the listener never changes it | That the dart's velocity agrees with how it moves from tick to tick |
+| The whistle is always in exactly one of four registers, and airspeed chooses it | Each note of a solo has one register, chosen by the dart's speed through the air and the register just before. It jumps to a higher one exactly at 6.5, 10.5 or 14.5 m/s. Moving the listener never changes it | That the dart's velocity agrees with how it moves from tick to tick |
 | It drops back at a lower speed than it jumped | It holds those registers until it's below 5, 9 or 13 m/s. Right after a crack, a change of less than 1.5 m/s can't crack it back | |
-| Motion toward or away from the listener bends the pitch | Each note of a solo is its register's pitch, plus 20 cents for each m/s of the dart's speed toward the listener, and nothing else | Each register's own pitch. That the formula for that speed agrees with how fast the dart gets nearer, even in its sign, since the claim has the same formula as the code |
-| Sound and score use the same pitch curve | The synthesizer is only ever given a performer's own notes, and its samples last exactly as long as they do | That the samples have those notes' pitch, that the page plays, draws and scores the same solo, and what the browser makes of the samples (see below) |
+| Motion toward or away from the listener bends the pitch | Each note of a solo is its register's pitch, plus 20 cents for each m/s of the dart's speed toward the listener, and nothing else | Each register's own pitch. That this speed really is how fast the dart gets nearer, and not, say, further away: the proof uses the same formula as the code |
+| Sound and score use the same pitch curve | Each voice is synthesized from its own solo's notes, and lasts exactly as long as they do | That the sound has those notes' pitch, that the solo that's played is the one that's drawn and scored, and what the browser makes of it (see below) |
 | Matching requires the register changes in order | A solo gets a percentage exactly when it goes through the phrase's registers in order, with none added or left out | |
-| Matching forgives small timing differences | Such a solo scores 100% exactly when each note of either curve has one in the other that's in the same register, within 0.16 s and 20 cents. So an exact copy always does. A lower score is at least the share of notes that have such a partner, and at most the share that have one within 0.16 s and 120 cents. Stars come at 80%, 90% and 97% | Where between those two shares a score falls |
-| Good throws can be replayed as a choir | Each song seats at most three of its own throws, all different and all of 80% or more. A throw that good is left out only for three that are as good, and it never unseats one that it ties. No seat's score ever falls, and a song has its best singer's stars. The list of singers for saving and replaying has each of them once and nobody else. In a round, each comes in 0.6 s after the last | That the score a throw auditions with is against its own song's phrase. Saving that list, reading it back and replaying it |
-| A save's good singers outlast a bad one | A throw removes an entry from the save only if that had a seat, and the throw is a better one at the same song. A good throw is added unless its song has three as good | Reading and writing the save's text, and that the unseated singer is removed. An entry that can't be read, or earns no seat, costs no other its own and is reported |
-| Saved singers, stars and dares keep their meaning | A dare's text reads back as the same throw in the same square | That a throw still sings and scores what it did (see below), and putting that text in a link |
-| The gauge reads the throw that was made | A solo's reading at any tick has the dart's place, its speed through the wind to the nearest cm/s, and the register that's sung. That's the register for that speed, or a higher one that's still held. The shortfall is above zero and is just what's missing to 6.5, 10.5 or 14.5 m/s, whichever is next, and only Squeak has none | That the page reads the last throw at the right moment, and how it shows that: the figures, the slider, the marks and the layout |
-| Looking back changes nothing | Moving "Moment" never reaches the speaker or the browser's storage | That the score and the singers on the page stay as they were |
-| A built square keeps to its limits | Every square, even from a link or storage, has at most six awnings, a wind of at most 4 m/s, and ends, spans and slopes within their limits. Awnings are accepted exactly when they keep to those and no two clash | That two clash just when they come within 1.0 m, which is compared with points along both. The reasons, finding room for a new awning, and the controls |
-| No dart passes through an awning | In any square, no step of a flight crosses one, by the flight's own test for a crossing | That test itself, which is compared with another on random squares and on the tightest |
-| What can be kept as a song | A song is accepted exactly when its solo lasts a second and changes register, fewer than eight are kept, and its trimmed title has 1 to 24 characters and is no other song's. It has the very throw and square that were offered | That the page offers the last throw or the dare's, and counts the songs that are stored. Which reason is given |
-| A kept song's phrase never changes, and its throw scores 100% | Its stored text reads back as the same song. Its own throw scores 100% against it, and against its dare's text once that's read back | That the page stores it once and never changes it, and that the physics stays as it is |
-| Deleting a song takes its singers and nothing else | Of the singers that can be read, just that song's leave the save | The confirmation, its setup, the other songs, and carrying on as a dare |
-| The page never says that a link was copied when it wasn't | A press shows its notice only after the clipboard has accepted a write | That it's the right link, and that a refused one is shown, focused and selected. test/clipboard.py has Chromium itself refuse it |
+| Matching forgives small timing differences | A solo whose registers are in order scores 100% exactly when every note, its own and the phrase's, has a partner in the other: one in the same register, within 0.16 s and 20 cents. So an exact copy always does. A lower score is at least the share of notes that have a partner, and at most the share that would if 120 cents were allowed. Stars come at 80%, 90% and 97% | Where between those two shares a score falls |
+| Good throws can be replayed as a choir | Each song seats at most three of its own throws, all different and all of 80% or more. A throw that good is left out only for three that are as good, and it never unseats one that it ties. No seat's score ever falls, and a song has its best singer's stars. The list of singers for saving and replaying has each of them once and nobody else. In a round, each comes in 0.6 s after the last | That a singer's score is against its own song's phrase, and the replay itself |
+| A save's good singers outlast a bad one | A new throw takes nothing out of the save but a seated singer that it beats at the same song. A good throw is added unless its song has three as good | That the beaten singer is taken out. That a saved throw which can't be read, or no longer earns a seat, is reported and costs no other its seat |
+| Saved singers, stars and dares keep their meaning | The code in a dare's link reads back as the same throw in the same square | That a throw still sings and scores what it did (see below), and the rest of the link |
+| The gauge reads the throw that was made | A solo's reading at any tick has the dart's place, its airspeed to the nearest 0.01 m/s, and the register that's sung. That's the register for that speed, or a higher one that's still held. The shortfall is above zero and is just what's missing to 6.5, 10.5 or 14.5 m/s, whichever is next, and only Squeak has none | That it's the last throw that's read, at the right moment, whatever the sliders have been set to since. The figures as they're shown, the marks and the layout |
+| Looking back changes nothing | The "Moment" slider itself plays no sound and stores nothing | That nothing else on the page plays or stores anything when the moment changes, and that the score and the singers stay as they were |
+| A built square keeps to its limits | Every square, even from a link or storage, has at most six awnings, a wind of at most 4 m/s, and ends, spans and slopes within their limits. Awnings are accepted exactly when they keep to those limits, and no two are found to be too close | That "too close" means less than 1.0 m apart. The reasons for a refusal, finding room for a new awning, and the controls |
+| No dart passes through an awning | In any square, each step of a flight is checked against the awnings, and none is taken that the check calls a crossing | That the check catches every crossing. It's compared with another, on random squares and on the tightest |
+| What can be kept as a song | A song is accepted exactly when its solo lasts a second or more and changes register, fewer than eight are kept, and its trimmed title has 1 to 24 characters and is no other song's. It has the very throw and square that were offered | Which reason is given for a refusal, and refusing a song that can't be stored |
+| A kept song's phrase never changes, and its throw scores 100% | What's written for storage reads back as the same song. Its own throw, in its own square, scores 100% against it and against a dare that's made from it | That the page stores it once and never changes it, and that the physics stays as it is |
+| Deleting a song takes its singers and nothing else | The list to be saved loses that song's singers, and no other that can be read | The confirmation, removing the song and its setup, leaving the other songs alone, and carrying on as a dare. If storage is full, its singers can stay in the save (see REVIEWS.md) |
+| The page never says that a link was copied when it wasn't | "Dare a friend" says "Link copied" only after the clipboard has accepted something | That it's the right link, and that a refused one is shown, focused and selected. test/clipboard.py has Chromium itself refuse it |
 
-It's also proved that a solo's path is the flight of its own throw, which starts at its own perch, stays above the ground and between the square's sides, and lasts at most six seconds. The stretches that the chart and the trail are drawn from are proved to cover each note once, in its own register. These proofs are about calls that return, and don't rule out a panic.
+It's also proved that a solo's path is the flight of its own throw, which starts at its own perch, stays above the ground and between the square's sides, and lasts at most six seconds. The chart and the trail are drawn a register at a time, from pieces that are proved to have each note once, in its own register.
 
-The rest is only tested: the physics of the flight and its bounces, muting, remembering setups, listing kept songs and sharing them between tabs, the markers, the advice, the controls and all that the page draws. The ranges of an aim and a listener's place are checked at run time, as a save, a link or a slider is read, and so is the judge's need for a phrase with at least one note.
+The rest is only tested: the physics of the flight and its bounces, muting, remembering setups, listing kept songs and sharing them between tabs, the markers, the advice, the controls and all that the page draws. An aim and a listener's place are checked against their ranges whenever they're read from a save, a link or a slider. That a phrase has at least one note is checked whenever it's judged.
 
 **What's heard.** test/sound.py opens the built page in Chromium, and records its Web Audio output on an offline context. With the echoes off, every phrase and one throw have to be within 10 cents of the line on the chart, at every third tick but for cracks and bounces. With them on, each phrase's median error has to be under 5 cents. It also checks that the picture keeps time with the start of the sound on a page that stalls, a round's entrance, the panning, the echo, muting, and that 24 voices don't clip. test/clipping.py checks that 48 don't, even if all eight kept songs are one loud phrase. No test uses a real loudspeaker, or judges the tone.
 
