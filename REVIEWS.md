@@ -41,3 +41,45 @@ I saw each of these. They look deliberate, or could fairly be wanted.
 - **Should the first throw of all move the page on a phone?** The instructions go as the gauge comes, and the chart rises 53 px. It did so before there was a gauge, but the ticket makes no exception.
 - **Should a link that couldn't be copied go at the next throw or song?** "Link to your dare" still had First Flight's link after a throw in Boing, so a player could send the wrong dare.
 - **Should titles that look blank, or like another's, be refused?** A zero-width space alone is accepted. So are "A Dare", and "First Flight" with two spaces, which the list shows with one.
+
+## 2027-01-09, a second look, of aae0a72
+
+The code is the same as above, and this looks where that review didn't. Three more small bugs. None gives a wrong percentage, airspeed or pitch, and none loses anything that's saved.
+
+**Tried,** on the built page in Chromium, with touch, high contrast and text sizes emulated:
+
+- The sound, recorded but not listened to. Six dares, among them one with 42 bounces and one with 36 cracks, kept within 10 cents of a separate model between cracks and bounces, and within 26 with the echoes. Nineteen part choirs didn't clip, together or in a round's first 12 s. Stopping or muting a round silences the voices still to come.
+- A long sitting: 600 throws, and a 48-voice round started 15 times over. No audio nodes piled up, and the choir ran at 60 frames a second.
+- The advice. In the model, 1,920 searches for the listener's place, made as the coach makes them, never gave up more than a point short of the best on a grid.
+- Keys in dialogs and lists, typed numbers, drags that leave the picture or use two buttons, a phone held sideways, a save that's damaged twice, and no Web Audio. In 1,400 random actions, each slider's thumb agreed with its figure. (A script's own `input` event can leave a thumb behind once a song is kept. No mouse, finger or key did.)
+
+### Bugs
+
+**1. The game's very first throw is drawn going through an awning.**
+
+- Input: in a new browser, press "Throw" in First Flight without moving anything. Then move "Moment" to 0.76 s.
+- Right: the dart is seen to bounce or to miss. README.md says that awnings are solid and that no dart passes through one, and its only exception is another singer's awning in the choir.
+- Seen: the dart enters the first awning's striped cloth near the top of its left end, flies inside it for about 1.5 m, and comes out underneath, with no bounce. At 0.76 s the dot is on the cloth, as it would be at a bounce. Long Sigh and the workshop start with the same flight, and in the model 1 to 2% of each song's aims do the like.
+- It's the picture that's wrong. The flight clears the line that darts bounce on by 7 cm, and has to stay as it is for old saves and the ticket's case 2.
+
+**2. In a high-contrast theme, stars that aren't earned look earned.**
+
+- Input: turn on forced colors, light or dark, as Windows' contrast themes do. In a new browser, press "Throw" in Boing without moving anything.
+- Right: no stars, since they come at 80%, 90% and 97%. A line marks the moment on the chart, and a triangle marks the phrase's bounce, as Boing's tip says.
+- Seen: "No match" has three solid stars, just as "100% match" does, and so has each of the other songs in the list, never played. The moment's line has the background's color, and the triangles can't be seen.
+
+**3. Deleting a song wipes the throw at the dare that it was kept from.**
+
+- Input: open `?dare=balcony_2_60-20-100-20_180-30-220-50.0.50.120.60`, and throw 0°, 5.0 m/s, 12.5 m, 6.0 m, for 99%. Keep it as "Mine". "A Dare" still has that throw. In "Mine", delete the song.
+- Right: the link's dare keeps its sliders and its throw. README.md says that deleting takes a song's singers and setup "and nothing else", and that a deleted song "doesn't replace a link's dare".
+- Seen: there's one "A Dare", with the starting sliders and "Throw the dart to see how well it matches."
+
+### For the owner to decide
+
+I saw each of these. They look deliberate, or could fairly be wanted.
+
+- **Should a link that has lost its last character be noticed?** `?dare=boing.-26.91.130.8` opens with no warning, and the throw that made it, with the listener 8.0 m up, scores 76%. Any height from 8.0 m reads as a tenth of itself, and 8.0 m is where the listener starts.
+- **Should T throw while "Perch" has the focus?** Every choice there starts with "the", so T picks the next perch and clears the last throw. The focus is there just after a perch is chosen.
+- **Should the sliders be longer?** README.md calls them finer than a drag, which with a mouse they aren't. At 1280 px, "Listener across" reaches 113 of its 221 places, and dragging the balloon reaches all. The arrow keys do too.
+- **Should the page follow the browser's text size further?** At 24 px, which is Chromium's "Very large", the sliders are 56 px long and the page scrolls sideways, at 1280 px wide. It scrolls at 390 px too. At 32 px and 1280, the sliders have no length at all.
+- **Should the coach say when a phrase skips a register?** At `?dare=encore.-80.54.75.75`, a throw at -79° and 5.4 m/s sings Chest, Head, Squeak. It's told "After Chest it has to crack up to Squeak. A fall or a bounce adds speed", though it got to Squeak, and no fall can skip Head.
