@@ -77,14 +77,14 @@ class Browser:
 class Tab:
     """The page with empty storage, after `preamble` has run ahead of its own scripts."""
 
-    def __init__(self, browser, preamble):
+    def __init__(self, browser, preamble, query=""):
         self.browser = browser
         self.context = browser.call("Target.createBrowserContext")
         target = browser.call("Target.createTarget", url="about:blank", **self.context)
         self.session = browser.call("Target.attachToTarget", flatten=True, **target)["sessionId"]
         browser.call("Page.enable", self.session)
         browser.call("Page.addScriptToEvaluateOnNewDocument", self.session, source=preamble)
-        browser.call("Page.navigate", self.session, url=f"http://127.0.0.1:{browser.server.server_port}/")
+        browser.call("Page.navigate", self.session, url=f"http://127.0.0.1:{browser.server.server_port}/{query}")
         self.wait_for("main")
 
     def close(self):
