@@ -7,9 +7,8 @@ import unittest
 
 sys.dont_write_bytecode = True
 from support.chromium import Browser
-from support.recording import SONGS, recorded_tab, singer
+from support.recording import SONGS, USUAL_SQUARE, recorded_tab, singer
 
-USUAL_SQUARE = [(48, 33, 82, 25), (102, 24, 138, 24), (158, 25, 192, 33), (124, 69, 154, 62), (206, 39, 234, 57)]
 TUNNEL = [(left, up, left + 50, up) for left in (35, 95, 155) for up in (17, 27)]
 
 

@@ -18,6 +18,9 @@ SONGS = {
     "Encore": ("encore", -73, 58, 75, 75),
 }
 
+# Each awning's ends, in tenths of a meter.
+USUAL_SQUARE = [(48, 33, 82, 25), (102, 24, 138, 24), (158, 25, 192, 33), (124, 69, 154, 62), (206, 39, 234, 57)]
+
 
 def singer(title, moved_by=0):
     song, angle, speed, across, up = SONGS[title]
