@@ -26,6 +26,8 @@ There are eight songs. A match of 80% earns a star and a place in **the choir,**
 
 **Write a song** opens the workshop. Drag an awning by its middle or by an end. Or tab to one of its handles, and the arrow keys move it by 0.1 m, or 1 m with Shift. The pencil beside it in the list takes both ends as numbers.
 
+**Only an awning's bright, striped rail is solid.** Its dim cloth and its stall are scenery, which darts fly in front of. The cloth wobbles when the rail is hit, and the rail stays where darts meet it.
+
 ## The gauge, and looking back
 
 **The gauge** is under the chart, in every song, on dares and in the workshop. It follows the player's dart as it flies, and gives:
@@ -34,7 +36,7 @@ There are eight songs. A match of 80% earns a star and a place in **the choir,**
 - the register, by name and in its color. That's Hum, or Chest from 6.5 m/s, Head from 10.5 and Squeak from 14.5, unless the whistle is still holding a higher one as it slows
 - how far short of the next register up that speed is, except in Squeak.
 
-**Looking back.** Once the flight is over or stopped, the slider "Moment" goes through the last throw in steps of 0.02 s, by mouse, touch or keyboard, and the gauge reads that moment. A line marks it on the chart, and a dot on the trail, or the usual marker if it's above the picture. Moving the slider makes no sound. It starts at the throw's last moment, and goes back there after a new throw, a change of song or a reload.
+**Looking back.** Once the flight is over or stopped, the slider "Moment" goes through the last throw in steps of 0.02 s, by mouse, touch or keyboard, and the gauge reads that moment. A line marks it on the chart, and a hollow dot on the trail, or the usual marker if it's above the picture. Moving the slider makes no sound. It starts at the throw's last moment, and goes back there after a new throw, a change of song or a reload.
 
 There's no gauge, slider or mark without a last throw, or while the phrase or the choir is playing. Their coming and going doesn't shift the rest of the page, and they can be read and used on a phone.
 

@@ -6,7 +6,19 @@ import ./vector { Vector }
 // An awning that's higher than this is fixed to a wall, and has no stall.
 const tallest_stall = 3.5
 
-// `sag` is how far its middle is pressed in, in meters.
+// The line that darts bounce on. They can miss it by a hair on either side, so it's thin, and it
+// doesn't wobble.
+pub view Rail(awning: Awning) {
+  line = "M {point(awning.left)} L {point(awning.right)}"
+
+  <g class="rail">
+    <path d={line}/>
+    <path class="red" d={line} pathLength="11"/>
+  </g>
+}
+
+// The rest of an awning, which darts fly in front of. `sag` is how far the middle of its cloth is
+// pressed in, in meters.
 pub view Canopy(awning: Awning, sag: F64) {
   middle = (awning.left + awning.right) / 2.0 - awning.normal() * (2.0 * sag)
   cloth = "M {point(awning.left)} Q {point(middle)} {point(awning.right)}"
@@ -17,12 +29,12 @@ pub view Canopy(awning: Awning, sag: F64) {
     } else {
       <Brackets awning={awning}/>
     }
-    // The cloth hangs below the line that the dart bounces on. It's eleven stripes long.
-    <g transform="translate(0 5)">
+    // The cloth hangs below the rail. Both are eleven stripes long.
+    <g transform="translate(0 3)">
       <path class="cloth" d={cloth}/>
       <path class="stripes" d={cloth} pathLength="11"/>
     </g>
-    <g transform="translate(0 10)">
+    <g transform="translate(0 6)">
       <path class="scallops" d={cloth} pathLength="11"/>
       <path class="scallops red" d={cloth} pathLength="11"/>
     </g>
@@ -48,7 +60,7 @@ view Brackets(awning: Awning) {
 
   <path
     class="poles"
-    transform="translate(0 6)"
+    transform="translate(0 2)"
     d="M {point(awning.left + inset)} L {point(foot)} L {point(awning.right - inset)}"
   />
 }

@@ -1,7 +1,7 @@
 // The square, with everyone in it.
 import math
 import ./aiming
-import ./awnings { Canopy }
+import ./awnings { Canopy, Rail }
 import ./concert
 import ./darts { Flier, FoamDart, Rings, Trail }
 import ./figures { Listener, Thrower }
@@ -43,6 +43,8 @@ pub view Scene() {
       <Scenery/>
       for i, awning in @awnings key i { <Canopy awning={awning} sag={sag_of(awning)}/> }
       if concert.is_on { <Concert/> } else { <Practice/> }
+      // These come last, so that a dart that only just misses one doesn't cut through it.
+      for i, awning in @awnings key i { <Rail awning={awning}/> }
     </svg>
     <Markers/>
     if not concert.is_on {
