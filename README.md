@@ -26,7 +26,7 @@ There are eight songs. A match of 80% earns a star and a place in **the choir,**
 
 **Write a song** opens the workshop. Drag an awning by its middle or by an end. Or tab to one of its handles, and the arrow keys move it by 0.1 m, or 1 m with Shift. The pencil beside it in the list takes both ends as numbers.
 
-**Only an awning's bright, striped rail is solid.** Its dim cloth and its stall are scenery, which darts fly in front of. The cloth wobbles when the rail is hit, and the rail stays where darts meet it.
+**Only an awning's bright, striped rail is solid.** Its dim cloth and its stall are scenery, which darts fly in front of. The cloth wobbles when the rail is hit, and the rail stays where darts meet it. A burst on the trail marks each bounce, on the side that was hit.
 
 ## The gauge, and looking back
 

@@ -1,5 +1,6 @@
 #!/usr/bin/env python3
 """Checks from screenshots of the built page that what looks solid is what darts bounce on."""
+import itertools
 import math
 import os
 import random
@@ -18,11 +19,19 @@ ALL_BUT_THE_SQUARE = ".trail, .dart, .ring, .arrow, .listener, .thrower, .instru
 # width, and half a pixel on a phone.
 LEEWAY = 0.06
 
+# A song and an aim, when the dart meets the first awning, and 1 for its top or -1 for its underside.
+BOUNCES = [("First Flight", (25, 100), 0.36, -1), ("Boing", (-26, 91), 0.64, 1)]
+
 
 def in_meters(screen, points):
     box = screen.box(SQUARE)
     scale = 24 / box["width"]
     return [((x - box["x"]) * scale, 12 - (y - box["y"]) * scale) for x, y in points]
+
+
+def dotted(screen):
+    dot = screen.box(".moment-dot")
+    return in_meters(screen, [(dot["x"] + dot["width"] / 2, dot["y"] + dot["height"] / 2)])[0]
 
 
 def along(awning, share):
@@ -81,7 +90,7 @@ class Awnings(unittest.TestCase):
                     self.assert_just_the_lines_look_solid(screen, width, awnings)
 
     def test_that_holds_while_an_awning_wobbles_from_a_hit_on_either_side(self):
-        for song, aim, bounce in [("First Flight", (25, 100), 0.36), ("Boing", (-26, 91), 0.64)]:
+        for song, aim, bounce, _ in BOUNCES:
             with self.subTest(song), Screen(self.browser, 1280) as screen:
                 screen.click(song)
                 screen.set_up(*aim, 130, 40)
@@ -95,8 +104,7 @@ class Awnings(unittest.TestCase):
             with self.subTest(width=width), Screen(self.browser, width) as screen:
                 screen.throw_and_land()
                 screen.look_at(0.76)
-                dot = screen.box(".moment-dot")
-                [(x, y)] = in_meters(screen, [(dot["x"] + dot["width"] / 2, dot["y"] + dot["height"] / 2)])
+                x, y = dotted(screen)
                 self.assertEqual((round(x, 1), round(y, 1)), (5.6, 3.0))
 
                 near = [point for point in self.solid_in(screen, width) if math.dist(point, (x, y)) < 0.5]
@@ -104,6 +112,19 @@ class Awnings(unittest.TestCase):
                 self.assertGreater(min(up for _, up in in_line), y, "the dart is inside the awning")
                 hidden = set(in_line) & set(in_meters(screen, screen.painted(".moment-dot", SQUARE)))
                 self.assertEqual(hidden, set(), "the dot hides the awning")
+
+    def test_a_bounce_that_is_looked_back_at_is_seen_on_its_own_side(self):
+        for (song, aim, bounce, side), width in itertools.product(BOUNCES, self.bare):
+            with self.subTest(song, width=width), Screen(self.browser, width) as screen:
+                screen.click(song)
+                screen.set_up(*aim, 130, 40)
+                screen.throw_and_land()
+                screen.look_at(bounce)
+                x, y = dotted(screen)
+                self.assertLess(distance((x, y), USUAL_SQUARE[0]), LEEWAY)
+                burst = in_meters(screen, screen.painted(".burst", SQUARE))
+                self.assertGreater(len(burst), 20)
+                self.assertTrue(all(abs(across - x) < 0.7 and 0 < side * (up - y) < 0.7 for across, up in burst))
 
 
 unittest.main()

@@ -2,6 +2,7 @@
 import ./curve
 import ./flight { Dart }
 import ./picture { line_through, point, x, y }
+import ./plot
 import ./register { Register }
 import ./solo { Solo }
 
@@ -22,7 +23,8 @@ pub view FoamDart(dart: Dart, register: Register) {
   </g>
 }
 
-// The solo's path up to `playhead`, colored by register, with a dot at each crack.
+// The solo's path up to `playhead`, colored by register, with a dot at each crack and a burst at
+// each bounce.
 pub view Trail(solo: Solo, playhead: F64, ...g) {
   live sung = solo.ticks_sung(playhead)
 
@@ -38,7 +40,23 @@ pub view Trail(solo: Solo, playhead: F64, ...g) {
         if stretch.from > 0 { <circle cx={x(start)} cy={y(start)} r="5"/> }
       </g>
     }
+    for tick in plot.bounces(solo.notes) {
+      if tick < @sung { <Burst solo={solo} tick={tick}/> }
+    }
   </g>
+}
+
+// It's on the side that was hit. Without it, a glancing bounce would look like a near miss.
+view Burst(solo: Solo, tick: Int) {
+  dart = solo.path[tick]
+  awning = solo.setting.awnings[dart.bounce else return]
+  away = awning.normal() * (if awning.clearance(dart.position) > 0.0 { 1.0 } else { -1.0 })
+
+  <path
+    class="burst"
+    transform="translate({point(dart.position)}) rotate({-away.degrees().round()})"
+    d="M 8 0 H 26 M 7 5 L 20 15 M 7 -5 L 20 -15"
+  />
 }
 
 // The dart in the air, if it is at `playhead`.
