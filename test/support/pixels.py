@@ -9,15 +9,20 @@ DENSITY = 2
 
 
 class Screen(Tab):
-    """The page in a window that's `width` wide. Its clock stands still, but for `advance`."""
+    """The page in a window that's `width` wide. Its clock stands still, but for `advance`.
 
-    def __init__(self, browser, width, query=""):
+    `theme` is "light" or "dark" for forced colors.
+    """
+
+    def __init__(self, browser, width, query="", theme=None):
         super().__init__(browser, "window.now = 0; performance.now = () => window.now", query)
         browser.call(
             "Emulation.setDeviceMetricsOverride", self.session,
             width=width, height=900, deviceScaleFactor=DENSITY, mobile=False)
         browser.call("Emulation.setEmulatedMedia", self.session, features=[
-            {"name": "prefers-reduced-motion", "value": "reduce"}])
+            {"name": "prefers-reduced-motion", "value": "reduce"},
+            {"name": "forced-colors", "value": "active" if theme else "none"},
+            {"name": "prefers-color-scheme", "value": theme or "dark"}])
 
     def __enter__(self):
         return self
@@ -43,8 +48,12 @@ class Screen(Tab):
         }""", round(50 * seconds))
         self.advance(0)
 
+    def boxes(self, selector):
+        return self.run("""selector =>
+          [...document.querySelectorAll(selector)].map(it => it.getBoundingClientRect().toJSON())""", selector)
+
     def box(self, selector):
-        return self.run("selector => document.querySelector(selector).getBoundingClientRect().toJSON()", selector)
+        return self.boxes(selector)[0]
 
     def shoot(self, frame, without=":not(*)"):
         """A picture of the element `frame`, with what matches `without` left out."""

@@ -1,0 +1,55 @@
+#!/usr/bin/env python3
+"""Checks from screenshots of the built page that it can be read in a high-contrast theme."""
+import math
+import os
+import sys
+import unittest
+
+sys.dont_write_bytecode = True
+from support.chromium import Browser
+from support.pixels import Screen
+
+THEMES = ["light", "dark"]
+
+
+class Contrast(unittest.TestCase):
+    @classmethod
+    def setUpClass(cls):
+        cls.browser = Browser(os.environ["SITE"])
+        cls.addClassCleanup(cls.browser.close)
+
+    def stars_in(self, screen, frame):
+        """How many of each three look earned. All have to be seen, and those are filled in."""
+        painted = screen.painted(".stars", frame)
+        filled = []
+        for star in screen.boxes(f"{frame} .stars svg"):
+            middle = (star["x"] + star["width"] / 2, star["y"] + star["height"] / 2)
+            nearest = min((math.dist(middle, point) for point in painted), default=math.inf)
+            self.assertLess(nearest, star["width"] / 2, "a star can't be seen")
+            filled.append(nearest < 1)
+        return [sum(filled[i:i + 3]) for i in range(0, len(filled), 3)]
+
+    def test_just_the_earned_stars_look_earned(self):
+        for theme in THEMES:
+            with self.subTest(theme), Screen(self.browser, 1280, theme=theme) as screen:
+                throws = [(40, 60, 185, 80), (-26, 91, 160, 40), (-26, 91, 130, 70), (-26, 91, 130, 40)]
+                for earned, score in enumerate(["No match", "86% match", "96% match", "100% match"]):
+                    screen.click("Boing")
+                    screen.set_up(*throws[earned])
+                    screen.throw_and_land()
+                    self.assertEqual(screen.run("() => document.querySelector('.score').innerText"), score)
+                    self.assertEqual(self.stars_in(screen, ".score"), [earned])
+                    self.assertEqual(self.stars_in(screen, ".songs"), [0, earned, 0, 0, 0, 0, 0, 0])
+                    screen.click("Hiccup")
+                    self.assertEqual(self.stars_in(screen, ".songs"), [0, earned, 0, 0, 0, 0, 0, 0])
+
+    def test_the_phrase_has_its_triangle_and_the_moment_its_line(self):
+        for theme in THEMES:
+            with self.subTest(theme), Screen(self.browser, 1280, theme=theme) as screen:
+                screen.click("Boing")
+                screen.throw_and_land()
+                self.assertGreater(len(screen.painted(".bounce.of-phrase", ".plot")), 200)
+                self.assertGreater(len(screen.painted(".moment-line", ".plot")), 600)
+
+
+unittest.main()
