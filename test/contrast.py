@@ -10,6 +10,10 @@ from support.chromium import Browser
 from support.pixels import Screen
 
 THEMES = ["light", "dark"]
+CHART = "[aria-label='Pitch chart']"
+
+# With no words in it, one of these has only its colors to be seen by.
+WORDLESS = "div:empty, span:empty"
 
 
 class Contrast(unittest.TestCase):
@@ -50,6 +54,48 @@ class Contrast(unittest.TestCase):
                 screen.throw_and_land()
                 self.assertGreater(len(screen.painted(".bounce.of-phrase", ".plot")), 200)
                 self.assertGreater(len(screen.painted(".moment-line", ".plot")), 600)
+
+    def assert_every_mark_is_seen(self, screen, frame, marks):
+        """Each element that matches `marks` has to stand out along at least half of its length."""
+        names = screen.run("""marks => {
+          for (const old of document.querySelectorAll("[data-mark]")) delete old.dataset.mark
+          return [...document.querySelectorAll(marks)].filter(it => it.checkVisibility()).map((it, i) => {
+            it.dataset.mark = i
+            return `${it.localName} "${it.getAttribute("class")}" in "${it.parentNode.getAttribute("class")}"`
+          })
+        }""", f"{frame} :is({marks})")
+        self.assertNotEqual(names, [])
+        whole = screen.shoot(frame)
+        for i, name in enumerate(names):
+            mark = f"[data-mark='{i}']"
+            box, painted = screen.box(mark), screen.differences(whole, screen.shoot(frame, without=mark))
+            reach = max((max(places) - min(places) for places in zip(*painted)), default=0)
+            with self.subTest(name):
+                self.assertGreaterEqual(reach, max(box["width"], box["height"]) / 2)
+
+    def test_every_mark_on_the_chart_is_seen(self):
+        for theme in THEMES:
+            with self.subTest(theme=theme), Screen(self.browser, 600, theme=theme) as screen:
+                screen.click("Boing")
+                screen.set_up(-26, 91, 160, 40)
+                screen.throw_and_land()
+                screen.set_up(-26, 91, 20, 80)
+                screen.look_at(1.5)
+                self.assert_every_mark_is_seen(screen, CHART, ".plot div, .plot svg :not(g)")
+                screen.click("Together")
+                screen.advance(0.3)
+                self.assert_every_mark_is_seen(screen, CHART, ".plot div:not(.level, .second), .plot svg :not(g)")
+
+    def test_so_is_every_mark_over_the_picture_and_in_the_help(self):
+        for theme in THEMES:
+            with self.subTest(theme=theme), Screen(self.browser, 600, theme=theme) as screen:
+                screen.set_up(85, 180, 185, 80)
+                screen.throw_and_land()
+                for seconds in [0.3, 2.0]:
+                    screen.look_at(seconds)
+                    self.assert_every_mark_is_seen(screen, ".scene", WORDLESS)
+                screen.click("How to play")
+                self.assert_every_mark_is_seen(screen, ".ladder", WORDLESS)
 
 
 unittest.main()
