@@ -88,6 +88,8 @@ There's no gauge, slider or mark without a last throw, or while the phrase or th
 
 **The echoes stay,** though they aren't in the curve that's scored. In the eight phrases they take the measured pitch over 20 cents from the line at 3 of 1,068 ticks, and 26 at the most.
 
+**In a high-contrast theme,** light or dark, earned stars are solid and the rest are hollow. The chart takes the theme's colors, and the picture keeps its own.
+
 **A notice about a saved singer can't be dismissed.** It stays as long as its entry does.
 
 **A limit: in the choir, a dart can seem to cross another singer's awning.** The singers' squares share one picture, and each dart bounces only off its own awnings.

@@ -47,6 +47,11 @@ body {
 .songs [role=tab] { flex-direction: column; gap: 1px; padding-block: 2px 5px; white-space: nowrap }
 .songs .stars { font-size: 0.625rem }
 
+/* A hollow star has to be larger, to be told from a solid one. */
+@media (forced-colors: active) {
+  .songs .stars { font-size: 0.875rem }
+}
+
 /* The square sticks to the top here, so a control that gets the focus has to come into view below it. */
 @media (max-width: 860px) and (orientation: portrait) {
   :root { scroll-padding-top: calc(52vw + 5.5rem) }

@@ -59,7 +59,8 @@ class Contrast(unittest.TestCase):
         """Each element that matches `marks` has to stand out along at least half of its length."""
         names = screen.run("""marks => {
           for (const old of document.querySelectorAll("[data-mark]")) delete old.dataset.mark
-          return [...document.querySelectorAll(marks)].filter(it => it.checkVisibility()).map((it, i) => {
+          const drawn = [...document.querySelectorAll(marks)].filter(it => it.checkVisibility() && it.offsetWidth !== 0)
+          return drawn.map((it, i) => {
             it.dataset.mark = i
             return `${it.localName} "${it.getAttribute("class")}" in "${it.parentNode.getAttribute("class")}"`
           })
@@ -77,9 +78,11 @@ class Contrast(unittest.TestCase):
         for theme in THEMES:
             with self.subTest(theme=theme), Screen(self.browser, 600, theme=theme) as screen:
                 screen.click("Boing")
-                screen.set_up(-26, 91, 160, 40)
+
+                # It cracks a little after the phrase does, so neither's dashes lie on the other's.
+                screen.set_up(-26, 90, 150, 40)
                 screen.throw_and_land()
-                screen.set_up(-26, 91, 20, 80)
+                screen.set_up(-26, 90, 20, 80)
                 screen.look_at(1.5)
                 self.assert_every_mark_is_seen(screen, CHART, ".plot div, .plot svg :not(g)")
                 screen.click("Together")

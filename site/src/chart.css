@@ -46,3 +46,13 @@ g.preview .crack { display: none }
   header { column-gap: 4px }
   .no-phrase { font-size: 0.6875rem }
 }
+
+/* The curves' colors are for a dark panel, and forced colors would blank the marks' backgrounds. */
+@media (forced-colors: active) {
+  svg, .bounce, .playhead, .moment-line { forced-color-adjust: none; --cream: CanvasText }
+  polyline, path { stroke: CanvasText }
+  g.phrase, .bounce.of-phrase { opacity: 0.45 }
+  g.solo { filter: none }
+  .crack, g.chorister .crack { opacity: 1 }
+  .playhead, .moment-line { width: 3px; translate: -50% 0; border: 0; background: Highlight; opacity: 1 }
+}

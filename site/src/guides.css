@@ -21,6 +21,9 @@
    It's hollow, to show which side of an awning the trail is on. */
 .moment-dot { position: absolute; left: clamp(7px, var(--across), 100% - 7px); top: max(7px, var(--down)); z-index: 1; width: 14px; height: 14px; translate: -50% -50%; border: 1.5px solid var(--voice); border-radius: 50%; box-shadow: 0 0 0 1px var(--cream); pointer-events: none }
 
+/* The picture keeps its colors in a high-contrast theme, so these have to as well. */
+.marker, .moment-dot { forced-color-adjust: none }
+
 .hinted-path, .hinted-spot circle { fill: none; stroke: var(--cream); stroke-linejoin: round }
 .hinted-path { stroke-width: 12; stroke-linecap: round; opacity: 0.2 }
 .hinted-spot circle { stroke-width: 2; stroke-dasharray: 5 4 }

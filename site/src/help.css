@@ -17,3 +17,8 @@ b { color: var(--voice) }
   .ladder li { grid-template-columns: 4em minmax(0, 1fr) }
   .speeds { grid-column: 2 }
 }
+
+@media (forced-colors: active) {
+  .range span { forced-color-adjust: none; background: CanvasText }
+  .range .held { opacity: 0.45 }
+}
