@@ -2,7 +2,7 @@ import test_tabs { BrowserTab, css, open_tab, wait }
 import ./helpers {
   FakeSpeaker, choose_song, chosen, keep_as, kept_titles, open_with_kept_song, open_workshop,
   readings, refusals, drawn_awnings, set_up, two_stalls_drawn, score, stars_on, throw_and_land,
-  untouched, voices,
+  two_stalls_link, untouched, voices,
 }
 import ./speaker { Speaker }
 
@@ -152,6 +152,31 @@ test "a deleted song's dare doesn't replace the link's" {
   expect tab.texts(css("[role=tab]"))[..3] == ["A Dare", "A Dare (2)", "First Flight"]
   choose_song(tab, "A Dare")
   expect readings(tab)[0] == "10°" and tab.texts(css(".wanted .chip")) == ["Chest", "Head"]
+}
+
+test "deleting a song leaves the dare that it was kept from as it was" {
+  tab = open_tab(two_stalls_link)
+  set_up(tab, 0, 50, 125, 60)
+  throw_and_land(tab)
+  keep_as(tab, "Mine")
+  is_sung = each(false, true)
+  if is_sung {
+    set_up(tab, 0, 50, 120, 60)
+    throw_and_land(tab)
+  }
+
+  delete_song(tab, "Mine")
+  expect tab.texts(css("[role=tab]"))[..3] == ["A Dare", "A Dare (2)", "First Flight"]
+  expect tab.texts(css("[aria-selected=true]")) == ["A Dare (2)"] and chosen(tab) == "A Dare (2)"
+  if is_sung {
+    expect readings(tab) == ["0°", "5.0 m/s", "12.0 m", "6.0 m"] and score(tab) == "100% match"
+  } else {
+    expect readings(tab) == untouched and score(tab) is none
+  }
+
+  choose_song(tab, "A Dare")
+  expect readings(tab) == ["0°", "5.0 m/s", "12.5 m", "6.0 m"] and score(tab) == "99% match"
+  expect voices(tab) == "0 voices"
 }
 
 test "a song that's deleted while a dart is in the air leaves the choir at once" {
