@@ -179,6 +179,71 @@ test "deleting a song leaves the dare that it was kept from as it was" {
   expect voices(tab) == "0 voices"
 }
 
+// All that a player has done at the chosen piece, and its phrase.
+fn practice_in(tab: BrowserTab) -> (List<Text>, Text?, Int, Text?) {
+  hints = tab.count(css(".hinted-path, .hinted-spot"))
+  (readings(tab), score(tab), hints, tab.attribute(css(".phrase > :first-child"), "points"))
+}
+
+fn practice_at(tab: BrowserTab, title: Str) -> (List<Text>, Text?, Int, Text?) {
+  choose_song(tab, title)
+  practice_in(tab)
+}
+
+// Leaves the chosen piece as no other number would.
+fn practice(tab: BrowserTab, number: Int) {
+  set_up(tab, 0, 50, 120 + 5 * number, 60)
+  throw_and_land(tab)
+  for hint in ["Hint", "Another hint"][..number % 3] { tab.click(hint) }
+}
+
+type Loss = deleted_here | deleted_elsewhere | damaged
+
+test "however a song goes, it's added as a dare, and all that was listed stays as it was" {
+  set_time_limit(120s)
+  tab = open_tab(each("/", two_stalls_link, "/?dare=boing.-26.91.130.40"))
+  loss = each(Loss.all)
+  practice(tab, 1)
+
+  // The first two have one phrase, which is the link's if there is one.
+  songs = ["One", "Twin", "Lob"]
+  for i, title in songs {
+    if title != "Lob" and tab.address() != "/" {
+      choose_song(tab, "A Dare")
+      keep_as(tab, title)
+    } else {
+      keep_lob(tab, title)
+    }
+
+    practice(tab, 2 + i)
+  }
+
+  for title in songs {
+    listed = tab.texts(css("[role=tab]"))
+    dares = listed.filter(it => it.starts_with("A Dare"))
+    others = dares + ["First Flight"] + kept_titles(tab).filter(it => it != title)
+    before = others.map(it => practice_at(tab, it))
+    own = practice_at(tab, title)
+    match loss {
+      :deleted_here => delete_song(tab, title)
+      :deleted_elsewhere => delete_song(open_tab("/"), title)
+      :damaged => tab.store(:local, key_of(tab, title), "?")
+    }
+
+    expect tab.count(css("[role=tab]")) == listed.size and practice_in(tab) == own
+    expect tab.texts(css("[role=tab]"))[dares.size] == chosen(tab)
+
+    // Nor is what's done at the new dare shared with another.
+    tab.type("Angle", "{10 + dares.size}")
+    expect others.map(it => practice_at(tab, it)) == before
+  }
+}
+
+fn key_of(tab: BrowserTab, title: Str) -> Text {
+  tab.stored_keys(:local).first_where(key => (tab.stored(:local, key) else "").contains(title))
+    else panic("it's kept")
+}
+
 test "a song that's deleted while a dart is in the air leaves the choir at once" {
   first = open_with_kept_song()
   second = open_tab("/")
