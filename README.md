@@ -59,7 +59,7 @@ There's no gauge, slider or mark without a last throw, or while the phrase or th
 - A title has 1 to 24 characters once trimmed, and differs from every other song's, ignoring case. The solo must last a second or more, and change register. A player keeps eight songs at most. A refusal gives its reason and loses nothing.
 - The song is listed after the others, and opens with the starting sliders and no stars or singers. It then works as the eight do: hints, advice, stars, three seats and a remembered setup. Its square can't be changed.
 - Kept songs outlast a reload and appear in every browser tab. One that can't be read stays in storage, is reported, and costs no other song anything. If a song can't be stored, the page says so.
-- Deleting a kept song, after a confirmation, takes its singers and setup, and nothing else. A later song of that title inherits nothing. Any browser tab that's on it carries on with it as a dare, with the sliders unmoved.
+- Deleting a kept song, after a confirmation, takes its singers and setup, and nothing else. A later song of that title inherits nothing. Any browser tab that's on it carries on with it as a dare, with the sliders unmoved. That's listed beside any other dares, even one with the same phrase.
 
 **The choir.** Each singer flies in its own square, whose awnings are drawn while its dart is in the air. All 48 voices together don't clip.
 
@@ -71,6 +71,7 @@ There's no gauge, slider or mark without a last throw, or while the phrase or th
 
 - A kept song's phrase never changes, and the throw that made it always scores 100%, here or through a link.
 - No dart passes through an awning, in any square that can be built.
+- Deleting a song changes no other song, and no dare that's already listed: each keeps its sliders, throw and hints.
 - The eight songs, old saves and old links fly, sound and score as they did.
 
 ## What the owner has settled
@@ -145,7 +146,7 @@ The rest is only tested: the physics of the flight and its bounces, muting, reme
 - The workshop's setup and square are under "setup/workshop". A kept song is under "kept/ID" and its setup under "setup/ID", and its singers are in the choir's save with the rest.
 - "Keep as a song" is in the workshop and on dares, and not in a song. A title's characters are counted as a reader would, so an emoji is one.
 - A kept song that can't be read is reported in the choir's panel, and holds neither its title nor one of the eight places. If it comes back it's listed, even as a ninth or with a title that has since been taken.
-- A deleted song becomes a dare in the tab that deleted it too, so it can be kept again until that tab is reloaded. It doesn't replace a link's dare. A tab whose song can no longer be read does the same.
+- A deleted song becomes a dare in the tab that deleted it too, so it can be kept again until that tab is reloaded. A tab whose song can no longer be read does the same. Dares after the first are "A Dare (2)" and so on.
 - A dragged awning can pass over others, and is judged where it's let go. A new one is 2.0 m wide, and goes in the first place that has room.
 - In the choir, an awning that several singers share is drawn once, and the last dart to land leaves its awnings there until the show ends.
 - A choir with a kept song in it is turned down if its voices could add up to more than full scale. A choir of just the eight songs is as loud as it always was.

@@ -10,11 +10,7 @@ import ./songbook { SongId }
 pub view ChoirPanel() {
   live seated = piece.songs_in(library.book).filter_map(it => {
     song = try piece.id_of(it)
-    if roster.shown.section(song).singers.is_empty() {
-      none
-    } else {
-      (song, Text(piece.title_of(it)))
-    }
+    if roster.shown.section(song).singers.is_empty() { none } else { (song, piece.title_of(it)) }
   })
 
   <section class="panel choir">

@@ -31,7 +31,7 @@ pub table Hint  | offer: Str {
 data Practice { throw: Throw = songs.first_throw, last: Solo? = none, hint: Hint = :nothing }
 
 // The dare that the page was opened with, if any.
-pub var linked = dare.read(router.query("dare") else "").map(it => Piece.dare(it))
+pub var linked = dare.read(router.query("dare") else "").map(it => Piece.dare(it, 1))
 
 // That dare, and each song that went while this tab was on it.
 pub var dares = [@linked].filter_map(it => it)
@@ -136,8 +136,8 @@ fn reread_songs() {
 }
 
 fn carry_on_as_dare(song: Kept) {
-  successor = Piece.dare(song.model())
-  if not @dares.has(successor) { @dares.push(successor) }
+  successor = Piece.dare(song.model(), @dares.size + 1)
+  @dares.push(successor)
   @practices[successor] = @practice
   @current = successor
   toasts.show("“{song.title}” is gone from your songs, and carries on here as a dare.")

@@ -19,7 +19,7 @@ const choice_key = "song"
 table name_of(piece: Piece) -> Text? {
   :song(song) => song.name
   :kept(song) => "{song.id}"
-  :dare(_)    => none
+  :dare(_, _) => none
   :workshop   => "workshop"
 }
 

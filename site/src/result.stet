@@ -34,7 +34,7 @@ pub view Result() {
       <dd class="sung"><Route registers={curve.route(game.sung)}/></dd>
     </dl>
     if game.phrase is some(phrase) { <Outcome phrase={phrase}/> }
-    if game.current is :workshop | :dare(_) { <KeepButton/> }
+    if game.current is :workshop | :dare(_, _) { <KeepButton/> }
     if game.current is :kept(song) { <DeleteButton song={song}/> }
   </section>
 }

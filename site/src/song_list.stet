@@ -34,7 +34,6 @@ pub view SongList() {
         view label(item) {
           <span class="name" id={if item == game.current { "chosen-song" } else { "" }}>
             {piece.title_of(item)}
-            if game.dares.find(item) is some(place) and place > 0 { " ({place + 1})" }
           </span>
           if piece.id_of(item) is some(song) { <Stars count={roster.shown.section(song).stars()}/> }
         }
