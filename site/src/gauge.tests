@@ -1,4 +1,4 @@
-import test_tabs { BoundingBox, BrowserTab, css, open_tab, wait }
+import test_tabs { BoundingBox, BrowserTab, css, open_blank_tab, open_tab, wait }
 import ./helpers {
   FakeSpeaker, boing_end, choose_song, gauge, open_with_boing_sung, set_up, throw_and_land,
   two_stalls_link,
@@ -74,6 +74,41 @@ test "nothing shifts as the gauge and the slider come and go" {
   chart = tab.bounding_box(css(".stage .panel"))
   tab.press("t")
   expect tab.bounding_box(css(".stage .panel")) == chart and gauge(tab) is not none
+}
+
+// After the first throw of all, which takes away the instructions.
+fn open_at(width: Int, has_touch: Bool) -> BrowserTab {
+  tab = open_blank_tab()
+  if has_touch { tab.add_touch_screen() }
+  tab.resize(width, 844)
+  tab.visit("/")
+  throw_and_land(tab)
+  tab
+}
+
+// The chart and the gauge's place, measured from the top of the page.
+fn chart_in(tab: BrowserTab) -> List<BoundingBox> {
+  top = tab.bounding_box(css(".page")).y
+  tab.bounding_boxes(css(".plot, .instruments")).map(box => BoundingBox { ..box, y: box.y - top })
+}
+
+test "on a touch screen, the workshop's chart holds still at a throw and at a change of wind" {
+  tab = open_at(390, true)
+  tab.click("Write a song")
+  before = chart_in(tab)
+  throw_and_land(tab)
+  expect chart_in(tab) == before and gauge(tab) is not none
+  tab.type("Wind", "3 m/s to the right")
+  expect chart_in(tab) == before and gauge(tab) is none
+}
+
+test "the chart holds still at a song's first throw, where its buttons barely fit" {
+  (width, has_touch) = each((320, true), (861, false))
+  tab = open_at(width, has_touch)
+  choose_song(tab, "Boing")
+  before = chart_in(tab)
+  throw_and_land(tab)
+  expect chart_in(tab) == before
 }
 
 test "in any window, the longest reading and the slider fit their panel, clear of each other" {
