@@ -16,9 +16,7 @@ class Screen(Tab):
 
     def __init__(self, browser, width, query="", theme=None):
         super().__init__(browser, "window.now = 0; performance.now = () => window.now", query)
-        browser.call(
-            "Emulation.setDeviceMetricsOverride", self.session,
-            width=width, height=900, deviceScaleFactor=DENSITY, mobile=False)
+        self.resize(width, 900)
         browser.call("Emulation.setEmulatedMedia", self.session, features=[
             {"name": "prefers-reduced-motion", "value": "reduce"},
             {"name": "forced-colors", "value": "active" if theme else "none"},
@@ -29,6 +27,11 @@ class Screen(Tab):
 
     def __exit__(self, *_):
         self.close()
+
+    def resize(self, width, height):
+        self.browser.call(
+            "Emulation.setDeviceMetricsOverride", self.session,
+            width=width, height=height, deviceScaleFactor=DENSITY, mobile=False)
 
     def advance(self, seconds):
         self.run("""async seconds => {
