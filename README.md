@@ -38,7 +38,7 @@ There are eight songs. A match of 80% earns a star and a place in **the choir,**
 
 **Looking back.** Once the flight is over or stopped, the slider "Moment" goes through the last throw in steps of 0.02 s, by mouse, touch or keyboard, and the gauge reads that moment. A line marks it on the chart, and a hollow dot on the trail, or the usual marker if it's above the picture. Moving the slider makes no sound. It starts at the throw's last moment, and goes back there after a new throw, a change of song or a reload.
 
-There's no gauge, slider or mark without a last throw, or while the phrase or the choir is playing. Their coming and going doesn't shift the rest of the page, and they can be read and used on a phone.
+There's no gauge, slider or mark without a last throw, or while the phrase or the choir is playing. Their coming and going doesn't shift the rest of the page, and they can be read and used on a phone. The chart and the gauge's place hold still as a last throw comes and goes, at any width from 320 px, with touch or a mouse. The one exception is that the page may close up once, when the first instructions go.
 
 **These must always hold:**
 

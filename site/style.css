@@ -18,6 +18,9 @@
   --head: #ffd257;
   --squeak: #ff82b8;
   background: var(--night);
+
+  /* Otherwise the square would change size whenever the panels outgrew the window. */
+  overflow-y: scroll;
 }
 
 /* These bring the look's own parts into the same colors. */
@@ -40,6 +43,9 @@ body {
 .in-squeak { --voice: var(--squeak) }
 
 .panel { background: var(--panel); border: 1px solid var(--edge); border-radius: 14px; padding: 12px 14px }
+
+/* What comes and goes above the chart keeps its room, so that the chart holds still. */
+.absent { visibility: hidden }
 
 .refusal { margin: 0; color: #ffb3a7; font-size: 0.8125rem }
 

@@ -3,7 +3,8 @@ header { display: flex; flex-wrap: wrap; align-items: center; gap: 4px 16px }
 .no-phrase { color: var(--faint); font-size: 0.8125rem; line-height: 26px }
 .dare { margin-inline-start: auto }
 
-.legend { display: flex; flex-wrap: wrap; gap: 0 16px; margin: 0; padding: 0; list-style: none; color: var(--faint); font-size: 0.8125rem }
+.legends { display: grid; flex: 1 }
+.legend { grid-area: 1 / 1; display: flex; flex-wrap: wrap; gap: 0 16px; margin: 0; padding: 0; list-style: none; color: var(--faint); font-size: 0.8125rem }
 .legend li { display: flex; align-items: center; gap: 6px; margin: 0 }
 .legend li::before { content: ""; width: 22px; border-top: 2.5px solid var(--cream); border-radius: 6px }
 .legend .phrase::before { border-width: 11px; opacity: 0.35 }
@@ -34,16 +35,20 @@ g.preview .crack { display: none }
 .playhead { top: 0; bottom: 0; border-left: 1.5px solid var(--cream); opacity: 0.6 }
 .moment-line { top: 0; bottom: 0; width: 2px; translate: -50% 0; background: var(--gold); opacity: 0.8 }
 
-/* The legend has its own line, so that the sliders don't move when it grows. */
+@media (max-width: 1099px) {
+  .legends { flex-basis: 100%; order: 1 }
+}
+
 @media (max-width: 860px) {
-  .legend { flex-basis: 100%; order: 1; gap: 0 10px; font-size: 0.6875rem }
+  .legend { gap: 0 10px; font-size: 0.6875rem }
   .legend li::before { width: 14px }
   .plot { height: 130px }
 }
 
-/* This leaves room for "Dare a friend", which comes and goes with the gauge. */
+/* This leaves room for "Dare a friend" on the first line. */
 @media (max-width: 359px) {
   header { column-gap: 4px }
+  header :global(button) { padding-inline: 7px }
   .no-phrase { font-size: 0.6875rem }
 }
 

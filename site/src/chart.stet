@@ -59,15 +59,14 @@ pub view Chart() {
 }
 
 view Legend() {
-  <ul class="legend">
-    if concert.is_on {
-      <li class="solo">"The choir"</li>
-    } else {
+  <div class="legends">
+    <ul class="legend" class.absent={concert.is_on}>
       if game.phrase is not none { <li class="phrase">"The phrase"</li> }
-      if game.last is not none or game.phrase is none { <li class="solo">"Your solo"</li> }
-      if game.has_moved_listener { <li class="preview">"Heard from the new spot"</li> }
-    }
-  </ul>
+      <li class="solo" class.absent={game.last is none and game.phrase is not none}>"Your solo"</li>
+      <li class="preview" class.absent={not game.has_moved_listener}>"Heard from the new spot"</li>
+    </ul>
+    <ul class="legend" class.absent={not concert.is_on}><li class="solo">"The choir"</li></ul>
+  </div>
 }
 
 view PracticeCurves() {

@@ -43,6 +43,21 @@ test "moving the listener previews the same flight, and leaves the solo and its 
   expect tab.count(css(".plot .preview")) == 0
 }
 
+test "the legend and the dare's button show just what there is" {
+  tab = open_tab("/")
+  expect tab.texts(css(".legend li")) == ["The phrase"] and not tab.is_visible("Dare a friend")
+  set_up(tab, 41, 166, 90, 70)
+  throw_and_wait(tab)
+  expect tab.texts(css(".legend li")) == ["The phrase", "Your solo"]
+  expect tab.is_visible("Dare a friend")
+  tab.type("Listener up", "20")
+  expect tab.texts(css(".legend li")) == ["The phrase", "Your solo", "Heard from the new spot"]
+  tab.click("Together")
+  expect tab.texts(css(".legend li")) == ["The choir"]
+  tab.click("Write a song")
+  expect tab.texts(css(".legend li")) == ["Your solo"] and not tab.is_visible("Dare a friend")
+}
+
 test "the chart marks each bounce, and grows to fit a long solo" {
   tab = open_tab("/")
   choose_song(tab, "Boing")

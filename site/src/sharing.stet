@@ -11,12 +11,13 @@ import ./game
 var uncopied: Text? = none
 
 pub view DareButton() {
-  solo = game.last else return
-
   <button
     id="dare"
     class="small ghost"
-    on.click={copy_link(Dare { venue: game.venue, throw: solo.throw })}
+    class.absent={game.last is none}
+    on.click={
+      if game.last is some(solo) { copy_link(Dare { venue: game.venue, throw: solo.throw }) }
+    }
   >
     <Icon name={icons.link}/>
     "Dare a friend"
