@@ -1,6 +1,7 @@
 import test_tabs { BrowserTab, css, open_tab, role, wait }
 import ./helpers {
-  FakeSpeaker, choose_song, gauge_at, open_with_boing_sung, set_up, throw_and_wait,
+  FakeSpeaker, choose_song, gauge_at, keep_as, open_with_boing_sung, set_up, throw_and_land,
+  throw_and_wait, two_stalls_link,
 }
 import ./speaker { Speaker }
 
@@ -155,6 +156,31 @@ test "a dot marks the moment that's looked back at, and is on the awning at a bo
   tab.type("Moment", "32")
   expect dotted(tab) == (6.8, 2.8) and tab.count(css(".moment-dot.in-head")) == 1
   expect tab.count(css(".marker")) == 0
+}
+
+// A page that Back restores hears late of a song that was kept and thrown in meanwhile, and so has
+// both that throw and the first instructions. A test's Back reloads, so this copies the song in.
+fn open_with_instructions_after(angle: Int, speed: Int) -> BrowserTab {
+  meanwhile = open_tab(two_stalls_link, browser: "meanwhile")
+  keep_as(meanwhile, "Mine")
+  set_up(meanwhile, angle, speed, 120, 60)
+  throw_and_land(meanwhile)
+  tab = open_tab("/")
+  for key in meanwhile.stored_keys(:local).sorted_by(key => key.starts_with("kept/")) {
+    tab.store(:local, key, meanwhile.stored(:local, key))
+  }
+
+  choose_song(tab, "Mine")
+  expect tab.is_visible(css(".instructions"))
+  tab
+}
+
+test "on a phone, the dot is on the trail while the first instructions are showing" {
+  set_time_limit(120s)
+  tab = open_with_instructions_after(0, 50)
+  tab.resize(390, 844)
+  tab.type("Moment", "58")
+  expect dotted(tab) == (7.5, 2.0)
 }
 
 test "on a phone, a moment above the picture has a marker in place of the dot" {
