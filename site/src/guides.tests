@@ -1,7 +1,8 @@
 import test_tabs { BrowserTab, css, open_tab, role, wait }
+import ./flight { Aim }
 import ./helpers {
   FakeSpeaker, choose_song, gauge_at, keep_as, open_with_boing_sung, set_up, throw_and_land,
-  throw_and_wait, two_stalls_link,
+  throw_and_wait, two_stalls, two_stalls_link,
 }
 import ./speaker { Speaker }
 
@@ -181,6 +182,36 @@ test "on a phone, the dot is on the trail while the first instructions are showi
   tab.resize(390, 844)
   tab.type("Moment", "58")
   expect dotted(tab) == (7.5, 2.0)
+}
+
+test "in any window, with the instructions or without, each moment is marked where the dart was" {
+  set_time_limit(240s)
+  aim = Aim { angle: 65, speed: 125 }
+  path = flight.fly(two_stalls.setting(), aim)
+  tab = open_with_instructions_after(aim.angle, aim.speed)
+  if each(false, true) { throw_and_land(tab) }
+  var markers = 0
+  for (width, height) in [(320, 568), (667, 331), (800, 900), (861, 700), (1280, 720)] {
+    tab.resize(width, height)
+
+    // The dot stops 7 px short of the top, so that it's whole.
+    highest = 12.0 - 7.0 * 24.0 / tab.bounding_box(role(:img, "The square")).width
+    for tick in 0..path.size by 30 {
+      tab.type("Moment", "{tick}")
+      place = path[tick].position
+      if place.y > 12.0 {
+        expect marked_across(tab).is_near(place.x, 0.05) and is_legible(tab)
+        label = tab.bounding_box(css(".height"))
+        expect not tab.bounding_boxes(css(".instructions, .wind")).any(box => box.overlaps(label))
+        markers += 1
+      } else {
+        (across, up) = dotted(tab)
+        expect across.is_near(place.x, 0.06) and up.is_near(min(place.y, highest), 0.06)
+      }
+    }
+  }
+
+  expect markers >= 5
 }
 
 test "on a phone, a moment above the picture has a marker in place of the dot" {
