@@ -36,7 +36,7 @@ There are eight songs. A match of 80% earns a star and a place in **the choir,**
 - the register, by name and in its color. That's Hum, or Chest from 6.5 m/s, Head from 10.5 and Squeak from 14.5, unless the whistle is still holding a higher one as it slows
 - how far short of the next register up that speed is, except in Squeak.
 
-**Looking back.** Once the flight is over or stopped, the slider "Moment" goes through the last throw in steps of 0.02 s, by mouse, touch or keyboard, and the gauge reads that moment. A line marks it on the chart, and a hollow dot on the trail, or the usual marker if it's above the picture. Moving the slider makes no sound. It starts at the throw's last moment, and goes back there after a new throw, a change of song or a reload.
+**Looking back.** Once the flight is over or stopped, the slider "Moment" goes through the last throw in steps of 0.02 s, by mouse, touch or keyboard, and the gauge reads that moment. A line marks it on the chart, and a hollow dot on the trail, or the usual marker if it's above the picture. Both are in their place in the picture, whatever else is showing. Moving the slider makes no sound. It starts at the throw's last moment, and goes back there after a new throw, a change of song or a reload.
 
 There's no gauge, slider or mark without a last throw, or while the phrase or the choir is playing. Their coming and going doesn't shift the rest of the page, and they can be read and used on a phone. The chart and the gauge's place hold still as a last throw comes and goes, at any width from 320 px, with touch or a mouse. The one exception is that the page may close up once, when the first instructions go.
 
@@ -152,7 +152,7 @@ The rest is only tested: the physics of the flight and its bounces, muting, reme
 - A choir with a kept song in it is turned down if its voices could add up to more than full scale. A choir of just the eight songs is as loud as it always was.
 - A built square's link has its perch, its wind and its awnings in tenths of a meter, and then the throw, as in `?dare=balcony_2_60-20-100-20.0.50.120.60`.
 - A good throw that comes back without its singer, as when the choir's save was lost, says "Not in the choir".
-- On a phone, the wind's sign steps down while there's a marker, even one for a moment that's looked back at.
+- On a phone, the wind's sign steps down while there's a marker, even one for a moment that's looked back at. In a wide window, the first instructions do.
 - While the dart flies there's a gauge, but no slider, line or dot. They come with the score. A throw that's stopped can be looked back at to its very end.
 - "Moment" stays where it is while the phrase or the choir plays, and when a deleted song carries on as a dare.
 - The gauge's room under the chart stays blank while there's none. At the picture's edge the dot stops a few pixels short, so that it's whole.

@@ -11,6 +11,9 @@
 .instructions li { margin: 0 }
 .instructions li::before { counter-increment: step; content: counter(step); margin-inline-end: 6px; color: var(--gold); font-weight: 700 }
 
+/* They step down out of a marker's way. */
+:global(.picture):has(.marker) + .instructions { top: calc(13px + 1.125rem) }
+
 /* At either side the height stops short, to stay in the picture, and the pointer slides along it. */
 .marker { position: absolute; inset: 0 0 auto; pointer-events: none }
 .marker span { position: absolute; left: clamp(0px, var(--across) - var(--wide) / 2, 100% - var(--wide)); width: var(--wide); background: var(--voice) }

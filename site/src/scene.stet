@@ -31,27 +31,30 @@ pub view Scene() {
     class.held={grip.is_held}
     class.aiming={grip.is_aiming}
   >
-    <svg
-      viewBox="0 0 {picture.width} {picture.height}"
-      role="img"
-      aria-label="The square"
-      on.pointerdown={grip.press(event)}
-      on.pointermove={grip.drag(event)}
-      on.pointerup={grip.release(event)}
-      on.pointercancel={grip.lose(event)}
-    >
-      <Scenery/>
-      for i, awning in @awnings key i { <Canopy awning={awning} sag={sag_of(awning)}/> }
-      if concert.is_on { <Concert/> } else { <Practice/> }
-      // These come last, so that a dart that only just misses one doesn't cut through it.
-      for i, awning in @awnings key i { <Rail awning={awning}/> }
-    </svg>
-    <Markers/>
-    if not concert.is_on {
-      if game.current == :workshop { <Handles/> }
-      if game.setting.wind != 0 { <WindSign wind={game.setting.wind}/> }
-      if not game.has_thrown { <Instructions/> }
-    }
+    // All that lies over the picture is placed in this, which holds nothing else.
+    <div class="picture">
+      <svg
+        viewBox="0 0 {picture.width} {picture.height}"
+        role="img"
+        aria-label="The square"
+        on.pointerdown={grip.press(event)}
+        on.pointermove={grip.drag(event)}
+        on.pointerup={grip.release(event)}
+        on.pointercancel={grip.lose(event)}
+      >
+        <Scenery/>
+        for i, awning in @awnings key i { <Canopy awning={awning} sag={sag_of(awning)}/> }
+        if concert.is_on { <Concert/> } else { <Practice/> }
+        // These come last, so that a dart that only just misses one doesn't cut through it.
+        for i, awning in @awnings key i { <Rail awning={awning}/> }
+      </svg>
+      <Markers/>
+      if not concert.is_on {
+        if game.current == :workshop { <Handles/> }
+        if game.setting.wind != 0 { <WindSign wind={game.setting.wind}/> }
+      }
+    </div>
+    if not concert.is_on and not game.has_thrown { <Instructions/> }
   </div>
 }
 
