@@ -10,15 +10,11 @@ It's written in Stet, whose pages are experimental. It has only been tried in Ch
     stet test --scripts   # also checks the built page in Chromium, and needs Python 3.10 or later
     stet release          # writes the site to site/dist
 
-## An open question
-
-**Which register should the gauge name while the whistle holds one on the way down?** Its ticket lists only the speeds at which the whistle jumps up, but the brief has it always in exactly one register, and dropping back at a lower speed. Where they differ, the gauge keeps to the brief and names the one that's sung. So 0.40 s into First Flight's own throw it reads 13.80 m/s and Squeak, as the chart and the sound have it, and not Head, 0.70 m/s short of Squeak.
-
 ## How to play
 
 1. **Hear the phrase.** It's drawn on the chart too, in the colors of its registers.
 2. **Drag the balloon** to place the listener.
-3. **Drag anywhere else to aim,** and let go to throw. Escape calls a drag off. The sliders do the same more finely, and `?` lists the keys.
+3. **Drag anywhere else to aim,** and let go to throw. Escape calls a drag off. The sliders do the same, a step at a time with the arrow keys, and `?` lists the keys.
 
 Your solo is drawn over the phrase, with a line of advice, and **Moment** goes back through it to show the airspeed. Get the registers right with your aim first. Then move the balloon, and a dotted line shows how the same flight would sound there. **Hint** shows a path that works, and then where to listen.
 
@@ -33,7 +29,7 @@ There are eight songs. A match of 80% earns a star and a place in **the choir,**
 **The gauge** is under the chart, in every song, on dares and in the workshop. It follows the player's dart as it flies, and gives:
 
 - the time and the dart's airspeed, each to two decimal places
-- the register, by name and in its color. That's Hum, or Chest from 6.5 m/s, Head from 10.5 and Squeak from 14.5, unless the whistle is still holding a higher one as it slows
+- the register that's sung, by name and in its color. That's Hum, or Chest from 6.5 m/s, Head from 10.5 and Squeak from 14.5, unless the whistle is still holding a higher one as it slows
 - how far short of the next register up that speed is, except in Squeak.
 
 **Looking back.** Once the flight is over or stopped, the slider "Moment" goes through the last throw in steps of 0.02 s, by mouse, touch or keyboard, and the gauge reads that moment. A line marks it on the chart, and a hollow dot on the trail, or the usual marker if it's above the picture. Both are in their place in the picture, whatever else is showing. Moving the slider makes no sound. It starts at the throw's last moment, and goes back there after a new throw, a change of song or a reload.
@@ -93,11 +89,21 @@ There's no gauge, slider or mark without a last throw, or while the phrase or th
 
 **A notice about a saved singer can't be dismissed.** It stays as long as its entry does.
 
+**"The usual square" asks no question,** and can't be undone. A link that couldn't be copied stays through later throws and songs. A title may look blank, or like another's. While "Perch" has the focus, T chooses a perch and doesn't throw.
+
 **A limit: in the choir, a dart can seem to cross another singer's awning.** The singers' squares share one picture, and each dart bounces only off its own awnings.
 
 **A limit: a singer thrown seconds before the browser is killed may be lost.** In Chromium one was lost after 3 s and kept after 8 s. Two tabs that save within a few milliseconds can lose a singer too.
 
 **A limit: nearly full storage may have no room for a new singer.** Setups and kept songs share that room. The page says that the save failed, and the singer is gone after a reload.
+
+**A limit: with storage full, a deleted song's singer may stay in the save,** and be reported.
+
+**A limit: a link that has lost its last digit may open as another dare.**
+
+**A limit: with very large text, the page may scroll sideways and the sliders shrink.**
+
+**A limit: the advice may be poor for a phrase that skips a register.**
 
 ## The rules, and what's proved
 
@@ -119,10 +125,10 @@ A *solo* is what a throw sings, and a *phrase* is what it has to match. Each has
 | The gauge reads the throw that was made | A solo's reading at any tick has the dart's place, its airspeed to the nearest 0.01 m/s, and the register that's sung. That's the register for that speed, or a higher one that's still held. The shortfall is above zero and is just what's missing to 6.5, 10.5 or 14.5 m/s, whichever is next, and only Squeak has none | That it's the last throw that's read, at the right moment, whatever the sliders have been set to since. The figures as they're shown, the marks and the layout |
 | Looking back changes nothing | The "Moment" slider itself plays no sound and stores nothing | That nothing else on the page plays or stores anything when the moment changes, and that the score and the singers stay as they were |
 | A built square keeps to its limits | Every square, even from a link or storage, has at most six awnings, a wind of at most 4 m/s, and ends, spans and slopes within their limits. Awnings are accepted exactly when they keep to those limits, and no two are found to be too close | That "too close" means less than 1.0 m apart. The reasons for a refusal, finding room for a new awning, and the controls |
-| No dart passes through an awning | In any square, each step of a flight is checked against the awnings, and none is taken that the check calls a crossing | That the check catches every crossing. It's compared with another, on random squares and on the tightest |
+| No dart passes through an awning | In any square, each step of a flight is checked against the awnings, and none is taken that the check calls a crossing | That the check catches every crossing. It's compared with another, on random squares and on the tightest. That the picture shows what's solid, and each bounce |
 | What can be kept as a song | A song is accepted exactly when its solo lasts a second or more and changes register, fewer than eight are kept, and its trimmed title has 1 to 24 characters and is no other song's. It has the very throw and square that were offered | Which reason is given for a refusal, and refusing a song that can't be stored |
 | A kept song's phrase never changes, and its throw scores 100% | What's written for storage reads back as the same song. Its own throw, in its own square, scores 100% against it and against a dare that's made from it | That the page stores it once and never changes it, and that the physics stays as it is |
-| Deleting a song takes its singers and nothing else | The list to be saved loses that song's singers, and no other that can be read | The confirmation, removing the song and its setup, leaving the other songs alone, and carrying on as a dare. If storage is full, its singers can stay in the save (see REVIEWS.md) |
+| Deleting a song takes its singers and nothing else | The list to be saved loses that song's singers, and no other that can be read | The confirmation, removing the song and its setup, leaving the other songs and dares alone, and carrying on as a dare. If storage is full, its singers can stay in the save |
 | The page never says that a link was copied when it wasn't | "Dare a friend" says "Link copied" only after the clipboard has accepted something | That it's the right link, and that a refused one is shown, focused and selected. test/clipboard.py has Chromium itself refuse it |
 
 It's also proved that a solo's path is the flight of its own throw, which starts at its own perch, stays above the ground and between the square's sides, and lasts at most six seconds. The chart and the trail are drawn a register at a time, from pieces that are proved to have each note once, in its own register.
@@ -131,13 +137,15 @@ The rest is only tested: the physics of the flight and its bounces, muting, reme
 
 **What's heard.** test/sound.py opens the built page in Chromium, and records its Web Audio output on an offline context. With the echoes off, every phrase and one throw have to be within 10 cents of the line on the chart, at every third tick but for cracks and bounces. With them on, each phrase's median error has to be under 5 cents. It also checks that the picture keeps time with the start of the sound on a page that stalls, a round's entrance, the panning, the echo, muting, and that 24 voices don't clip. test/clipping.py checks that 48 don't, even if all eight kept songs are one loud phrase. No test uses a real loudspeaker, or judges the tone.
 
+**What's seen.** Three scripts check the built page in Chromium. From screenshots, test/awnings.py checks that just the line that darts bounce on looks solid, in six squares and during a wobble, and test/contrast.py that stars can be counted and marks seen with forced colors. Both count a contrast of 3 to 1 as standing out. test/stillness.py checks that the chart holds still in over sixty windows. Touch and forced colors are emulated, and no test uses a real phone or theme.
+
 **What's pinned.** site/src/pinned.tests has the recorded notes of all eight phrases and of about a thousand throws for each song, some scores, an old save and an old dare. A change to the physics, the square, a song or the judge fails there if it alters any of those, since it would change what players have earned.
 
 ## Where the brief was silent
 
 - The registers are Hum, Chest, Head and Squeak, on F4, C5, F5 and A5. A hard bounce can skip one.
 - The bend is much larger than in real air, and sound reaches the listener at once. The listener is half a meter to one side of the flight, so a direct hit is a quick slide and not a jump. Wind changes the airspeed and the flight, and doesn't carry the sound.
-- Only the awnings and the ground are solid. A flight ends on the ground, at either side of the square or after six seconds.
+- Only the awnings' rails and the ground are solid. A flight ends on the ground, at either side of the square or after six seconds.
 - The whole solo is judged, so singing on after the phrase costs as much as stopping short. Stars come at 80%, 90% and 97%.
 - A tie for a seat in the choir goes to the earlier throw. Throws at a dare don't join it.
 - The coach asks to move the listener only when it has found a place that scores more, and otherwise points to the aim.

@@ -1,5 +1,7 @@
 # Reviews
 
+Nothing here is still open. Each bug has been fixed or is a limit in README.md, and the owner has settled the questions as the page was.
+
 ## 2027-01-09, of fd477e0
 
 Three bugs, all small. None gives a wrong score or airspeed, and none loses anything. A throw is given as angle, speed, listener across and listener up.
