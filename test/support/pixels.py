@@ -63,6 +63,9 @@ class Screen(Tab):
         self.run("""without => {
           document.adoptedStyleSheets = [new CSSStyleSheet()]
           document.adoptedStyleSheets[0].insertRule(`${without} { opacity: 0 !important }`)
+
+          // A dialog fades in by the real clock.
+          for (const animation of document.getAnimations()) animation.finish()
         }""", without)
         box = self.box(frame)
         clip = {side: round(box[side]) for side in ["x", "y", "width", "height"]}
