@@ -56,7 +56,7 @@ g.preview .crack { display: none }
 @media (forced-colors: active) {
   svg, .bounce, .playhead, .moment-line { forced-color-adjust: none; --cream: CanvasText }
   polyline, path { stroke: CanvasText }
-  g.phrase, .bounce.of-phrase { opacity: 0.45 }
+  g.phrase, .bounce.of-phrase, .legend .phrase::before { opacity: 0.45 }
   g.solo { filter: none }
   .crack, g.chorister .crack { opacity: 1 }
   .playhead, .moment-line { width: 3px; translate: -50% 0; border: 0; background: Highlight; opacity: 1 }
