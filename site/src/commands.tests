@@ -1,5 +1,8 @@
 import test_tabs { css, open_tab, role, wait }
-import ./helpers { FakeSpeaker, point_to, readings, set_up }
+import ./helpers {
+  FakeSpeaker, keep_as, open_workshop, point_to, readings, set_up, throw_and_land, throw_and_wait,
+  untouched,
+}
 import ./speaker { Speaker }
 
 with test_tabs, Speaker = FakeSpeaker {}
@@ -66,4 +69,44 @@ test "changing songs during a drag leaves both as they were" {
   expect readings(tab) == ["40°", "6.0 m/s", "18.5 m", "8.0 m"] and tab.count(css(".trail")) == 0
   tab.press_in(css("[role=tab]", text: "Boing"), "left")
   expect readings(tab) == ["41°", "16.6 m/s", "20.0 m", "2.0 m"]
+}
+
+test "the choir's key calls off a drag" {
+  tab = open_tab("/")
+  set_up(tab, 41, 166, 90, 70)
+  throw_and_wait(tab)
+  point_to(tab, 6.2, 5.2)
+  tab.pointer_down()
+  expect readings(tab)[..2] == ["37°", "10.0 m/s"]
+  tab.press("c")
+  expect tab.is_enabled("Stop the choir") and readings(tab)[..2] == ["41°", "16.6 m/s"]
+  plays = Speaker.play.calls.size
+  tab.pointer_up()
+  expect tab.is_enabled("Stop the choir") and Speaker.play.calls.size == plays
+}
+
+test "the help's key calls off a drag" {
+  tab = open_tab("/")
+  point_to(tab, 6.2, 5.2)
+  tab.pointer_down()
+  expect readings(tab)[..2] == ["37°", "10.0 m/s"]
+  tab.press("?")
+  expect tab.count(role(:dialog)) == 1 and readings(tab) == untouched
+  tab.pointer_up()
+  expect tab.count(css(".trail")) == 0 and tab.stored_keys(:local).is_empty()
+}
+
+test "asking to keep or delete a song, or moving an awning by a key, calls off a drag" {
+  (target, key) =
+    each(("Keep as a song", "enter"), ("Delete this song", "enter"), ("Awning 2", "up"))
+  tab = open_workshop()
+  throw_and_land(tab)
+  if target == "Delete this song" { keep_as(tab, "Lob") }
+  point_to(tab, 6.2, 5.2)
+  tab.pointer_down()
+  expect readings(tab) != untouched
+  tab.press_in(target, key)
+  expect readings(tab) == untouched
+  tab.pointer_up()
+  expect Speaker.play.calls.size == 1
 }

@@ -1,6 +1,7 @@
 import test_tabs { BrowserTab, css, open_tab, role, wait }
 import ./helpers {
-  FakeSpeaker, drawn_awnings, open_workshop, point_to, readings, refusals, untouched, usual_drawn,
+  FakeSpeaker, drawn_awnings, open_workshop, point_to, readings, refusals, set_up, untouched,
+  usual_drawn,
 }
 import ./speaker { Speaker }
 
@@ -111,4 +112,31 @@ test "removing an awning during a drag calls the drag off" {
   point_to(tab, 22.0, 7.0)
   tab.pointer_up()
   expect drawn_awnings(tab) == usual_drawn[1..]
+}
+
+test "a drag takes the balloon before the awning under it, but a handle before the balloon" {
+  tab = open_workshop()
+  tab.resize(1280, 720)
+  set_up(tab, 40, 60, 120, 20)
+  pull(tab, (11.2, 2.4), (11.2, 4.4))
+  tab.pointer_up()
+  expect readings(tab)[2..] == ["12.0 m", "4.0 m"] and drawn_awnings(tab) == usual_drawn
+
+  set_up(tab, 40, 60, 120, 20)
+  pull(tab, (12.0, 2.4), (12.0, 4.4))
+  tab.pointer_up()
+  expect tab.texts(css(".ends"))[1] == "(10.2, 4.4) to (13.8, 4.4)"
+  expect readings(tab)[2..] == ["12.0 m", "2.0 m"]
+}
+
+test "an arrow key with Ctrl, Alt or Meta is left to the browser" {
+  tab = open_workshop()
+  tab.focus("Awning 2")
+  for key in ["ctrl+up", "alt+up", "meta+up"] {
+    tab.press(key)
+    expect drawn_awnings(tab) == usual_drawn
+  }
+
+  tab.press("up")
+  expect tab.texts(css(".ends"))[1] == "(10.2, 2.5) to (13.8, 2.5)"
 }

@@ -135,3 +135,13 @@ test "a kept song's dare can be kept in another browser, with the dare's phrase"
   expect chosen(theirs) == "From Afar" and readings(theirs) == untouched
   expect score_of(theirs, 0, 50, 120, 60) == "100% match" and voices(theirs) == "1 voice"
 }
+
+test "a song that's kept from a dare at Boing has stars of its own, and a link with its square" {
+  tab = open_tab("/?dare=boing.-26.91.130.40")
+  keep_as(tab, "Again")
+  expect chosen(tab) == "Again" and score_of(tab, -26, 91, 110, 50) == "97% match"
+  expect stars_on(tab, "Again") == "3 stars" and stars_on(tab, "Boing") == "0 stars"
+  tab.click("Dare a friend")
+  awnings = "48-33-82-25_102-24-138-24_158-25-192-33_124-69-154-62_206-39-234-57"
+  expect (tab.copied() else "").ends_with("?dare=balcony_0_{awnings}.-26.91.110.50")
+}

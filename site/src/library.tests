@@ -260,3 +260,48 @@ test "a song can be deleted when storage is full" {
   delete_song(tab, "Two Stalls")
   expect kept_titles(tab) == [] and voices(tab) == "0 voices" and tab.count(css(".unread")) == 0
 }
+
+test "a song that can't be read gives up its title and its place, and comes back as a ninth" {
+  set_time_limit(120s)
+  tab = open_tab("/")
+  titles = List.filled_by(8, i => "Lob {i + 1}")
+  for title in titles { keep_lob(tab, title) }
+  key = key_of(tab, "Lob 1")
+  sound = tab.stored(:local, key)
+  tab.store(:local, key, "?")
+  tab.reload()
+  keep_lob(tab, "Lob 1")
+  expect kept_titles(tab) == titles[1..] + ["Lob 1"]
+
+  tab.store(:local, key, sound)
+  tab.reload()
+  expect kept_titles(tab) == titles + ["Lob 1"] and tab.count(css(".unread")) == 0
+  keep_lob(tab, "Lob 10")
+  expect refusals(tab) == ["You can keep eight songs at most. Delete one first."]
+}
+
+test "deleting a song takes its damaged singer, and leaves another song's" {
+  tab = open_tab(two_stalls_link)
+  keep_as(tab, "Mine")
+  set_up(tab, 0, 50, 120, 60)
+  throw_and_land(tab)
+  lullaby =
+    `{"song":"lullaby","throw":{"aim":{"angle":0,"speed":50},"listener":{"across":120,"up":60}}}`
+  sound = tab.stored(:local, "choir") else panic("it has a singer")
+  tab.store(:local, "choir", sound.replace(`"angle":0`, `"angle":900`).replace("]", ",{lullaby}]"))
+  tab.visit("/")
+  expect tab.texts(css(".unread")) == ["2 saved singers couldn't be read."]
+  delete_song(tab, "Mine")
+  expect tab.texts(css(".unread")) == ["1 saved singer couldn't be read."]
+  expect tab.stored(:local, "choir") == "\{\"entries\":[{lullaby}]}"
+}
+
+test "deleting a song leaves a save that can't be read as it is" {
+  tab = open_tab(two_stalls_link)
+  keep_as(tab, "Mine")
+  tab.store(:local, "choir", "?")
+  tab.visit("/")
+  delete_song(tab, "Mine")
+  expect kept_titles(tab) == [] and tab.stored(:local, "choir") == "?"
+  expect tab.texts(css(".unread")) == ["Your saved choir couldn't be read."]
+}

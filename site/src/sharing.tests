@@ -3,8 +3,8 @@ import test_tabs { css, open_tab, wait }
 import ./copier { Copier }
 import ./flight { Angle }
 import ./helpers {
-  FakeSpeaker, choose_song, chosen, drawn_awnings, on_balcony, score, set_up, throw_and_wait,
-  two_stalls_drawn, two_stalls_link, voices,
+  FakeSpeaker, choose_song, chosen, drawn_awnings, on_balcony, open_workshop, score, set_up,
+  throw_and_wait, two_stalls_drawn, two_stalls_link, voices,
 }
 import ./speaker { Speaker }
 
@@ -154,4 +154,18 @@ test "each press either copies its link and says so, or shows it" (presses: Pres
       expect tab.value(field).ends_with(ending) and tab.is_focused(field)
     }
   }
+}
+
+test "a square with no awnings can be sent as a dare, and sung in another browser" {
+  mine = open_workshop()
+  expect mine.texts(css(".instructions li"))[0] == "Drag the awnings"
+  for _ in 0..5 { mine.click("Remove awning 1") }
+  throw_and_wait(mine)
+  mine.click("Dare a friend")
+  expect (mine.copied() else "").ends_with("?dare=barrel_0.40.60.185.80")
+
+  theirs = open_tab("/?dare=barrel_0.40.60.185.80", browser: "friend")
+  expect drawn_awnings(theirs) == [] and theirs.texts(css(".wanted .chip")) == ["Hum", "Chest"]
+  throw_and_wait(theirs)
+  expect score(theirs) == "100% match"
 }
