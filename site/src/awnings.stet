@@ -1,4 +1,5 @@
 // The awnings, and the stalls that hold them up.
+import ./layout { Span }
 import ./picture { point, x, y }
 import ./square { Awning }
 import ./vector { Vector }
@@ -8,7 +9,8 @@ const tallest_stall = 3.5
 
 // The line that darts bounce on. They can miss it by a hair on either side, so it's thin, and it
 // doesn't wobble.
-pub view Rail(awning: Awning) {
+pub view Rail(span: Span) {
+  awning = span.awning()
   line = "M {point(awning.left)} L {point(awning.right)}"
 
   <g class="rail">
@@ -19,7 +21,8 @@ pub view Rail(awning: Awning) {
 
 // The rest of an awning, which darts fly in front of. `sag` is how far the middle of its cloth is
 // pressed in, in meters.
-pub view Canopy(awning: Awning, sag: F64) {
+pub view Canopy(span: Span, sag: F64) {
+  awning = span.awning()
   middle = (awning.left + awning.right) / 2.0 - awning.normal() * (2.0 * sag)
   cloth = "M {point(awning.left)} Q {point(middle)} {point(awning.right)}"
 

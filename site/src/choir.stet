@@ -11,7 +11,7 @@ pub data Entry is Json { song: SongId, throw: Throw }
 
 // It flies in its own song's square, so it has no solo if that song isn't in the book.
 pub fn Entry.solo(self, book: Songbook) -> Solo? {
-  Solo((try book.model(@song)).venue.setting(), @throw)
+  Solo((try book.model(@song)).venue.layout(), @throw)
 }
 
 fn Entry.verdict(self, book: Songbook) -> Verdict {

@@ -25,7 +25,7 @@ fn can_start_in(register: Register, solo: Solo) -> Bool {
 }
 
 fn first_register(solo: Solo, speed: Speed) -> Register {
-  Solo(solo.setting, Throw { ..solo.throw, aim: Aim { ..solo.throw.aim, speed } }).notes[0].register
+  Solo(solo.layout, Throw { ..solo.throw, aim: Aim { ..solo.throw.aim, speed } }).notes[0].register
 }
 
 // Tries the same flight from the phrase's own spot, and from eight directions at these distances.
@@ -42,7 +42,7 @@ fn has_better_spot(phrase: Solo, solo: Solo) -> Bool {
   }
 
   spots.any(listener => {
-    moved = Solo(solo.setting, Throw { ..solo.throw, listener })
+    moved = Solo(solo.layout, Throw { ..solo.throw, listener })
     judging.judge(phrase.notes, moved.notes) is :matched(other) and other > percent
   })
 }

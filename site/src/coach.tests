@@ -58,7 +58,7 @@ test "a bounce that's a little early isn't mistaken for a sharp note" {
 
 test "only three stars get a bravo" (song: Song, throw: Throw, keeps_aim: Bool) {
   attempt = if keeps_aim { Throw { ..throw, aim: song.model.aim } } else { throw }
-  (wanted, sung) = (song.phrase().notes, Solo(song.setting(), attempt).notes)
+  (wanted, sung) = (song.phrase().notes, Solo(song.layout(), attempt).notes)
   expect advice(wanted, sung).starts_with("Bravo") == (judging.judge(wanted, sung).stars() == 3)
 }
 
@@ -76,8 +76,8 @@ test "a harder or gentler throw is asked for only if one would start in the righ
   song = each(Song.all)
   dare = Throw { ..song.model, aim: Aim { angle: 85, speed: each(30, 80, 120, 180) } }
   aim = Aim { angle: each(-80, -20, 0, 40), speed: each(30, 35, 80, 120, 175, 180) }
-  (wanted, throw) = (Solo(song.setting(), dare), Throw { ..song.model, aim })
-  words = advise(wanted, Solo(song.setting(), throw))
+  (wanted, throw) = (Solo(song.layout(), dare), Throw { ..song.model, aim })
+  words = advise(wanted, Solo(song.layout(), throw))
   first = wanted.notes[0].register
   if words.ends_with("throw harder.") {
     expect any_speed_starts_in(first, song, throw, throw.aim.speed, 180)
@@ -93,7 +93,7 @@ test "a harder or gentler throw is asked for only if one would start in the righ
 fn any_speed_starts_in(first: Register, song: Song, throw: Throw, low: Speed, high: Speed) -> Bool {
   for speed in low..=high {
     other = Throw { ..throw, aim: Aim { ..throw.aim, speed } }
-    if Solo(song.setting(), other).notes[0].register == first { return true }
+    if Solo(song.layout(), other).notes[0].register == first { return true }
   }
 
   false
@@ -121,17 +121,17 @@ test "the listener is moved only if there's a better place for them" (
 }
 
 test "a player who has the song's own aim is never sent away from it" (song: Song, listener: Spot) {
-  words = advise(song.phrase(), Solo(song.setting(), Throw { ..song.model, listener }))
+  words = advise(song.phrase(), Solo(song.layout(), Throw { ..song.model, listener }))
   expect words.starts_with("Bravo") or words.contains("Put the listener")
 }
 
 fn best_heard(wanted: Solo, aim: Aim, step: Int) -> Solo {
-  var best = Solo(wanted.setting, Throw { ..wanted.throw, aim })
+  var best = Solo(wanted.layout, Throw { ..wanted.throw, aim })
   if judging.judge(wanted.notes, best.notes) == :out_of_order { return best }
   var most = percent_of(wanted, best)
   for across in 10..=230 by step {
     for up in 8..=100 by step {
-      other = Solo(wanted.setting, Throw { aim, listener: Spot { across, up } })
+      other = Solo(wanted.layout, Throw { aim, listener: Spot { across, up } })
       percent = percent_of(wanted, other)
       if percent > most { (best, most) = (other, percent) }
     }

@@ -1,6 +1,6 @@
 // A throw that a friend is dared to match, and how it's written in a link.
-import ./flight { Aim, Angle, Setting, Speed }
-import ./layout { Layout, Peg, Span, Spans, Wind }
+import ./flight { Aim, Angle, Speed }
+import ./layout { Layout, Span, Spans, Wind }
 import ./solo { Across, Solo, Spot, Throw, Up }
 import ./songs { Song }
 import ./square { Perch }
@@ -10,16 +10,14 @@ pub type Venue = song(Song) | built(Layout)
 
 pub fn Venue.layout(self) -> Layout {
   match self {
-    :song(song) => Layout { ..layout.usual(), perch: song.perch, wind: song.wind }
+    :song(song) => song.layout()
     :built(built) => built
   }
 }
 
-pub fn Venue.setting(self) -> Setting { @layout().setting() }
-
 pub data Dare { venue: Venue, throw: Throw }
 
-pub fn Dare.solo(self) -> Solo { Solo(@venue.setting(), @throw) }
+pub fn Dare.solo(self) -> Solo { Solo(@venue.layout(), @throw) }
 
 // Such as "boing.-26.91.130.40". The throw comes last, so a link that's cut short can't pass for a
 // square with fewer awnings.
@@ -102,10 +100,7 @@ fn read_span(text: Str) -> Span? {
   (left, some(last_three)) = text.cut('-') else return none
   (left_up, some(last_two)) = last_three.cut('-') else return none
   (right, some(right_up)) = last_two.cut('-') else return none
-  Span {
-    left: Peg { across: try left.to_int(), up: try left_up.to_int() },
-    right: Peg { across: try right.to_int(), up: try right_up.to_int() },
-  }
+  Span(try left.to_int(), try left_up.to_int(), try right.to_int(), try right_up.to_int())
 }
 
 proof fn a_span_reads_back(span: Span) {

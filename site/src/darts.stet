@@ -49,7 +49,7 @@ pub view Trail(solo: Solo, playhead: F64, ...g) {
 // It's on the side that was hit. Without it, a glancing bounce would look like a near miss.
 view Burst(solo: Solo, tick: Int) {
   dart = solo.path[tick]
-  awning = solo.setting.awnings[dart.bounce else return]
+  awning = solo.layout.spans[dart.bounce else return].awning()
   away = awning.normal() * (if awning.clearance(dart.position) > 0.0 { 1.0 } else { -1.0 })
 
   <path

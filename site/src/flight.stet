@@ -25,9 +25,6 @@ pub type Speed = Int where 30 <= it <= 180
 
 pub data Aim is Json { angle: Angle, speed: Speed }
 
-// Where a throw is made from, the wind, in meters a second toward the right, and what it can hit.
-pub data Setting { perch: Perch, wind: Int = 0, awnings: List<Awning> = square.awnings }
-
 // The dart at one tick. `bounce` is the index of the awning that it has just hit, if any.
 pub data Dart { position: Vector, velocity: Vector, bounce: Int? = none }
 
@@ -39,28 +36,29 @@ pub fn launch(perch: Perch, aim: Aim) -> Dart {
 // The dart's velocity through the air, which is what the whistle feels.
 pub fn Dart.through_air(self, wind: Int) -> Vector { @velocity - Vector { x: F64(wind) } }
 
-// The dart at each tick, until it lands, leaves the square or runs out of breath.
-pub fn fly(setting: Setting, aim: Aim) -> List<Dart> {
+// The dart at each tick, until it lands, leaves the square or runs out of breath. The wind is in
+// meters a second toward the right.
+pub fn fly(perch: Perch, aim: Aim, wind: Int, awnings: [Awning]) -> List<Dart> {
   claim 1 <= result.size <= 6 * ticks_per_second
 
   // It starts at the thrower's hand, and no note is sung from under the ground or outside the
   // square.
-  claim identical(result[0], launch(setting.perch, aim))
-  claim result[0].position.x == setting.perch.x and result[0].position.y == setting.perch.y
+  claim identical(result[0], launch(perch, aim))
+  claim result[0].position.x == perch.x and result[0].position.y == perch.y
   claim every dart in result { dart.position.y > 0.0 and 0.0 <= dart.position.x <= 24.0 }
 
   // No step goes through an awning.
   claim every i in 1..result.size {
-    is_clear(setting, result[i - 1].position, result[i].position)
+    is_clear(awnings, result[i - 1].position, result[i].position)
   }
 
-  var dart = launch(setting.perch, aim)
+  var dart = launch(perch, aim)
   var path: List<Dart> = [dart]
   while path.size < most_ticks {
     invariant identical(dart, path[path.size - 1])
-    invariant every i in 1..path.size { is_clear(setting, path[i - 1].position, path[i].position) }
+    invariant every i in 1..path.size { is_clear(awnings, path[i - 1].position, path[i].position) }
 
-    dart = dart.advanced(setting)
+    dart = dart.advanced(wind, awnings)
     if not dart.is_in_play() { break }
     path.push(dart)
   }
@@ -70,22 +68,22 @@ pub fn fly(setting: Setting, aim: Aim) -> List<Dart> {
 
 fn Dart.is_in_play(self) -> Bool { @position.y > 0.0 and 0.0 <= @position.x <= square.width }
 
-fn Dart.advanced(self, setting: Setting) -> Dart {
-  claim is_clear(setting, @position, result.position)
+fn Dart.advanced(self, wind: Int, awnings: [Awning]) -> Dart {
+  claim is_clear(awnings, @position, result.position)
 
-  air = @through_air(setting.wind)
+  air = @through_air(wind)
   velocity = @velocity + (gravity - air * (drag * air.length())) * tick
   step = velocity * tick
 
   // Awnings are at least a meter apart, which is more than one step, so it can meet at most one.
-  for index, awning in setting.awnings {
+  for index, awning in awnings {
     fraction = awning.crossing(@position, @position + step) else continue
 
     // Stopping just short keeps the dart on the side that it came from. If it's already so near
     // that rounding would carry it across, it stays where it is.
     stop = @position + step * (fraction * 0.9)
     return Dart {
-      position: if is_clear(setting, @position, stop) { stop } else { @position },
+      position: if is_clear(awnings, @position, stop) { stop } else { @position },
       velocity: rebound(velocity, awning),
       bounce: index,
     }
@@ -94,8 +92,8 @@ fn Dart.advanced(self, setting: Setting) -> Dart {
   Dart { position: @position + step, velocity }
 }
 
-fn is_clear(setting: Setting, from: Vector, to: Vector) -> Bool {
-  setting.awnings.all(awning => awning.crossing(from, to) is none)
+fn is_clear(awnings: [Awning], from: Vector, to: Vector) -> Bool {
+  awnings.all(awning => awning.crossing(from, to) is none)
 }
 
 fn rebound(velocity: Vector, awning: Awning) -> Vector {

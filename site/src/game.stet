@@ -8,7 +8,7 @@ import ./curve { Note }
 import ./dare { Dare, Venue }
 import ./flight { Aim }
 import ./judging { Verdict }
-import ./layout { Layout }
+import ./layout { Layout, usual }
 import ./library
 import ./memory { Setup }
 import ./moment
@@ -43,7 +43,7 @@ pub var current =
 var practices = recall_practices()
 
 // The workshop's square.
-pub var built = memory.recall_setup(:workshop)?.square else layout.usual()
+pub var built = memory.recall_setup(:workshop)?.square else usual
 
 pub var has_thrown = @practices.any((_, other) => other.last is not none)
 
@@ -57,7 +57,7 @@ pub live model = piece.model_of(@current)
 pub live phrase = @model.map(it => it.solo())
 
 pub live venue = @model?.venue else Venue.built(@built)
-pub live setting = @venue.setting()
+pub live layout = @venue.layout()
 
 // The throw that's set up, and the last one that was made.
 pub live throw = @draft else @practice.throw
@@ -66,7 +66,7 @@ pub live last = @practice.last
 pub live hint = @practice.hint
 
 // The solo that the throw which is set up would sing.
-pub live rehearsal = Solo(@setting, @throw)
+pub live rehearsal = Solo(@layout, @throw)
 
 pub live is_flying = stage.show == :throw
 
@@ -98,7 +98,7 @@ fn recall_practices() -> Map<Piece, Practice> {
 fn recall_practice(recalled: Piece) -> Practice? {
   setup = try memory.recall_setup(recalled)
   place = piece.model_of(recalled)?.venue else Venue.built(try setup.square)
-  Practice { throw: setup.throw, last: setup.last.map(made => Solo(place.setting(), made)) }
+  Practice { throw: setup.throw, last: setup.last.map(made => Solo(place.layout(), made)) }
 }
 
 // Every change to a setup comes through here. It's remembered, unless it's a dare's.
@@ -201,7 +201,7 @@ pub fn hear_phrase() {
 
 pub fn throw_dart() {
   catch_up()
-  solo = Solo(@setting, @throw)
+  solo = Solo(@layout, @throw)
   roster.audition(piece.id_of(@current).map(song => Entry { song, throw: solo.throw }))
   moment.go_to_end()
   change_setup(@practice.throw, solo)

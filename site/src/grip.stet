@@ -46,7 +46,7 @@ pub fn drag(event: PointerEvent) {
   held = @grip else return
   if event.id != held.pointer { return }
   match held.hold {
-    :aiming => game.set_aim(aiming.aim_at(game.setting.perch, position_of(event)))
+    :aiming => game.set_aim(aiming.aim_at(game.layout.perch, position_of(event)))
     :carrying(offset) => game.place_listener(Spot.nearest(position_of(event) + offset))
     :moving(taken, from) => arranging.propose(taken, position_of(event) - from)
   }

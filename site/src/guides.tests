@@ -187,7 +187,7 @@ test "on a phone, the dot is on the trail while the first instructions are showi
 test "in any window, with the instructions or without, each moment is marked where the dart was" {
   set_time_limit(240s)
   aim = Aim { angle: 65, speed: 125 }
-  path = flight.fly(two_stalls.setting(), aim)
+  path = flight.fly(two_stalls.perch, aim, two_stalls.wind, two_stalls.awnings())
   tab = open_with_instructions_after(aim.angle, aim.speed)
   if each(false, true) { throw_and_land(tab) }
   var markers = 0

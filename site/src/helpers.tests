@@ -3,7 +3,7 @@ import random
 import test_tabs { BrowserTab, css, open_tab, role, wait }
 import ./curve { Note }
 import ./flight { Aim }
-import ./layout { Layout, Peg, Span, Wind }
+import ./layout { Layout, Span, Wind }
 import ./register { Register }
 import ./solo { Spot, Throw }
 import ./speaker { Speaker, Track }
@@ -14,15 +14,10 @@ pub fn held(register: Register, ticks: Size, bend: Int = 0) -> List<Note> {
   List.filled(ticks, Note { register, cents: i32(register.cents + bend) })
 }
 
-// An awning by its ends, in tenths of a meter.
-pub fn span(left: Int, left_up: Int, right: Int, right_up: Int) -> Span {
-  Span { left: Peg { across: left, up: left_up }, right: Peg { across: right, up: right_up } }
-}
-
 pub const two_stalls = Layout {
   perch: :balcony,
   wind: 2,
-  spans: [span(60, 20, 100, 20), span(180, 30, 220, 50)],
+  spans: [Span(60, 20, 100, 20), Span(180, 30, 220, 50)],
 }
 
 pub const two_stalls_throw = Throw {
@@ -87,7 +82,7 @@ pub fn build(sketch: Sketch) -> Layout {
   var built = Layout { perch: sketch.perch, wind: sketch.wind, spans: [] }
   for _ in 0..Int(sketch.tries) {
     (across, up, width) = (35 + rng.below(181), 10 + rng.below(71), 20 + rng.below(31))
-    another = span(across, up, across + width, up - width + rng.below(2 * width + 1))
+    another = Span(across, up, across + width, up - width + rng.below(2 * width + 1))
     built = built.with_spans(built.spans + [another]) catch _ { continue }
   }
 

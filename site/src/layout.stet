@@ -1,7 +1,6 @@
-// A square that a player has built, and the limits that it keeps to. It's measured in whole tenths
-// of a meter, so a limit that's only just met is met exactly.
+// A square's perch, wind and awnings, and the limits that they keep to. It's measured in whole
+// tenths of a meter, so a limit that's only just met is met exactly.
 import json { Json }
-import ./flight { Setting }
 import ./square { Awning, Perch }
 import ./vector { Vector }
 
@@ -17,10 +16,17 @@ pub type Spans = List<Span> where fault_in(it) is none
 // No field has a default, so a saved one that's lost can't pass for another square.
 pub data Layout is Json { perch: Perch, wind: Wind, spans: Spans }
 
-pub fn usual() -> Layout {
-  spans =
-    square.awnings.map(it => Span { left: Peg.nearest(it.left), right: Peg.nearest(it.right) })
-  Layout { perch: :barrel, wind: 0, spans: Spans.of(spans) else panic("they keep to the limits") }
+// The workshop starts with this, and the eight songs have its awnings.
+pub const usual = Layout {
+  perch: :barrel,
+  wind: 0,
+  spans: [
+    Span(48, 33, 82, 25),
+    Span(102, 24, 138, 24),
+    Span(158, 25, 192, 33),
+    Span(124, 69, 154, 62),
+    Span(206, 39, 234, 57),
+  ],
 }
 
 pub table Fault | reason: Str {
@@ -47,13 +53,15 @@ pub fn Peg.position(self) -> Vector { Vector { x: F64(@across) / 10.0, y: F64(@u
 // Such as "(6.0, 2.0)", in meters.
 pub fn Peg.label(self) -> Text { "({@position().x.to_fixed(1)}, {@position().y.to_fixed(1)})" }
 
+pub fn Span.new(left: Int, left_up: Int, right: Int, right_up: Int) -> Span {
+  Span { left: Peg { across: left, up: left_up }, right: Peg { across: right, up: right_up } }
+}
+
 pub fn Span.label(self) -> Text { "{@left.label()} to {@right.label()}" }
 
 pub fn Span.awning(self) -> Awning { Awning { left: @left.position(), right: @right.position() } }
 
-pub fn Layout.setting(self) -> Setting {
-  Setting { perch: @perch, wind: @wind, awnings: @spans.map(span => span.awning()) }
-}
+pub fn Layout.awnings(self) -> List<Awning> { @spans.map(span => span.awning()) }
 
 // The same perch and wind, with these awnings.
 pub fn Layout.with_spans(self, spans: [Span]) -> Layout fails Fault {
@@ -85,7 +93,7 @@ pub fn Layout.with_another_span(self) -> Layout fails Fault {
   for rise in outward(0, -20, 20) {
     for up in outward(50, 10, 80) {
       for across in 35..=215 {
-        span = Span { left: Peg { across, up }, right: Peg { across: across + 20, up: up + rise } }
+        span = Span(across, up, across + 20, up + rise)
         if span.fault() is none and @spans.all(other => clash(other, span) is none) {
           return @with_spans(@spans + [span])
         }

@@ -1,6 +1,6 @@
 // A performance is a list of parts. A throw or a phrase has one, and the choir has many.
+import ./layout { Span }
 import ./solo { Solo }
-import ./square { Awning }
 
 // `entrance` is the tick at which its dart is thrown.
 pub data Part { solo: Solo, entrance: Size = 0 }
@@ -37,15 +37,15 @@ pub fn Part.progress(self, playhead: F64) -> F64 { playhead - F64(@entrance) }
 
 // The awnings of the parts whose darts are in the air at `playhead`, with those that they share
 // listed once. The last to land leaves its own there, to settle.
-pub fn awnings_at(parts: [Part], playhead: F64) -> List<Awning> {
+pub fn spans_at(parts: [Part], playhead: F64) -> List<Span> {
   tick = min(playhead.floor().to_int_clamped(0), ending(parts) - 1)
-  var awnings = List<Awning>()
+  var spans = List<Span>()
   for part in parts {
     if not (part.entrance <= tick < part.entrance + part.solo.notes.size) { continue }
-    for awning in part.solo.setting.awnings {
-      if not awnings.has(awning) { awnings.push(awning) }
+    for span in part.solo.layout.spans {
+      if not spans.has(span) { spans.push(span) }
     }
   }
 
-  awnings
+  spans
 }

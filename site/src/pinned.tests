@@ -36,7 +36,7 @@ fn solos_of(song: Song) -> Text {
     for speed in 30..=180 by 5 {
       listener = Spot { across: 10 + solos.size * 37 % 221, up: 8 + solos.size * 11 % 93 }
       throw = Throw { aim: Aim { angle, speed }, listener }
-      solos.push(spelled(Solo(song.setting(), throw).notes))
+      solos.push(spelled(Solo(song.layout(), throw).notes))
     }
   }
 
@@ -57,7 +57,7 @@ fn scores_of(song: Song) -> Text {
 }
 
 fn score(song: Song, throw: Throw) -> Text {
-  match judging.judge(song.phrase().notes, Solo(song.setting(), throw).notes) {
+  match judging.judge(song.phrase().notes, Solo(song.layout(), throw).notes) {
     :out_of_order => "-"
     :matched(percent) => "{percent}"
   }

@@ -26,7 +26,7 @@ test "a stretch's line has a point for each note, and holds the last" {
 }
 
 test "every solo fits on the chart" (song: Song, throw: Throw) {
-  solo = Solo(song.setting(), throw)
+  solo = Solo(song.layout(), throw)
   span = Plot.of([Part { solo: song.phrase() }, Part { solo }])
   expect solo.notes.all(note => 0.0 <= span.y(note.cents) <= 100.0)
 }

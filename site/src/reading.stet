@@ -17,7 +17,7 @@ pub data Reading {
 pub fn Reading.new(sung: Solo, tick: Size) -> Reading {
   require tick < sung.notes.size
   claim result.tick == tick and identical(result.position, sung.path[tick].position)
-  claim result.airspeed == solo.airspeed_of(sung.path[tick], sung.setting.wind)
+  claim result.airspeed == solo.airspeed_of(sung.path[tick], sung.layout.wind)
 
   // It never disagrees with what's heard and drawn, or says that the dart is short of that.
   claim result.register == sung.notes[tick].register

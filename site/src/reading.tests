@@ -1,4 +1,3 @@
-import ./dare { Venue }
 import ./helpers { Sketch, build }
 import ./solo { Throw }
 import ./songs { Song }
@@ -13,7 +12,7 @@ fn short_of(register: Register, airspeed: Airspeed) -> Shortfall? {
 }
 
 test "a dart is short of a register until the very tick that it cracks" {
-  sung = Solo(Song.first_flight.setting(), songs.first_throw)
+  sung = Solo(Song.first_flight.layout(), songs.first_throw)
   expect read(sung, 62) == (641, Register.hum, short_of(:chest, 9))
   expect read(sung, 63) == (650, Register.chest, short_of(:head, 400))
 }
@@ -34,7 +33,7 @@ test "the airspeed is how fast the dart has just moved through the air" (
   sketch: Sketch,
   throw: Throw,
 ) {
-  sung = Solo(Venue.built(build(sketch)).setting(), throw)
+  sung = Solo(build(sketch), throw)
   for tick in 1..sung.path.size {
     if sung.notes[tick].is_bounce { continue }
     step = sung.path[tick].position - sung.path[tick - 1].position

@@ -9,20 +9,21 @@ import ./game
 import ./grip
 import ./guides { Gusts, Hints, Instructions, Markers, WindSign }
 import ./handles { Handles, Outline }
-import ./part { awnings_at }
+import ./layout { Span }
+import ./part { spans_at }
 import ./picture { line_through, point }
 import ./scenery { Scenery }
-import ./square { Awning, Perch }
+import ./square { Perch }
 import ./stage
 
 // How much of the coming flight is shown while aiming.
 const previewed_ticks = 30
 
 pub view Scene() {
-  live awnings = if concert.is_on {
-    awnings_at(stage.parts, stage.playhead)
+  live spans: List<Span> = if concert.is_on {
+    spans_at(stage.parts, stage.playhead)
   } else {
-    game.setting.awnings
+    game.layout.spans
   }
 
   <div
@@ -43,24 +44,24 @@ pub view Scene() {
         on.pointercancel={grip.lose(event)}
       >
         <Scenery/>
-        for i, awning in @awnings key i { <Canopy awning={awning} sag={sag_of(awning)}/> }
+        for i, span in @spans key i { <Canopy span={span} sag={sag_of(span)}/> }
         if concert.is_on { <Concert/> } else { <Practice/> }
         // These come last, so that a dart that only just misses one doesn't cut through it.
-        for i, awning in @awnings key i { <Rail awning={awning}/> }
+        for i, span in @spans key i { <Rail span={span}/> }
       </svg>
       <Markers/>
       if not concert.is_on {
         if game.current == :workshop { <Handles/> }
-        if game.setting.wind != 0 { <WindSign wind={game.setting.wind}/> }
+        if game.layout.wind != 0 { <WindSign wind={game.layout.wind}/> }
       }
     </div>
     if not concert.is_on and not game.has_thrown { <Instructions/> }
   </div>
 }
 
-fn sag_of(awning: Awning) -> F64 {
+fn sag_of(span: Span) -> F64 {
   sags = stage.fliers.filter_map(part => {
-    index = try part.solo.setting.awnings.find(awning)
+    index = try part.solo.layout.spans.find(span)
     part.solo.sag_at(index, part.progress(stage.playhead))
   })
 
@@ -69,13 +70,13 @@ fn sag_of(awning: Awning) -> F64 {
 
 view Concert() {
   for perch in Perch.all {
-    if stage.parts.any(part => part.solo.setting.perch == perch) { <Thrower perch={perch}/> }
+    if stage.parts.any(part => part.solo.layout.perch == perch) { <Thrower perch={perch}/> }
   }
   for i, part in stage.parts key i {
     dart = part.solo.dart_at(part.progress(stage.playhead))
     <Listener
       position={part.solo.throw.listener.position()}
-      source={dart?.position else part.solo.setting.perch.hand()}
+      source={dart?.position else part.solo.layout.perch.hand()}
       size={if stage.parts.size > 4 { 0.55 } else { 0.8 }}
       opacity={if dart is none { 0.3 } else { 1.0 }}
     />
@@ -91,7 +92,7 @@ view Concert() {
 view Practice() {
   live flying = if game.is_flying { game.last?.dart_at(stage.playhead) } else { none }
 
-  if game.setting.wind != 0 { <Gusts wind={game.setting.wind}/> }
+  if game.layout.wind != 0 { <Gusts wind={game.layout.wind}/> }
   <Hints/>
   <Outline/>
   if game.last is some(solo) {
@@ -104,17 +105,17 @@ view Practice() {
   }
   <Listener
     position={game.throw.listener.position()}
-    source={@flying?.position else game.setting.perch.hand()}
+    source={@flying?.position else game.layout.perch.hand()}
   />
   if not game.is_flying or grip.is_aiming { <Arrow/> }
-  <Thrower perch={game.setting.perch}/>
+  <Thrower perch={game.layout.perch}/>
   if game.is_flying and game.last is some(solo) { <Flier solo={solo} playhead={stage.playhead}/> }
 }
 
 // The aim, in the color of the register that the dart would leave the hand in.
 view Arrow() {
   (dart, register) = (game.rehearsal.path[0], game.rehearsal.notes[0].register)
-  tip = aiming.point_for(game.setting.perch, game.throw.aim)
+  tip = aiming.point_for(game.layout.perch, game.throw.aim)
   preview = game.rehearsal.path[..min(previewed_ticks, game.rehearsal.path.size)]
 
   <g class="arrow in-{register.name}">

@@ -1,7 +1,8 @@
 // A throw, and the solo that it sings to its listener.
 import json { Json }
 import ./curve { Loudness, Motion, Note }
-import ./flight { Aim, Dart, Setting }
+import ./flight { Aim, Dart }
+import ./layout { Layout }
 import ./register { Airspeed, Register }
 import ./vector { Vector }
 
@@ -25,7 +26,7 @@ pub data Throw is Json { aim: Aim, listener: Spot }
 
 // `path` and `notes` both have an item for each tick.
 pub type Solo {
-  pub readonly setting: Setting,
+  pub readonly layout: Layout,
   pub readonly throw: Throw,
   pub readonly path: List<Dart>,
   pub readonly notes: List<Note>,
@@ -34,7 +35,7 @@ pub type Solo {
   // The dart's speed through the air chooses each register, starting from the lowest.
   claim every i, note in @notes {
     note.register == (if i == 0 { Register.hum } else { @notes[i - 1].register }).at(
-      airspeed_of(@path[i], @setting.wind)
+      airspeed_of(@path[i], @layout.wind)
     )
   }
   // Its speed toward the listener bends the pitch, by a cent for each 5 cm/s.
@@ -55,19 +56,19 @@ spec fn closing_of(dart: Dart, listener: Spot) -> Int {
   (speed * 100.0).round().to_int_clamped(-100_000, 100_000)
 }
 
-pub fn Solo.new(setting: Setting, throw: Throw) -> Solo {
-  claim identical(result.setting, setting) and result.throw == throw
-  claim identical(result.path, flight.fly(setting, throw.aim))
+pub fn Solo.new(layout: Layout, throw: Throw) -> Solo {
+  claim identical(result.layout, layout) and result.throw == throw
+  claim identical(result.path, flight.fly(layout.perch, throw.aim, layout.wind, layout.awnings()))
 
-  path = flight.fly(setting, throw.aim)
+  path = flight.fly(layout.perch, throw.aim, layout.wind, layout.awnings())
   listener = throw.listener.position()
-  notes = curve.sing(path.map(dart => motion_of(dart, setting.wind, listener)))
-  Solo { setting, throw, path, notes }
+  notes = curve.sing(path.map(dart => motion_of(dart, layout.wind, listener)))
+  Solo { layout, throw, path, notes }
 }
 
 // Carrying the listener about can't spoil the registers that a player has got right.
 pub proof fn listener_never_changes_register(first: Solo, second: Solo, tick: Size) {
-  require first.setting.wind == second.setting.wind and identical(first.path, second.path)
+  require first.layout.wind == second.layout.wind and identical(first.path, second.path)
   require tick < first.notes.size
   claim first.notes[tick].register == second.notes[tick].register
 
@@ -78,7 +79,7 @@ pub fn Solo.seconds(self) -> F64 { curve.seconds(@notes.size) }
 
 // The very speed that chose that tick's register.
 pub fn Solo.airspeed_at(self, tick: Size) -> Airspeed {
-  motion_of(@path[tick], @setting.wind, @throw.listener.position()).airspeed
+  motion_of(@path[tick], @layout.wind, @throw.listener.position()).airspeed
 }
 
 // How many of its notes have begun by `playhead`.
@@ -108,7 +109,12 @@ pub fn Solo.sag_at(self, awning: Int, playhead: F64) -> F64 {
   for tick in reverse max(now - wobble_ticks + 1, 0)..min(now + 1, @path.size) {
     if @path[tick].bounce != awning { continue }
     age = playhead - F64(tick)
-    depth = if @setting.awnings[awning].clearance(@path[tick].position) > 0.0 { 0.4 } else { -0.4 }
+    depth = if @layout.spans[awning].awning().clearance(@path[tick].position) > 0.0 {
+      0.4
+    } else {
+      -0.4
+    }
+
     return depth * (1.0 - age / F64(wobble_ticks)).powi(2) * (age * 0.6).cos()
   }
 

@@ -1,7 +1,7 @@
 import ./songs { Song }
 import ./square { Perch }
 
-const balcony = Setting { perch: :balcony }
+const balcony = Layout { ..layout.usual, perch: :balcony }
 const level = Aim { angle: 0, speed: 120 }
 
 fn heard_from(across: Across, up: Up) -> Solo {
@@ -24,7 +24,7 @@ test "a dart that crosses the listener's line of sight isn't bent" {
 
 test "a headwind raises the register, and doesn't bend the pitch" {
   throw = Throw { aim: level, listener: Spot { across: 230, up: 66 } }
-  note = Solo(Setting { perch: :balcony, wind: -3 }, throw).notes[0]
+  note = Solo(Layout { ..balcony, wind: -3 }, throw).notes[0]
   expect note.register == :squeak and note.bend() == 240
 }
 
@@ -33,8 +33,8 @@ test "a listener at the thrower's hand hears a plain note" {
 }
 
 test "moving the listener never changes the registers" (perch: Perch, throw: Throw, other: Spot) {
-  first = Solo(Setting { perch }, throw)
-  second = Solo(Setting { perch }, Throw { ..throw, listener: other })
+  first = Solo(Layout { ..balcony, perch }, throw)
+  second = Solo(Layout { ..balcony, perch }, Throw { ..throw, listener: other })
   expect first.notes.map(note => note.register) == second.notes.map(note => note.register)
 }
 
@@ -56,7 +56,7 @@ test "the pitch bends by how fast the dart is seen to near the listener" (
   song: Song,
   throw: Throw,
 ) {
-  solo = Solo(song.setting(), throw)
+  solo = Solo(song.layout(), throw)
   distances = solo.path.map(dart => (throw.listener.position() - dart.position).length())
   for tick in 1..solo.path.size {
     // A bounce cuts a step short, and close by, the listener's size softens the bend.
@@ -70,7 +70,7 @@ test "the pitch bends by how fast the dart is seen to near the listener" (
 }
 
 test "a register is only sung at speeds that it can be seen to fly at" (song: Song, throw: Throw) {
-  solo = Solo(song.setting(), throw)
+  solo = Solo(song.layout(), throw)
   for tick in 1..solo.path.size {
     if solo.notes[tick].is_bounce { continue }
     step = (solo.path[tick].position - solo.path[tick - 1].position) * 50.0
@@ -97,12 +97,12 @@ test "an awning that's hit from below bulges upward" {
 }
 
 test "an awning gives way in the direction that the dart was going" (song: Song, throw: Throw) {
-  solo = Solo(song.setting(), throw)
+  solo = Solo(song.layout(), throw)
   for tick, dart in solo.path {
     index = dart.bounce else continue
 
     // The cloth gives the dart a push, and is pushed the other way.
-    pushed_up = dart.velocity.dot(square.awnings[index].normal()) > 0.0
+    pushed_up = dart.velocity.dot(layout.usual.awnings()[index].normal()) > 0.0
     expect (solo.sag_at(index, F64(tick)) > 0.0) == pushed_up
   }
 }

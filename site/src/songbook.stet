@@ -105,7 +105,7 @@ pub fn Songbook.compose(self, id: Uuid, typed: Str, model: Dare) -> Kept fails R
 // The throw that made a song gets full marks against it, here or through a link.
 pub proof fn a_kept_song_can_be_sung(song: Kept) {
   spec model = song.model()
-  spec sung = Solo(model.venue.setting(), model.throw).notes
+  spec sung = Solo(model.venue.layout(), model.throw).notes
   claim judging.judge(model.solo().notes, sung) == :matched(100)
   claim if dare.read(dare.write(model)) returns opened {
     opened is some(sent) and judging.judge(sent.solo().notes, sung) == :matched(100)

@@ -5,7 +5,7 @@ import ./songs
 
 fn from_barrel(angle: Angle, speed: Speed) -> Dare {
   Dare {
-    venue: :built(layout.usual()),
+    venue: :built(layout.usual),
     throw: Throw { ..songs.first_throw, aim: Aim { angle, speed } },
   }
 }

@@ -1,7 +1,7 @@
 // The phrases that the player is asked for. Each is the solo of a model throw, so each can be sung.
 import json { Json }
-import ./flight { Aim, Angle, Setting, Speed }
-import ./layout { Wind }
+import ./flight { Aim, Angle, Speed }
+import ./layout { Layout, Wind }
 import ./solo { Across, Solo, Spot, Throw, Up }
 import ./square { Perch }
 
@@ -25,9 +25,9 @@ fn throw(angle: Angle, speed: Speed, across: Across, up: Up) -> Throw {
 // What the player starts each song with.
 pub const first_throw = throw(40, 60, 185, 80)
 
-pub fn Song.setting(self) -> Setting { Setting { perch: @perch, wind: @wind } }
+pub fn Song.layout(self) -> Layout { Layout { ..layout.usual, perch: @perch, wind: @wind } }
 
-pub fn Song.phrase(self) -> Solo { Solo(@setting(), @model) }
+pub fn Song.phrase(self) -> Solo { Solo(@layout(), @model) }
 
 pub table tip_for(song: Song) -> Str {
   :first_flight   => "A hard throw squeaks until it slows down, and slides flat as it passes the listener."

@@ -3,7 +3,7 @@ import ./judging
 import ./register { Register }
 
 fn verdict_on(song: Song, attempt: Throw) -> judging.Verdict {
-  judging.judge(song.phrase().notes, Solo(song.setting(), attempt).notes)
+  judging.judge(song.phrase().notes, Solo(song.layout(), attempt).notes)
 }
 
 table route_for(song: Song) -> List<Register> {

@@ -1,18 +1,11 @@
-// The market square, seen from the side: its size, its usual awnings and the places to throw from.
+// The market square, seen from the side: its size, its awnings and the places to throw from.
 import ./vector { Vector }
 
 pub const width = 24.0
 pub const height = 12.0
 
+// An awning in meters, as a dart meets it.
 pub data Awning { left: Vector, right: Vector }
-
-pub const awnings: List<Awning> = [
-  Awning { left: Vector { x: 4.8, y: 3.3 }, right: Vector { x: 8.2, y: 2.5 } },
-  Awning { left: Vector { x: 10.2, y: 2.4 }, right: Vector { x: 13.8, y: 2.4 } },
-  Awning { left: Vector { x: 15.8, y: 2.5 }, right: Vector { x: 19.2, y: 3.3 } },
-  Awning { left: Vector { x: 12.4, y: 6.9 }, right: Vector { x: 15.4, y: 6.2 } },
-  Awning { left: Vector { x: 20.6, y: 3.9 }, right: Vector { x: 23.4, y: 5.7 } },
-]
 
 pub fn Awning.length(self) -> F64 { (@right - @left).length() }
 

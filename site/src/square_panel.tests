@@ -92,7 +92,7 @@ test "a workshop whose square can't be read starts as new" {
 
 test "a throw bounces off the writer's own awnings, and a reload brings it all back" {
   set_time_limit(120s)
-  path = Solo(two_stalls.setting(), two_stalls_throw).path
+  path = Solo(two_stalls, two_stalls_throw).path
   ticks = [0, 1].filter_map(awning => path.find_where(dart => dart.bounce == awning))
   expect ticks.map(tick => (F64(tick) / 50.0).to_fixed(1)) == ["1.2", "3.6"] and path.size == 300
 

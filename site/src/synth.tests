@@ -27,7 +27,7 @@ test "a crack jumps to its new pitch without sliding" {
 }
 
 test "a solo can be heard, never clips, and starts and ends in silence" (song: Song, throw: Throw) {
-  samples = render(Solo(song.setting(), throw).notes)
+  samples = render(Solo(song.layout(), throw).notes)
   expect samples.all(sample => sample.abs() < 1.0) and samples.any(sample => sample.abs() > 0.08)
   expect samples[0].abs() < 0.01 and samples[samples.size - 1].abs() < 0.01
 }
