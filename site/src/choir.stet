@@ -1,6 +1,7 @@
 // The choir has a section for each song, and each section seats that song's three best throws.
 import json { Json }
 import ./judging { Percent, Verdict }
+import ./piece
 import ./solo { Solo, Throw }
 import ./songbook { SongId, Songbook }
 
@@ -11,20 +12,20 @@ pub data Entry is Json { song: SongId, throw: Throw }
 
 // It flies in its own song's square, so it has no solo if that song isn't in the book.
 pub fn Entry.solo(self, book: Songbook) -> Solo? {
-  Solo((try book.model(@song)).venue.layout(), @throw)
+  Solo((try piece.find(@song, book)).layout(), @throw)
 }
 
-fn Entry.verdict(self, book: Songbook) -> Verdict {
-  model = book.model(@song) else return :out_of_order
-  solo = @solo(book) else return :out_of_order
-  judging.judge(model.solo().notes, solo.notes)
+// Nor does it have a verdict then.
+fn Entry.verdict(self, book: Songbook) -> Verdict? {
+  phrase = try piece.find(@song, book)?.phrase()
+  judging.judge(phrase.notes, (try @solo(book)).notes)
 }
 
 // Both are throws at one song, and this is the better.
 pub spec fn Entry.outsings(self, other: Entry, book: Songbook) -> Bool {
   @song == other.song
-    and @verdict(book) is :matched(percent)
-    and other.verdict(book) is :matched(others)
+    and @verdict(book) is some(:matched(percent))
+    and other.verdict(book) is some(:matched(others))
     and percent > others
 }
 
@@ -88,7 +89,7 @@ pub fn Section.audition(edit self, throw: Throw, verdict: Verdict) {
 
 // The throw has a seat, or doesn't deserve one.
 pub spec fn Section.does_justice_to(self, entry: Entry, book: Songbook) -> Bool {
-  :matched(percent) = entry.verdict(book) else return true
+  some(:matched(percent)) = entry.verdict(book) else return true
   percent < 80
     or @singers.has(Singer { throw: entry.throw, percent })
     or (@singers.size == 3 and @singers[2].percent >= percent)
@@ -103,21 +104,22 @@ pub fn Choir.of(entries: [Entry], book: Songbook) -> Choir {
   claim every song: SongId {
     every singer in result.section(song).singers {
       entries.has(Entry { song, throw: singer.throw })
-        and Entry { song, throw: singer.throw }.verdict(book) == :matched(singer.percent)
+        and Entry { song, throw: singer.throw }.verdict(book) == some(:matched(singer.percent))
     }
   }
 
   // A good throw is left out only for three that are at least as good.
   claim every entry in entries { result.section(entry.song).does_justice_to(entry, book) }
 
-  var choir = Choir { sections: Map.of(book.ids(), song => (song, Section())) }
+  songs = piece.songs_in(book).filter_map(song => song.id())
+  var choir = Choir { sections: Map.of(songs, song => (song, Section())) }
   for i, entry in entries {
     // Both claims hold of the throws so far. A throw has one score, so hearing it again changes
     // nothing.
     invariant every song: SongId {
       every singer in choir.section(song).singers {
         entries.has(Entry { song, throw: singer.throw })
-          and Entry { song, throw: singer.throw }.verdict(book) == :matched(singer.percent)
+          and Entry { song, throw: singer.throw }.verdict(book) == some(:matched(singer.percent))
       }
     }
 
@@ -140,12 +142,12 @@ pub fn Choir.audition(edit self, entry: Entry, book: Songbook) {
 
   claim every singer in @section(entry.song).singers {
     before.singers.has(singer)
-      or (singer.throw == entry.throw and entry.verdict(book) == :matched(singer.percent))
+      or (singer.throw == entry.throw and entry.verdict(book) == some(:matched(singer.percent)))
   }
 
   claim every singer in before.singers {
     @section(entry.song).singers.has(singer)
-      or (entry.verdict(book) is :matched(percent)
+      or (entry.verdict(book) is some(:matched(percent))
         and percent > singer.percent
         and @section(entry.song).singers.size == 3
         and @section(entry.song).singers[2].percent >= singer.percent)
@@ -161,7 +163,8 @@ pub fn Choir.audition(edit self, entry: Entry, book: Songbook) {
   // A throw that's left out changes nothing.
   claim @has(entry) or @section(entry.song) == before
 
-  @sections.get_or_insert(entry.song, Section()).audition(entry.throw, entry.verdict(book))
+  verdict = entry.verdict(book) else return
+  @sections.get_or_insert(entry.song, Section()).audition(entry.throw, verdict)
 }
 
 pub fn Choir.section(self, song: SongId) -> Section { @sections.get(song) else Section() }

@@ -1,5 +1,4 @@
 import uuid
-import ./dare { Dare }
 import ./helpers { two_stalls, two_stalls_throw }
 import ./solo { Across, Spot }
 import ./songs { Song }
@@ -51,8 +50,8 @@ test "a choir that's saved and read back is the same choir" (places: List<Across
 }
 
 test "a kept song's singers are judged in its own square, follow the eight's, and need their song" {
-  model = Dare { venue: :built(two_stalls), throw: two_stalls_throw }
-  book = Songbook { kept: [eight.compose(uuid.nil, "Two Stalls", model)] }
+  phrase = Solo(two_stalls, two_stalls_throw)
+  book = Songbook { kept: [eight.compose(uuid.nil, "Two Stalls", phrase)] }
   entries = [160, 140, 120].map(across => Entry {
     song: :kept(uuid.nil),
     throw: Throw { ..two_stalls_throw, listener: Spot { across, up: 60 } },

@@ -9,8 +9,8 @@ import ./songbook { SongId }
 
 pub view ChoirPanel() {
   live seated = piece.songs_in(library.book).filter_map(it => {
-    song = try piece.id_of(it)
-    if roster.shown.section(song).singers.is_empty() { none } else { (song, piece.title_of(it)) }
+    song = try it.id()
+    if roster.shown.section(song).singers.is_empty() { none } else { (song, it.title()) }
   })
 
   <section class="panel choir">

@@ -1,6 +1,7 @@
 // Who sings when the choir performs, and starting that.
 import ./library
 import ./part { Arrangement }
+import ./piece
 import ./roster
 import ./songbook { SongId }
 import ./stage
@@ -8,8 +9,9 @@ import ./stage
 // The songs whose singers have been asked to sit out.
 var resting = Set<SongId>()
 
-pub live performers = roster.shown.entries()
-  .filter(entry => not @resting.has(entry.song) and library.book.model(entry.song) is not none)
+pub live performers = roster.shown.entries().filter(
+  entry => not @resting.has(entry.song) and piece.find(entry.song, library.book) is not none
+)
 
 pub live is_on = stage.show == :choir
 

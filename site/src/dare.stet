@@ -5,19 +5,23 @@ import ./solo { Across, Solo, Spot, Throw, Up }
 import ./songs { Song }
 import ./square { Perch }
 
-// Where it's thrown: as one of the eight songs is, or in a square that a player has built.
-pub type Venue = song(Song) | built(Layout)
+// A link gives the square by the name of one of the eight songs, or else spells it out.
+type Venue = song(Song) | built(Layout)
 
-pub fn Venue.layout(self) -> Layout {
-  match self {
+pub type Dare { venue: Venue, throw: Throw }
+
+pub fn Dare.in_song(song: Song, throw: Throw) -> Dare { Dare { venue: :song(song), throw } }
+pub fn Dare.in_layout(built: Layout, throw: Throw) -> Dare { Dare { venue: :built(built), throw } }
+pub fn Dare.with_throw(self, throw: Throw) -> Dare { Dare { ..self, throw } }
+
+pub fn Dare.layout(self) -> Layout {
+  match @venue {
     :song(song) => song.layout()
     :built(built) => built
   }
 }
 
-pub data Dare { venue: Venue, throw: Throw }
-
-pub fn Dare.solo(self) -> Solo { Solo(@venue.layout(), @throw) }
+pub fn Dare.phrase(self) -> Solo { Solo(@layout(), @throw) }
 
 // Such as "boing.-26.91.130.40". The throw comes last, so a link that's cut short can't pass for a
 // square with fewer awnings.

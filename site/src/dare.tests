@@ -7,7 +7,7 @@ test "a dare reads back as the same throw" (song: Song, sketch: Sketch, throw: T
 
 test "a song's dare is flown just as the song is" {
   song = each(Song.all)
-  expect Venue.song(song).layout() == song.layout()
+  expect Dare.in_song(song, song.model).phrase() == song.phrase()
 }
 
 test "a dare that's cut short, mistyped or out of range isn't read" {

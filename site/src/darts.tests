@@ -50,12 +50,12 @@ test "in any square, there's a burst just where the dart is knocked, pointing th
       listener: Spot { across: 99, up: 99 },
     }
 
-    sent = Dare { venue: :built(square), throw }
+    sent = Dare.in_layout(square, throw)
     tab = open_tab("/?dare={dare.write(sent)}")
     set_up(tab, throw.aim.angle, 140, 99, 99)
     throw_and_land(tab)
 
-    (path, drawn) = (sent.solo().path, bursts(tab))
+    (path, drawn) = (sent.phrase().path, bursts(tab))
     ticks = List.filled_by(path.size, i => i).filter(i => path[i].bounce is not none)
     expect drawn.size == ticks.size
     for i, tick in ticks {

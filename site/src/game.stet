@@ -5,7 +5,7 @@ import widgets/toasts
 import ./choir { Entry }
 import ./concert
 import ./curve { Note }
-import ./dare { Dare, Venue }
+import ./dare
 import ./flight { Aim }
 import ./judging { Verdict }
 import ./layout { Layout, usual }
@@ -52,12 +52,8 @@ var draft: Throw? = none
 
 live practice = @practices.get(@current) else Practice {}
 
-// The workshop has no model and no phrase.
-pub live model = piece.model_of(@current)
-pub live phrase = @model.map(it => it.solo())
-
-pub live venue = @model?.venue else Venue.built(@built)
-pub live layout = @venue.layout()
+pub live phrase = @current.phrase()
+pub live layout = if @current == :workshop { @built } else { @current.layout() }
 
 // The throw that's set up, and the last one that was made.
 pub live throw = @draft else @practice.throw
@@ -97,8 +93,8 @@ fn recall_practices() -> Map<Piece, Practice> {
 
 fn recall_practice(recalled: Piece) -> Practice? {
   setup = try memory.recall_setup(recalled)
-  place = piece.model_of(recalled)?.venue else Venue.built(try setup.square)
-  Practice { throw: setup.throw, last: setup.last.map(made => Solo(place.layout(), made)) }
+  square = if recalled == :workshop { try setup.square } else { recalled.layout() }
+  Practice { throw: setup.throw, last: setup.last.map(made => Solo(square, made)) }
 }
 
 // Every change to a setup comes through here. It's remembered, unless it's a dare's.
@@ -136,7 +132,7 @@ fn reread_songs() {
 }
 
 fn carry_on_as_dare(song: Kept) {
-  successor = Piece.dare(song.model(), @dares.size + 1)
+  successor = Piece.dare(song.as_dare(), @dares.size + 1)
   @dares.push(successor)
   @practices[successor] = @practice
   @current = successor
@@ -157,10 +153,10 @@ pub fn delete(song: Kept) -> Bool {
   true
 }
 
-pub fn keep(title: Str, sung: Dare) fails Refusal {
+pub fn keep(title: Str, wanted: Solo) fails Refusal {
   // Another tab may have taken the title or the last place, unheard.
   reread_songs()
-  song = library.store(title, sung)
+  song = library.store(title, wanted)
   reread_songs()
   choose(:kept(song))
 }
@@ -202,7 +198,7 @@ pub fn hear_phrase() {
 pub fn throw_dart() {
   catch_up()
   solo = Solo(@layout, @throw)
-  roster.audition(piece.id_of(@current).map(song => Entry { song, throw: solo.throw }))
+  roster.audition(@current.id().map(song => Entry { song, throw: solo.throw }))
   moment.go_to_end()
   change_setup(@practice.throw, solo)
   @has_thrown = true

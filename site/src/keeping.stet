@@ -2,19 +2,19 @@
 import icons { Icon }
 import widgets/dialog
 import widgets/toasts
-import ./dare { Dare }
 import ./game
 import ./grip
 import ./library
+import ./solo { Solo }
 import ./songbook { Kept, Refusal }
 
 pub view KeepButton() {
   var is_asking = false
-  live model = game.model else game.last.map(solo => Dare { venue: game.venue, throw: solo.throw })
+  live phrase = game.phrase else game.last
 
   <button
     class="small keep"
-    disabled={@model is none}
+    disabled={@phrase is none}
     on.click={
       grip.call_off()
       @is_asking = true
@@ -22,21 +22,21 @@ pub view KeepButton() {
   >
     <Icon name={icons.bookmark_plus}/>"Keep as a song"
   </button>
-  if @is_asking and @model is some(model) {
-    <TitleDialog model={model} on.close={@is_asking = false}/>
+  if @is_asking and @phrase is some(phrase) {
+    <TitleDialog phrase={phrase} on.close={@is_asking = false}/>
   }
 }
 
-view TitleDialog(model: Dare, on.close) {
+view TitleDialog(phrase: Solo, on.close) {
   var title = ""
   var refused: Refusal? = none
 
   // A refusal that no title could mend is given before one is typed, and only while it holds.
-  live refusal = library.book.refusal_of(model) else @refused
+  live refusal = library.book.refusal_of(phrase) else @refused
 
   fn keep() {
-    game.keep(@title, model) catch reason {
-      @refused = if library.book.refusal_of(model) is none { reason } else { none }
+    game.keep(@title, phrase) catch reason {
+      @refused = if library.book.refusal_of(phrase) is none { reason } else { none }
       return
     }
 

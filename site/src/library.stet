@@ -2,7 +2,7 @@
 // tab's change and no damage to one can cost another anything.
 import json
 import uuid
-import ./dare { Dare }
+import ./solo { Solo }
 import ./songbook { Kept, Refusal, Songbook }
 
 pub const prefix = "kept/"
@@ -21,10 +21,10 @@ pub fn reread() {
 }
 
 // The song is only in the book once that's read again, so none is listed that isn't stored.
-pub fn store(title: Str, model: Dare) -> Kept fails Refusal {
+pub fn store(title: Str, phrase: Solo) -> Kept fails Refusal {
   latest = stored_ids().filter_map(id => uuid.parse(id)).last()
   id = uuid.v7_after(latest, Clock.now(), Random.bytes(16))
-  song = @book.compose(id, title, model)
+  song = @book.compose(id, title, phrase)
   if not Storage.set(:local, "{prefix}{id}", json.encode(song)) { fail Refusal.unstored }
   song
 }

@@ -1,6 +1,8 @@
 // What's being practiced: one of the eight songs, a kept one, a friend's throw that came in a link
 // as a dare, or nothing in particular, in the workshop.
 import ./dare { Dare }
+import ./layout { Layout }
+import ./solo { Solo }
 import ./songbook { Kept, SongId, Songbook }
 import ./songs { Song }
 
@@ -12,32 +14,67 @@ pub fn songs_in(book: Songbook) -> List<Piece> {
   Song.all.map(song => Piece.song(song)) + book.kept.map(song => Piece.kept(song))
 }
 
-// Only a song has singers.
-pub table id_of(piece: Piece) -> SongId? {
-  :song(song) => SongId.given(song)
-  :kept(song) => SongId.kept(song.id)
-  else        => none
+// It's none for a song that has been deleted, or can't be read.
+pub fn find(id: SongId, book: Songbook) -> Piece? {
+  match id {
+    :given(song) => Piece.song(song)
+    :kept(uuid) => Piece.kept(try book.kept.first_where(song => song.id == uuid))
+  }
 }
 
-// The throw whose solo is the phrase.
-pub table model_of(piece: Piece) -> Dare? {
-  :song(song)    => Dare { venue: :song(song), throw: song.model }
-  :kept(song)    => song.model()
-  :dare(dare, _) => dare
-  :workshop      => none
+// Only a song has an id, and singers.
+pub fn Piece.id(self) -> SongId? {
+  match self {
+    :song(song) => SongId.given(song)
+    :kept(song) => SongId.kept(song.id)
+    :dare(_, _) | :workshop => none
+  }
 }
 
-pub table title_of(piece: Piece) -> Text {
-  :song(song)     => song.title
-  :kept(song)     => song.title
-  :dare(_, 1)     => "A Dare"
-  :dare(_, place) => "A Dare ({place})"
-  :workshop       => "The workshop"
+// The square that it starts with. Only the workshop's can be changed.
+pub fn Piece.layout(self) -> Layout {
+  match self {
+    :song(song) => song.layout()
+    :kept(song) => song.square
+    :dare(dare, _) => dare.layout()
+    :workshop => layout.usual
+  }
 }
 
-pub table tip_for(piece: Piece) -> Str {
-  :song(song) => songs.tip_for(song)
-  :kept(_)    => "You kept this one, in a square of its own. Can you sing it again?"
-  :dare(_, _) => "Someone sang this, and dares you to match it. It's only for glory, and not for the choir."
-  :workshop   => "Arrange the awnings, and throw until you like what you hear."
+pub fn Piece.phrase(self) -> Solo? {
+  match self {
+    :song(song) => song.phrase()
+    :kept(song) => song.phrase()
+    :dare(dare, _) => dare.phrase()
+    :workshop => none
+  }
+}
+
+// The dare that has a solo which was sung here for its phrase.
+pub fn Piece.dare_from(self, solo: Solo) -> Dare {
+  match self {
+    :song(song) => Dare.in_song(song, solo.throw)
+    :dare(dare, _) => dare.with_throw(solo.throw)
+    :kept(_) | :workshop => Dare.in_layout(solo.layout, solo.throw)
+  }
+}
+
+pub fn Piece.title(self) -> Text {
+  match self {
+    :song(song) => song.title
+    :kept(song) => song.title
+    :dare(_, 1) => "A Dare"
+    :dare(_, place) => "A Dare ({place})"
+    :workshop => "The workshop"
+  }
+}
+
+pub fn Piece.tip(self) -> Str {
+  match self {
+    :song(song) => songs.tip_for(song)
+    :kept(_) => "You kept this one, in a square of its own. Can you sing it again?"
+    :dare(_, _) =>
+      "Someone sang this, and dares you to match it. It's only for glory, and not for the choir."
+    :workshop => "Arrange the awnings, and throw until you like what you hear."
+  }
 }

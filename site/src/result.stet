@@ -17,14 +17,14 @@ import ./songbook { SongId }
 pub view Result() {
   <section class="panel">
     <header>
-      <h2>{piece.title_of(game.current)}</h2>
+      <h2>{game.current.title()}</h2>
       if game.phrase is not none {
         <button class="ghost small" on.click={game.next_hint()}>
           <Icon name={icons.lightbulb}/>{game.hint.offer}
         </button>
       }
     </header>
-    <p class="tip">{piece.tip_for(game.current)}</p>
+    <p class="tip">{game.current.tip()}</p>
     <dl>
       if game.phrase is some(phrase) {
         <dt>"Wanted"</dt>
@@ -46,7 +46,7 @@ view Outcome(phrase: Solo) {
     } else if game.last is some(solo) and game.verdict is some(verdict) {
       <Score verdict={verdict}/>
       <p>{coach.advise(phrase, solo)}</p>
-      if verdict.stars() > 0 and piece.id_of(game.current) is some(song) { <Reward song={song}/> }
+      if verdict.stars() > 0 and game.current.id() is some(song) { <Reward song={song}/> }
     } else {
       <p class="waiting">"Throw the dart to see how well it matches."</p>
     }

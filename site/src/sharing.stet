@@ -15,9 +15,7 @@ pub view DareButton() {
     id="dare"
     class="small ghost"
     class.absent={game.last is none}
-    on.click={
-      if game.last is some(solo) { copy_link(Dare { venue: game.venue, throw: solo.throw }) }
-    }
+    on.click={if game.last is some(solo) { copy_link(game.current.dare_from(solo)) }}
   >
     <Icon name={icons.link}/>
     "Dare a friend"

@@ -24,13 +24,14 @@ pub fn Spot.nearest(point: Vector) -> Spot {
 // All that the player chooses.
 pub data Throw is Json { aim: Aim, listener: Spot }
 
-// `path` and `notes` both have an item for each tick.
+// A throw in a square, as it flies and sounds. `path` and `notes` both have an item for each tick.
 pub type Solo {
   pub readonly layout: Layout,
   pub readonly throw: Throw,
   pub readonly path: List<Dart>,
   pub readonly notes: List<Note>,
 }
+  claim identical(@path, flight.fly(@layout.perch, @throw.aim, @layout.wind, @layout.awnings()))
   claim @notes.size == @path.size and @path.size >= 1
   // The dart's speed through the air chooses each register, starting from the lowest.
   claim every i, note in @notes {
@@ -58,7 +59,6 @@ spec fn closing_of(dart: Dart, listener: Spot) -> Int {
 
 pub fn Solo.new(layout: Layout, throw: Throw) -> Solo {
   claim identical(result.layout, layout) and result.throw == throw
-  claim identical(result.path, flight.fly(layout.perch, throw.aim, layout.wind, layout.awnings()))
 
   path = flight.fly(layout.perch, throw.aim, layout.wind, layout.awnings())
   listener = throw.listener.position()

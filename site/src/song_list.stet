@@ -33,9 +33,9 @@ pub view SongList() {
       >
         view label(item) {
           <span class="name" id={if item == game.current { "chosen-song" } else { "" }}>
-            {piece.title_of(item)}
+            {item.title()}
           </span>
-          if piece.id_of(item) is some(song) { <Stars count={roster.shown.section(song).stars()}/> }
+          if item.id() is some(song) { <Stars count={roster.shown.section(song).stars()}/> }
         }
       </tabs.Tabs>
     </div>

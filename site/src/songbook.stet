@@ -30,12 +30,19 @@ pub SongId is Shown, FromText {
 type Title = Text where 1 <= unicode.grapheme_count(it) <= 24
 
 // It has a copy of its square, which nothing changes.
-pub type Kept { pub readonly id: Uuid, pub readonly title: Title, square: Layout, throw: Throw }
+pub type Kept {
+  pub readonly id: Uuid,
+  pub readonly title: Title,
+  pub readonly square: Layout,
+  throw: Throw,
+}
 
 pub Kept is Json { is_saved = true }
 
-// The throw whose solo is the phrase.
-pub fn Kept.model(self) -> Dare { Dare { venue: :built(@square), throw: @throw } }
+pub fn Kept.phrase(self) -> Solo { Solo(@square, @throw) }
+
+// A song that goes carries on as this.
+pub fn Kept.as_dare(self) -> Dare { Dare.in_layout(@square, @throw) }
 
 pub table Refusal | reason: Str {
   too_brief       | "The solo has to last a second or more."
@@ -52,32 +59,19 @@ const most_kept = 8
 // The kept songs are in the order that they're listed in, after the eight.
 pub data Songbook { kept: List<Kept> = [] }
 
-pub fn Songbook.ids(self) -> List<SongId> {
-  Song.all.map(song => SongId.given(song)) + @kept.map(song => SongId.kept(song.id))
-}
-
-// It's none for a song that has been deleted, or can't be read.
-pub fn Songbook.model(self, song: SongId) -> Dare? {
-  match song {
-    :given(given) => Dare { venue: :song(given), throw: given.model }
-    :kept(id) => @kept.first_where(other => other.id == id)?.model()
-  }
-}
-
 // Why this couldn't be kept under any title.
-pub fn Songbook.refusal_of(self, model: Dare) -> Refusal? {
-  notes = model.solo().notes
-  if notes.size < curve.ticks_per_second { return :too_brief }
-  if curve.route(notes).size < 2 { return :one_register }
+pub fn Songbook.refusal_of(self, phrase: Solo) -> Refusal? {
+  if phrase.notes.size < curve.ticks_per_second { return :too_brief }
+  if curve.route(phrase.notes).size < 2 { return :one_register }
   if @kept.size >= most_kept { :full } else { none }
 }
 
 // The song to add to this book.
-pub fn Songbook.compose(self, id: Uuid, typed: Str, model: Dare) -> Kept fails Refusal {
+pub fn Songbook.compose(self, id: Uuid, typed: Str, phrase: Solo) -> Kept fails Refusal {
   spec name = unicode.trim(typed)
   claim succeeds
-    == (model.solo().notes.size >= 50
-      and curve.route_of(model.solo().notes).size >= 2
+    == (phrase.notes.size >= 50
+      and curve.route_of(phrase.notes).size >= 2
       and @kept.size < 8
       and 1 <= unicode.grapheme_count(name) <= 24
       and (every song: Song { unicode.name_key(song.title) != unicode.name_key(name) })
@@ -87,11 +81,11 @@ pub fn Songbook.compose(self, id: Uuid, typed: Str, model: Dare) -> Kept fails R
   claim if succeeds {
     result.id == id
       and result.title == name
-      and result.model().throw == model.throw
-      and result.model().venue.layout() == model.venue.layout()
+      and result.phrase().throw == phrase.throw
+      and result.phrase().layout == phrase.layout
   }
 
-  if @refusal_of(model) is some(refusal) { fail refusal }
+  if @refusal_of(phrase) is some(refusal) { fail refusal }
   trimmed = unicode.trim(typed)
   title = Title.of(trimmed)
     else fail if trimmed.is_empty() { Refusal.no_title } else { Refusal.long_title }
@@ -99,19 +93,18 @@ pub fn Songbook.compose(self, id: Uuid, typed: Str, model: Dare) -> Kept fails R
   key = unicode.name_key(title)
   if Song.all.any(song => unicode.name_key(song.title) == key) { fail Refusal.taken_title }
   if @kept.any(song => unicode.name_key(song.title) == key) { fail Refusal.taken_title }
-  Kept { id, title, square: model.venue.layout(), throw: model.throw }
+  Kept { id, title, square: phrase.layout, throw: phrase.throw }
 }
 
 // The throw that made a song gets full marks against it, here or through a link.
 pub proof fn a_kept_song_can_be_sung(song: Kept) {
-  spec model = song.model()
-  spec sung = Solo(model.venue.layout(), model.throw).notes
-  claim judging.judge(model.solo().notes, sung) == :matched(100)
-  claim if dare.read(dare.write(model)) returns opened {
-    opened is some(sent) and judging.judge(sent.solo().notes, sung) == :matched(100)
+  spec sung = Solo(song.square, song.throw).notes
+  claim judging.judge(song.phrase().notes, sung) == :matched(100)
+  claim if dare.read(dare.write(song.as_dare())) returns opened {
+    opened is some(sent) and judging.judge(sent.phrase().notes, sung) == :matched(100)
   }
 
-  if dare.read(dare.write(model)) returns _ { dare.a_dare_reads_back(model) }
+  if dare.read(dare.write(song.as_dare())) returns _ { dare.a_dare_reads_back(song.as_dare()) }
 }
 
 // What's stored is read back as the same song, so its phrase is the same after a reload.

@@ -3,11 +3,8 @@ import ./helpers { Sketch, build, two_stalls, two_stalls_throw }
 import ./layout
 import ./songs
 
-fn from_barrel(angle: Angle, speed: Speed) -> Dare {
-  Dare {
-    venue: :built(layout.usual),
-    throw: Throw { ..songs.first_throw, aim: Aim { angle, speed } },
-  }
+fn from_barrel(angle: Angle, speed: Speed) -> Solo {
+  Solo(layout.usual, Throw { ..songs.first_throw, aim: Aim { angle, speed } })
 }
 
 const lob = from_barrel(40, 60)
@@ -43,9 +40,9 @@ test "a character of several bytes or code points counts once" {
 
 test "a solo has to last a second and change register" {
   expect Songbook {}.refusal_of(from_barrel(20, 90)) == :one_register
-  expect from_barrel(-60, 50).solo().seconds().to_fixed(1) == "0.4"
+  expect from_barrel(-60, 50).seconds().to_fixed(1) == "0.4"
   expect Songbook {}.refusal_of(from_barrel(-60, 50)) == :too_brief
-  expect lob.solo().seconds().to_fixed(1) == "1.5" and Songbook {}.refusal_of(lob) is none
+  expect lob.seconds().to_fixed(1) == "1.5" and Songbook {}.refusal_of(lob) is none
 }
 
 test "a ninth song is refused" {
@@ -59,21 +56,21 @@ test "a ninth song is refused" {
 
 test "a dare at one of the eight is kept with that song's phrase" {
   song = each(Song.all)
-  kept = Songbook {}.compose(uuid.nil, "Mine", Dare { venue: :song(song), throw: song.model })
-  expect kept.model().solo() == song.phrase()
+  kept = Songbook {}.compose(uuid.nil, "Mine", Dare.in_song(song, song.model).phrase())
+  expect kept.phrase() == song.phrase()
 }
 
 test "a stored song has the phrase of the throw that made it" (sketch: Sketch, throw: Throw) {
-  model = Dare { venue: :built(build(sketch)), throw }
-  kept = Songbook {}.compose(uuid.nil, "Mine", model) catch _ { return }
-  expect json.decode<Kept>(json.encode(kept)).model().solo() == model.solo()
+  phrase = Solo(build(sketch), throw)
+  kept = Songbook {}.compose(uuid.nil, "Mine", phrase) catch _ { return }
+  expect json.decode<Kept>(json.encode(kept)).phrase() == phrase
 }
 
 test "a song's id reads back" (song: SongId) { expect SongId.read("{song}") == song }
 
 test "a stored song that has lost any name is unreadable, and isn't another song" {
-  model = Dare { venue: :built(two_stalls), throw: two_stalls_throw }
-  text = json.encode(Songbook {}.compose(uuid.nil, "Two Stalls", model))
+  phrase = Solo(two_stalls, two_stalls_throw)
+  text = json.encode(Songbook {}.compose(uuid.nil, "Two Stalls", phrase))
   name = each("id", "title", "square", "perch", "wind", "spans", "left", "up", "throw", "speed")
   expect json.try_decode<Kept>(text.replace("\"{name}\"", `"lost"`)) is none
 }

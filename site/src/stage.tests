@@ -59,7 +59,7 @@ test "in the wind, a throw at a dare sounds as it's scored, and so does the dare
   tab = open_tab("/?dare=headwind.22.36.60.50")
   sent = dare.read("headwind.22.36.60.50") else panic("that's a dare")
   tab.click("Hear the phrase")
-  expect Speaker.playing.map(track => track.samples) == [synth.render(sent.solo().notes)]
+  expect Speaker.playing.map(track => track.samples) == [synth.render(sent.phrase().notes)]
   set_up(tab, 28, 77, 70, 45)
   tab.click("Throw")
   expect Speaker.playing.map(track => track.samples) == [synth.render(Song.headwind.phrase().notes)]
