@@ -16,16 +16,16 @@ pub live fault = if @proposal is some(it) { it.fault } else { @refused }
 
 // `way` is from where it was taken hold of, in meters.
 pub fn propose(held: Grasp, way: Vector) {
-  span = held.handle.move(game.built.spans[held.index], way)
+  span = held.handle.move(game.layout.spans[held.index], way)
   var found: Fault? = none
-  _ = game.built.with_span_at(held.index, span) catch it { found = it }
+  _ = game.layout.with_span_at(held.index, span) catch it { found = it }
   @proposal = Proposal { index: held.index, span, fault: found }
 }
 
 pub fn settle() {
   move = @proposal.take() else return
   @refused = none
-  game.rebuild(game.built.with_span_at(move.index, move.span) catch it { return refuse(it) })
+  game.rebuild(game.layout.with_span_at(move.index, move.span) catch it { return refuse(it) })
 }
 
 pub fn call_off() {

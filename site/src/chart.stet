@@ -45,7 +45,7 @@ pub view Chart() {
         if game.phrase is some(phrase) {
           <Bounces kind="phrase" notes={phrase.notes} span={@span}/>
         }
-        <Bounces kind="solo" notes={game.sung} span={@span}/>
+        <Bounces kind="solo" notes={game.notes_sung} span={@span}/>
       }
       if stage.show is not none {
         <div class="playhead" style.left="{min(@span.x(stage.playhead), 100.0)}%"></div>
@@ -76,7 +76,7 @@ view PracticeCurves() {
   if game.has_moved_listener {
     <Curve class="preview" notes={game.rehearsal.notes} span={@span}/>
   }
-  <Curve class="solo" notes={game.sung} span={@span}/>
+  <Curve class="solo" notes={game.notes_sung} span={@span}/>
 }
 
 // These are drawn whole from the start, as a score for the playhead to run along.

@@ -8,27 +8,17 @@ import ./curve { Note }
 import ./dare
 import ./flight { Aim }
 import ./judging { Verdict }
-import ./layout { Layout, usual }
+import ./layout { Layout }
 import ./library
-import ./memory { Setup }
-import ./moment
+import ./memory
 import ./part { Part }
 import ./piece { Piece }
+import ./practice { Practice }
 import ./roster
 import ./solo { Solo, Spot, Throw }
 import ./songbook { Kept, Refusal }
 import ./songs
 import ./stage
-
-// How much of the model throw is given away. `offer` is the button that leads on from there.
-pub table Hint  | offer: Str {
-  nothing       | "Hint"
-  path          | "Another hint"
-  path_and_spot | "Hide hints"
-}
-
-// Each piece keeps its own, so coming back to one carries on where it was left.
-data Practice { throw: Throw = songs.first_throw, last: Solo? = none, hint: Hint = :nothing }
 
 // The dare that the page was opened with, if any.
 pub var linked = dare.read(router.query("dare") else "").map(it => Piece.dare(it, 1))
@@ -40,26 +30,23 @@ pub var dares = [@linked].filter_map(it => it)
 pub var current =
   @linked else memory.recall_choice(remembered_pieces()) else Piece.song(:first_flight)
 
-var practices = recall_practices()
+// Each piece keeps its own, so coming back to one carries on where it was left.
+var set_aside = Map.of(remembered_pieces(), it => (it, memory.recall(it)))
+var open = practice_of(@current)
 
-// The workshop's square.
-pub var built = memory.recall_setup(:workshop)?.square else usual
-
-pub var has_thrown = @practices.any((_, other) => other.last is not none)
+pub var has_thrown = @set_aside.any((_, other) => other.last is not none)
 
 // A drag works on a draft of the throw, which is only set up for good when it's let go.
 var draft: Throw? = none
 
-live practice = @practices.get(@current) else Practice {}
-
 pub live phrase = @current.phrase()
-pub live layout = if @current == :workshop { @built } else { @current.layout() }
+pub live layout = @open.layout
+pub live last = @open.last
+pub live moment = @open.moment
+pub live hint = @open.hint
 
-// The throw that's set up, and the last one that was made.
-pub live throw = @draft else @practice.throw
-pub live last = @practice.last
-
-pub live hint = @practice.hint
+// The throw that's set up.
+pub live throw = @draft else @open.throw
 
 // The solo that the throw which is set up would sing.
 pub live rehearsal = Solo(@layout, @throw)
@@ -77,7 +64,7 @@ pub live has_moved_listener =
   @last is some(solo) and solo.throw.aim == @throw.aim and solo.throw.listener != @throw.listener
 
 // As much of the last solo as has been sung so far.
-pub live sung = sung_so_far()
+pub live notes_sung = sung_so_far()
 
 fn sung_so_far() -> List<Note> {
   solo = @last else return []
@@ -87,33 +74,26 @@ fn sung_so_far() -> List<Note> {
 
 fn remembered_pieces() -> List<Piece> { piece.songs_in(library.book) + [Piece.workshop] }
 
-fn recall_practices() -> Map<Piece, Practice> {
-  Map.of(remembered_pieces(), it => (it, recall_practice(it) else Practice {}))
-}
-
-fn recall_practice(recalled: Piece) -> Practice? {
-  setup = try memory.recall_setup(recalled)
-  square = if recalled == :workshop { try setup.square } else { recalled.layout() }
-  Practice { throw: setup.throw, last: setup.last.map(made => Solo(square, made)) }
-}
-
-// Every change to a setup comes through here. It's remembered, unless it's a dare's.
-fn change_setup(choice: Throw, solo: Solo?) {
-  catch_up()
-  @practices[@current] = Practice { ..@practice, throw: choice, last: solo }
-  square: Layout? = if @current == :workshop { @built } else { none }
-  memory.remember_setup(@current, Setup { throw: choice, last: solo?.throw, square })
-
-  // Another tab may have chosen a song since this one did.
-  memory.remember_choice(@current)
-}
+fn practice_of(other: Piece) -> Practice { @set_aside.get(other) else Practice(other.layout()) }
 
 pub fn choose(choice: Piece) {
   if choice == @current { return }
   stage.stop()
-  moment.go_to_end()
+
+  // Its throw is read at its end when it comes back.
+  @open.look_at(none)
+  @set_aside[@current] = @open
+  @open = practice_of(choice)
   @current = choice
   memory.remember_choice(choice)
+}
+
+pub fn look_at(tick: Size) { @open.look_at(tick) }
+
+fn settle(choice: Throw) {
+  catch_up()
+  @open.set_up(choice)
+  memory.remember(@current, @open)
 }
 
 live other_tabs = storage.watch(library.prefix, on.outside_change: reread_songs())
@@ -123,9 +103,7 @@ fn reread_songs() {
   known = copy library.book.kept
   library.reread()
   for song in library.book.kept {
-    if not known.has(song) {
-      @practices[:kept(song)] = recall_practice(:kept(song)) else Practice {}
-    }
+    if not known.has(song) { @set_aside[:kept(song)] = memory.recall(:kept(song)) }
   }
 
   if @current is :kept(song) and not library.book.kept.has(song) { carry_on_as_dare(copy song) }
@@ -134,7 +112,6 @@ fn reread_songs() {
 fn carry_on_as_dare(song: Kept) {
   successor = Piece.dare(song.as_dare(), @dares.size + 1)
   @dares.push(successor)
-  @practices[successor] = @practice
   @current = successor
   toasts.show("“{song.title}” is gone from your songs, and carries on here as a dare.")
 }
@@ -161,18 +138,18 @@ pub fn keep(title: Str, wanted: Solo) fails Refusal {
   choose(:kept(song))
 }
 
-// The last throw goes, even in mid-air, since it would fly another way now.
+// The last throw goes, even in mid-air.
 pub fn rebuild(square: Layout) {
-  if @current != :workshop or square == @built { return }
+  if @current != :workshop or square == @layout { return }
   stage.stop()
-  @built = square
-  change_setup(@practice.throw, none)
+  @open.rebuild(square)
+  memory.remember(@current, @open)
 }
 
 // The choir has the square while it sings, and gives way as soon as the player wants it back.
 pub fn set_up(choice: Throw) {
   concert.stop()
-  if @draft is none { change_setup(choice, @last) } else { @draft = choice }
+  if @draft is none { settle(choice) } else { @draft = choice }
 }
 
 pub fn begin_draft() { @draft = @throw }
@@ -180,7 +157,7 @@ pub fn drop_draft() { @draft = none }
 
 pub fn keep_draft() {
   choice = @draft.take() else return
-  if choice != @practice.throw { change_setup(choice, @last) }
+  if choice != @open.throw { settle(choice) }
 }
 
 pub fn set_aim(aim: Aim) { set_up(Throw { ..@throw, aim }) }
@@ -188,7 +165,7 @@ pub fn place_listener(listener: Spot) { set_up(Throw { ..@throw, listener }) }
 
 pub fn next_hint() {
   concert.stop()
-  @practices[@current] = Practice { ..@practice, hint: Hint.all.get(Int(@hint) + 1) else :nothing }
+  @open.next_hint()
 }
 
 pub fn hear_phrase() {
@@ -197,10 +174,9 @@ pub fn hear_phrase() {
 
 pub fn throw_dart() {
   catch_up()
-  solo = Solo(@layout, @throw)
+  solo = @open.make_throw(copy @throw)
   roster.audition(@current.id().map(song => Entry { song, throw: solo.throw }))
-  moment.go_to_end()
-  change_setup(@practice.throw, solo)
+  memory.remember(@current, @open)
   @has_thrown = true
   stage.perform(:throw, [Part { solo }])
 }

@@ -39,7 +39,7 @@ view Slider(reading: Reading, last_tick: Int) {
       min="0"
       max={last_tick}
       value={Int(reading.tick)}
-      on.input={moment.look_at(value.clamp(0, last_tick))}
+      on.input={game.look_at(value.clamp(0, last_tick))}
     />
   </div>
 }

@@ -34,7 +34,7 @@ pub fn press(event: PointerEvent) {
 // further off, if the balloon isn't there.
 fn hold_at(event: PointerEvent) -> Hold {
   (point, pixel) = (position_of(event), meters_per_pixel(event))
-  spans: List<Span> = if game.current == :workshop { game.built.spans } else { [] }
+  spans: List<Span> = if game.current == :workshop { game.layout.spans } else { [] }
   if grasp.handle_near(spans, point, 10.0 * pixel) is some(held) { return :moving(held, point) }
   if is_on_balloon(event) { return :carrying(game.throw.listener.position() - point) }
   reach = if event.touch { 22.0 } else { 14.0 }

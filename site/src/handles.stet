@@ -12,7 +12,7 @@ import ./vector { Vector }
 // pointer to the picture, where `grip` finds the nearest.
 pub view Handles() {
   <div class="handles">
-    for index, span in game.built.spans key index {
+    for index, span in game.layout.spans key index {
       shown = if arranging.proposal is some(it) and it.index == index { it.span } else { span }
       for handle in Handle.all { <Knob grasp={Grasp { index, handle }} span={shown}/> }
     }

@@ -5,6 +5,7 @@
 import json { Json }
 import ./layout { Layout }
 import ./piece { Piece }
+import ./practice { Practice }
 import ./solo { Throw }
 
 // The throw that's on the sliders, and the last one that was made. Only the workshop's has a
@@ -30,10 +31,13 @@ pub fn recall_choice(pieces: [Piece]) -> Piece? {
   pieces.first_where(piece => name_of(piece) == name)
 }
 
-// It's none if nothing that can be read is stored.
-pub fn recall_setup(piece: Piece) -> Setup? {
+// A piece starts as new if nothing that can be read is stored.
+pub fn recall(piece: Piece) -> Practice { read_setup(piece) else Practice(piece.layout()) }
+
+fn read_setup(piece: Piece) -> Practice? {
   setup = try json.try_decode<Setup>(try Storage.get(:local, try key_for(piece)))
-  if piece == :workshop and setup.square is none { none } else { setup }
+  square = if piece == :workshop { try setup.square } else { piece.layout() }
+  Practice(square, throw: setup.throw, last: setup.last)
 }
 
 // The game plays on if the browser won't store either of these.
@@ -41,8 +45,14 @@ pub fn remember_choice(piece: Piece) {
   if name_of(piece) is some(name) { _ = Storage.set(:local, choice_key, name) }
 }
 
-pub fn remember_setup(piece: Piece, setup: Setup) {
-  if key_for(piece) is some(key) { _ = Storage.set(:local, key, json.encode(setup)) }
+pub fn remember(piece: Piece, practice: Practice) {
+  key = key_for(piece) else return
+  square: Layout? = if piece == :workshop { practice.layout } else { none }
+  setup = Setup { throw: practice.throw, last: practice.last?.throw, square }
+  _ = Storage.set(:local, key, json.encode(setup))
+
+  // Another tab may have chosen a song since this one did.
+  remember_choice(piece)
 }
 
 pub fn forget(piece: Piece) {

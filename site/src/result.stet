@@ -31,7 +31,7 @@ pub view Result() {
         <dd class="wanted"><Route registers={curve.route(phrase.notes)}/></dd>
       }
       <dt>"You sang"</dt>
-      <dd class="sung"><Route registers={curve.route(game.sung)}/></dd>
+      <dd class="sung"><Route registers={curve.route(game.notes_sung)}/></dd>
     </dl>
     if game.phrase is some(phrase) { <Outcome phrase={phrase}/> }
     if game.current is :workshop | :dare(_, _) { <KeepButton/> }

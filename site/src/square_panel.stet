@@ -19,8 +19,8 @@ pub view SquarePanel() {
       <label>
         "Perch"
         <select
-          value={game.built.perch}
-          on.change={commands.rebuild(Layout { ..game.built, perch: value })}
+          value={game.layout.perch}
+          on.change={commands.rebuild(Layout { ..game.layout, perch: value })}
         >
           for perch in Perch.all { <option value={perch.name}>{perch.label}</option> }
         </select>
@@ -28,8 +28,8 @@ pub view SquarePanel() {
       <label>
         "Wind"
         <select
-          value={game.built.wind}
-          on.change={commands.rebuild(Layout { ..game.built, wind: value })}
+          value={game.layout.wind}
+          on.change={commands.rebuild(Layout { ..game.layout, wind: value })}
         >
           for wind in -4..=4 { <option value={wind}>{words_for(wind)}</option> }
         </select>
@@ -44,7 +44,7 @@ view Awnings() {
   var edited: Size? = none
 
   <ol tabindex="-1" aria-label="Awnings">
-    for i, span in game.built.spans key i {
+    for i, span in game.layout.spans key i {
       <li>
         <span class="ends">{span.label()}</span>
         <button class="ghost icon small" aria-label="Move awning {i + 1}" on.click={@edited = i}>
@@ -53,7 +53,7 @@ view Awnings() {
         <button
           class="ghost icon small"
           aria-label="Remove awning {i + 1}"
-          on.click={commands.rebuild(game.built.without_span(i))}
+          on.click={commands.rebuild(game.layout.without_span(i))}
         >
           <Icon name={icons.trash_2}/>
         </button>
@@ -68,8 +68,8 @@ view AddButton() {
   var refused: (Layout, Fault)? = none
 
   fn add() {
-    added = game.built.with_another_span() catch fault {
-      @refused = (game.built, fault)
+    added = game.layout.with_another_span() catch fault {
+      @refused = (game.layout, fault)
       return
     }
 
@@ -78,20 +78,20 @@ view AddButton() {
   }
 
   <button class="small" on.click={add()}><Icon name={icons.plus}/>"Add an awning"</button>
-  if @refused is some((square, fault)) and square == game.built {
+  if @refused is some((square, fault)) and square == game.layout {
     <p class="refusal" role="alert">{fault.reason}</p>
   }
 }
 
 // Both ends move at once, so an awning can be put on the far side of another.
 view MoveDialog(index: Size, on.close) {
-  var left = game.built.spans[index].left.position()
-  var right = game.built.spans[index].right.position()
+  var left = game.layout.spans[index].left.position()
+  var right = game.layout.spans[index].right.position()
   var refusal: Fault? = none
 
   fn move() {
     span = Span { left: Peg.nearest(@left), right: Peg.nearest(@right) }
-    moved = game.built.with_span_at(index, span) catch fault {
+    moved = game.layout.with_span_at(index, span) catch fault {
       @refusal = fault
       return
     }
