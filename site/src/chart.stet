@@ -9,6 +9,7 @@ import ./part { Part }
 import ./plot { Plot }
 import ./sharing { DareButton, UncopiedLink }
 import ./stage
+import ./throwing
 
 live span = Plot.of(charted_parts())
 
@@ -63,7 +64,9 @@ view Legend() {
     <ul class="legend" class.absent={concert.is_on}>
       if game.phrase is not none { <li class="phrase">"The phrase"</li> }
       <li class="solo" class.absent={game.last is none and game.phrase is not none}>"Your solo"</li>
-      <li class="preview" class.absent={not game.has_moved_listener}>"Heard from the new spot"</li>
+      <li class="preview" class.absent={not throwing.has_moved_listener}>
+        "Heard from the new spot"
+      </li>
     </ul>
     <ul class="legend" class.absent={not concert.is_on}><li class="solo">"The choir"</li></ul>
   </div>
@@ -73,8 +76,8 @@ view PracticeCurves() {
   if game.phrase is some(phrase) {
     <Curve class="phrase" notes={phrase.notes} span={@span}/>
   }
-  if game.has_moved_listener {
-    <Curve class="preview" notes={game.rehearsal.notes} span={@span}/>
+  if throwing.has_moved_listener {
+    <Curve class="preview" notes={throwing.rehearsal.notes} span={@span}/>
   }
   <Curve class="solo" notes={game.notes_sung} span={@span}/>
 }

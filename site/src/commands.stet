@@ -6,6 +6,7 @@ import ./grip
 import ./layout { Layout }
 import ./piece { Piece }
 import ./stage
+import ./throwing
 
 pub type Shortcut = hear | throw | choir | mute | stop | help
 
@@ -43,7 +44,7 @@ pub fn press(event: KeyEvent) {
   if event.repeat { return }
   match shortcut {
     :hear => game.hear_phrase()
-    :throw => game.throw_dart()
+    :throw => throwing.throw_dart()
     :choir => {
       grip.call_off()
       concert.start(:together)

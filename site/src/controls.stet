@@ -3,10 +3,11 @@ import icons { Icon }
 import ./flight { Aim }
 import ./game
 import ./solo { Spot }
+import ./throwing
 
 pub view Controls() {
-  (aim, spot) = (game.throw.aim, game.throw.listener)
-  register = game.rehearsal.notes[0].register
+  (aim, spot) = (throwing.throw.aim, throwing.throw.listener)
+  register = throwing.rehearsal.notes[0].register
 
   <section class="panel" aria-label="Your throw">
     <Slider
@@ -15,7 +16,7 @@ pub view Controls() {
       low={-80}
       high={85}
       number={aim.angle}
-      on.slide={game.set_aim(Aim { ..aim, angle: value })}
+      on.slide={throwing.set_aim(Aim { ..aim, angle: value })}
     />
     <Slider
       label="Speed"
@@ -23,7 +24,7 @@ pub view Controls() {
       low={30}
       high={180}
       number={aim.speed}
-      on.slide={game.set_aim(Aim { ..aim, speed: value })}
+      on.slide={throwing.set_aim(Aim { ..aim, speed: value })}
     />
     <Slider
       label="Listener across"
@@ -31,7 +32,7 @@ pub view Controls() {
       low={10}
       high={230}
       number={spot.across}
-      on.slide={game.place_listener(Spot { ..spot, across: value })}
+      on.slide={throwing.place_listener(Spot { ..spot, across: value })}
     />
     <Slider
       label="Listener up"
@@ -39,11 +40,13 @@ pub view Controls() {
       low={8}
       high={100}
       number={spot.up}
-      on.slide={game.place_listener(Spot { ..spot, up: value })}
+      on.slide={throwing.place_listener(Spot { ..spot, up: value })}
     />
     <footer>
       <span class="start">"Starts in " <b class="in-{register.name}">{register.label}</b></span>
-      <button class="primary" on.click={game.throw_dart()}><Icon name={icons.send}/>"Throw"</button>
+      <button class="primary" on.click={throwing.throw_dart()}>
+        <Icon name={icons.send}/>"Throw"
+      </button>
     </footer>
   </section>
 }

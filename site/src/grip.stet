@@ -9,6 +9,7 @@ import ./layout { Span }
 import ./picture
 import ./solo { Spot }
 import ./square
+import ./throwing
 import ./vector { Vector }
 
 // `offset` is from the pointer to the listener, so that the balloon doesn't jump when it's taken.
@@ -26,7 +27,7 @@ pub fn press(event: PointerEvent) {
   if concert.is_on { return concert.stop() }
   hold = hold_at(event)
   @grip = Grip { pointer: event.id, hold }
-  if hold is not :moving(_, _) { game.begin_draft() }
+  if hold is not :moving(_, _) { throwing.begin_draft() }
   drag(event)
 }
 
@@ -36,7 +37,7 @@ fn hold_at(event: PointerEvent) -> Hold {
   (point, pixel) = (position_of(event), meters_per_pixel(event))
   spans: List<Span> = if game.current == :workshop { game.layout.spans } else { [] }
   if grasp.handle_near(spans, point, 10.0 * pixel) is some(held) { return :moving(held, point) }
-  if is_on_balloon(event) { return :carrying(game.throw.listener.position() - point) }
+  if is_on_balloon(event) { return :carrying(throwing.throw.listener.position() - point) }
   reach = if event.touch { 22.0 } else { 14.0 }
   held = grasp.handle_near(spans, point, reach * pixel) else grasp.cloth_near(spans, point)
   :moving(held else return :aiming, point)
@@ -46,17 +47,17 @@ pub fn drag(event: PointerEvent) {
   held = @grip else return
   if event.id != held.pointer { return }
   match held.hold {
-    :aiming => game.set_aim(aiming.aim_at(game.layout.perch, position_of(event)))
-    :carrying(offset) => game.place_listener(Spot.nearest(position_of(event) + offset))
+    :aiming => throwing.set_aim(aiming.aim_at(game.layout.perch, position_of(event)))
+    :carrying(offset) => throwing.place_listener(Spot.nearest(position_of(event) + offset))
     :moving(taken, from) => arranging.propose(taken, position_of(event) - from)
   }
 }
 
 pub fn release(event: PointerEvent) {
   if @grip?.pointer != event.id { return }
-  game.keep_draft()
+  throwing.keep_draft()
   arranging.settle()
-  if @is_aiming { game.throw_dart() }
+  if @is_aiming { throwing.throw_dart() }
   @grip = none
 }
 
@@ -66,7 +67,7 @@ pub fn lose(event: PointerEvent) {
 
 pub fn call_off() {
   if @is_held { concert.stop() }
-  game.drop_draft()
+  throwing.drop_draft()
   arranging.call_off()
   @grip = none
 }
@@ -88,7 +89,7 @@ fn position_of(event: PointerEvent) -> Vector {
 
 // On a small screen, the balloon can be taken from a little further off than it's drawn.
 fn is_on_balloon(event: PointerEvent) -> Bool {
-  middle = game.throw.listener.position() + Vector { y: picture.balloon_rise }
+  middle = throwing.throw.listener.position() + Vector { y: picture.balloon_rise }
   reach = max(picture.balloon_reach, 30.0 * meters_per_pixel(event))
   (position_of(event) - middle).length() <= reach
 }

@@ -5,6 +5,7 @@ import widgets/toasts
 import ./game
 import ./grip
 import ./library
+import ./repertoire
 import ./solo { Solo }
 import ./songbook { Kept, Refusal }
 
@@ -35,7 +36,7 @@ view TitleDialog(phrase: Solo, on.close) {
   live refusal = library.book.refusal_of(phrase) else @refused
 
   fn keep() {
-    game.keep(@title, phrase) catch reason {
+    repertoire.keep(@title, phrase) catch reason {
       @refused = if library.book.refusal_of(phrase) is none { reason } else { none }
       return
     }
@@ -80,7 +81,7 @@ action ask_to_delete(song: Kept) {
   )
 
   if not is_sure { return }
-  if not game.delete(song) { toasts.show("The song couldn't be deleted.", kind: :error) }
+  if not repertoire.delete(song) { toasts.show("The song couldn't be deleted.", kind: :error) }
   focus_phrase()
 }
 

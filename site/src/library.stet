@@ -20,12 +20,13 @@ pub fn reread() {
   if found != @shelf { @shelf = found }
 }
 
-// The song is only in the book once that's read again, so none is listed that isn't stored.
-pub fn store(title: Str, phrase: Solo) -> Kept fails Refusal {
+// None is listed that isn't stored.
+pub fn add(title: Str, phrase: Solo) -> Kept fails Refusal {
   latest = stored_ids().filter_map(id => uuid.parse(id)).last()
   id = uuid.v7_after(latest, Clock.now(), Random.bytes(16))
   song = @book.compose(id, title, phrase)
   if not Storage.set(:local, "{prefix}{id}", json.encode(song)) { fail Refusal.unstored }
+  @shelf.book.kept.push(song)
   song
 }
 

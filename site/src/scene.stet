@@ -15,6 +15,7 @@ import ./picture { line_through, point }
 import ./scenery { Scenery }
 import ./square { Perch }
 import ./stage
+import ./throwing
 
 // How much of the coming flight is shown while aiming.
 const previewed_ticks = 30
@@ -104,7 +105,7 @@ view Practice() {
     }
   }
   <Listener
-    position={game.throw.listener.position()}
+    position={throwing.throw.listener.position()}
     source={@flying?.position else game.layout.perch.hand()}
   />
   if not game.is_flying or grip.is_aiming { <Arrow/> }
@@ -114,9 +115,9 @@ view Practice() {
 
 // The aim, in the color of the register that the dart would leave the hand in.
 view Arrow() {
-  (dart, register) = (game.rehearsal.path[0], game.rehearsal.notes[0].register)
-  tip = aiming.point_for(game.layout.perch, game.throw.aim)
-  preview = game.rehearsal.path[..min(previewed_ticks, game.rehearsal.path.size)]
+  (dart, register) = (throwing.rehearsal.path[0], throwing.rehearsal.notes[0].register)
+  tip = aiming.point_for(game.layout.perch, throwing.throw.aim)
+  preview = throwing.rehearsal.path[..min(previewed_ticks, throwing.rehearsal.path.size)]
 
   <g class="arrow in-{register.name}">
     <polyline class="preview" points={line_through(preview)}/>

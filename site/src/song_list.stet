@@ -3,16 +3,13 @@ import icons { Icon }
 import widgets/tabs
 import ./commands
 import ./game
-import ./library
-import ./piece
+import ./repertoire
 import ./result { Stars }
 import ./roster
 
 pub view SongList() {
-  live pieces = game.dares + piece.songs_in(library.book)
-
   task follow_choice {
-    restart on game.current, @pieces
+    restart on game.current, repertoire.pieces
 
     loop {
       await next_draw()
@@ -27,7 +24,7 @@ pub view SongList() {
         id="songs"
         class="songs"
         aria-label="Songs"
-        items={@pieces}
+        items={repertoire.pieces}
         selected={game.current}
         on.select={commands.choose(value)}
       >
