@@ -3,6 +3,7 @@ import icons { Icon }
 import widgets/dialog
 import widgets/tabs
 import widgets/toasts
+import ./arranging
 import ./chart { Chart }
 import ./choir_panel { ChoirPanel }
 import ./commands
@@ -10,6 +11,8 @@ import ./controls { Controls }
 import ./copier { BrowserCopier, Copier }
 import ./game
 import ./help { Help }
+import ./keys
+import ./repertoire
 import ./result { Result }
 import ./scene { Scene }
 import ./song_list { SongList }
@@ -25,8 +28,12 @@ with Speaker = BrowserSpeaker {}, Copier = BrowserCopier {}
 claim never uses Speaker.play except [stage.perform]
 claim never uses synth.render except [stage.track_for]
 
+// No view goes around the commands, which would leave a drag going on in another square.
+claim never uses game.choose except [commands.choose, repertoire.keep]
+claim never uses game.rebuild except [commands.rebuild, arranging.settle]
+
 view Page() {
-  <main class="page" on.keydown={commands.press(event)}>
+  <main class="page" on.keydown={keys.press(event)}>
     <header>
       <h1>"The Whistle's " <em>"Flying Solo"</em></h1>
       <SongList/>

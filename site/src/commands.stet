@@ -1,30 +1,47 @@
-// The keyboard's shortcuts, and the commands that have to call off a drag first.
-import widgets/shortcuts { Command }
+// Every command that calls off a drag first, since it takes the square away or changes it. Views
+// and keys call these, and so never have to call one off themselves.
+import widgets/dialog
+import widgets/toasts
+import ./arranging
 import ./concert
 import ./game
+import ./grasp { Grasp }
 import ./grip
 import ./layout { Layout }
 import ./piece { Piece }
+import ./repertoire
+import ./songbook { Kept }
 import ./stage
-import ./throwing
+import ./vector { Vector }
 
-pub type Shortcut = hear | throw | choir | mute | stop | help
-
-pub const commands: List<Command<Shortcut>> = [
-  Command { id: Shortcut.hear, label: "Hear the phrase", keys: "h" },
-  Command { id: Shortcut.throw, label: "Throw", keys: "t" },
-  Command { id: Shortcut.choir, label: "Hear the choir", keys: "c" },
-  Command { id: Shortcut.mute, label: "Mute or unmute", keys: "m" },
-  Command { id: Shortcut.stop, label: "Call off a drag, or stop the sound", keys: "escape" },
-  Command { id: Shortcut.help, label: "Show this help", keys: "?" },
-]
-
-var listener = shortcuts.Listener()
 pub var shows_help = false
+pub var asks_for_title = false
 
 pub fn show_help(is_shown: Bool) {
   grip.call_off()
   @shows_help = is_shown
+}
+
+pub fn ask_for_title(is_asked: Bool) {
+  grip.call_off()
+  @asks_for_title = is_asked
+}
+
+// Returns whether the player said yes.
+pub fn ask_to_delete(song: Kept) -> Bool {
+  grip.call_off()
+  is_sure = await dialog.confirm(
+    "Delete “{song.title}”?",
+    detail: "Its singers, its stars and its setup go with it.",
+    accept: "Delete",
+    is_destructive: true,
+  )
+
+  if is_sure and not repertoire.delete(song) {
+    toasts.show("The song couldn't be deleted.", kind: :error)
+  }
+
+  is_sure
 }
 
 pub fn choose(choice: Piece) {
@@ -37,20 +54,18 @@ pub fn rebuild(square: Layout) {
   game.rebuild(square)
 }
 
-pub fn press(event: KeyEvent) {
-  shortcut = @listener.press(event, commands) else return
+// `way` is in meters.
+pub fn nudge(held: Grasp, way: Vector) {
+  grip.call_off()
+  arranging.propose(held, way)
+  arranging.settle()
+}
 
-  // A key that's held down would start its sound again and again.
-  if event.repeat { return }
-  match shortcut {
-    :hear => game.hear_phrase()
-    :throw => throwing.throw_dart()
-    :choir => {
-      grip.call_off()
-      concert.start(:together)
-    }
-    :mute => stage.toggle_mute()
-    :stop => if grip.is_held { grip.call_off() } else { stage.stop() }
-    :help => show_help(true)
-  }
+pub fn hear_choir() {
+  grip.call_off()
+  concert.start(:together)
+}
+
+pub fn stop() {
+  if grip.is_held { grip.call_off() } else { stage.stop() }
 }

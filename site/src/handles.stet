@@ -1,8 +1,8 @@
 // The handles on the workshop's awnings, and what's shown while one is moved.
 import ./arranging
+import ./commands
 import ./game
 import ./grasp { Grasp, Handle }
-import ./grip
 import ./layout { Span }
 import ./picture { point }
 import ./square
@@ -51,9 +51,7 @@ fn nudge(grasp: Grasp, event: KeyEvent) {
   direction = direction_of(event.key) else return
   if event.alt or event.ctrl or event.meta { return }
   event.prevent_default()
-  grip.call_off()
-  arranging.propose(grasp, direction * (if event.shift { 1.0 } else { 0.1 }))
-  arranging.settle()
+  commands.nudge(grasp, direction * (if event.shift { 1.0 } else { 0.1 }))
 }
 
 // The awning itself stays where darts meet it, until the drag is let go.

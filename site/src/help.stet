@@ -1,7 +1,7 @@
 // How the whistle works, and how a throw is judged.
 import widgets/dialog
 import widgets/shortcuts
-import ./commands
+import ./keys
 import ./register { Register }
 
 // The ladder of registers is drawn up to this airspeed, in centimeters a second.
@@ -37,7 +37,7 @@ pub view Help(on.close) {
       "Or tab to a handle, and the arrow keys move it by 0.1 m, or by 1 m with Shift."
     </p>
     <h3>"Keys"</h3>
-    <shortcuts.Sheet commands={commands.commands}/>
+    <shortcuts.Sheet commands={keys.listed}/>
   </dialog.Dialog>
 }
 

@@ -1,30 +1,21 @@
 // Keeping the workshop's last throw, or a dare's phrase, as a song, and deleting one.
 import icons { Icon }
 import widgets/dialog
-import widgets/toasts
+import ./commands
 import ./game
-import ./grip
 import ./library
 import ./repertoire
 import ./solo { Solo }
 import ./songbook { Kept, Refusal }
 
 pub view KeepButton() {
-  var is_asking = false
   live phrase = game.phrase else game.last
 
-  <button
-    class="small keep"
-    disabled={@phrase is none}
-    on.click={
-      grip.call_off()
-      @is_asking = true
-    }
-  >
+  <button class="small keep" disabled={@phrase is none} on.click={commands.ask_for_title(true)}>
     <Icon name={icons.bookmark_plus}/>"Keep as a song"
   </button>
-  if @is_asking and @phrase is some(phrase) {
-    <TitleDialog phrase={phrase} on.close={@is_asking = false}/>
+  if commands.asks_for_title and @phrase is some(phrase) {
+    <TitleDialog phrase={phrase} on.close={commands.ask_for_title(false)}/>
   }
 }
 
@@ -64,25 +55,15 @@ view TitleDialog(phrase: Solo, on.close) {
 }
 
 pub view DeleteButton(song: Kept) {
-  <button class="ghost small delete" on.click={ask_to_delete(song)}>
+  <button class="ghost small delete" on.click={delete(song)}>
     <Icon name={icons.trash_2}/>"Delete this song"
   </button>
 }
 
-action ask_to_delete(song: Kept) {
+action delete(song: Kept) {
   skip if running
 
-  grip.call_off()
-  is_sure = await dialog.confirm(
-    "Delete “{song.title}”?",
-    detail: "Its singers, its stars and its setup go with it.",
-    accept: "Delete",
-    is_destructive: true,
-  )
-
-  if not is_sure { return }
-  if not repertoire.delete(song) { toasts.show("The song couldn't be deleted.", kind: :error) }
-  focus_phrase()
+  if await commands.ask_to_delete(song) { focus_phrase() }
 }
 
 // The button that had the focus has gone.
