@@ -1,5 +1,5 @@
 import test_tabs { css, open_tab, role, wait }
-import ./helpers { open_with_kept_song, open_workshop }
+import ./helpers/steps { open_with_kept_song, open_workshop }
 
 with test_tabs
 

@@ -1,5 +1,6 @@
 import test_tabs { BrowserTab, css, open_tab, wait }
-import ./helpers { FakeSpeaker, choose_song, open_with_boing_sung, set_up, throw_and_wait }
+import ./helpers/sound { FakeSpeaker }
+import ./helpers/steps { choose_song, open_with_boing_sung, set_up, throw_and_wait }
 import ./speaker { Speaker }
 
 with test_tabs, Speaker = FakeSpeaker {}

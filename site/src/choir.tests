@@ -1,5 +1,5 @@
 import uuid
-import ./helpers { two_stalls, two_stalls_throw }
+import ./helpers/squares { two_stalls, two_stalls_throw }
 import ./solo { Across, Spot }
 import ./songs { Song }
 

@@ -1,4 +1,4 @@
-import ./helpers { held }
+import ./helpers/sound { held }
 import ./flight { Aim, Speed }
 import ./solo { Solo, Spot, Throw }
 import ./songs { Song }

@@ -1,8 +1,7 @@
 import test_tabs { css, open_tab, role, wait }
-import ./helpers {
-  FakeSpeaker, keep_as, open_workshop, point_to, readings, set_up, throw_and_land, throw_and_wait,
-  untouched,
-}
+import ./helpers/shown { readings, untouched }
+import ./helpers/sound { FakeSpeaker }
+import ./helpers/steps { keep_as, open_workshop, point_to, set_up, throw_and_land, throw_and_wait }
 import ./speaker { Speaker }
 
 with test_tabs, Speaker = FakeSpeaker {}

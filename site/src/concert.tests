@@ -1,7 +1,8 @@
 import json
 import test_tabs { BrowserTab, css, open_tab, role, wait }
 import ./choir { Entry }
-import ./helpers { FakeSpeaker, set_up }
+import ./helpers/sound { FakeSpeaker }
+import ./helpers/steps { set_up }
 import ./register { Register }
 import ./solo { Spot, Throw }
 import ./songs { Song }

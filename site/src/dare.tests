@@ -1,4 +1,4 @@
-import ./helpers { Sketch, build, two_stalls, two_stalls_throw }
+import ./helpers/squares { Sketch, build, two_stalls, two_stalls_throw }
 
 test "a dare reads back as the same throw" (song: Song, sketch: Sketch, throw: Throw) {
   dare = Dare { venue: each(Venue.song(song), Venue.built(build(sketch))), throw }

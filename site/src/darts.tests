@@ -1,7 +1,9 @@
 import test_tabs { BrowserTab, css, open_tab, wait }
 import ./dare { Dare }
 import ./flight { Aim }
-import ./helpers { FakeSpeaker, Sketch, build, choose_song, set_up, throw_and_land }
+import ./helpers/sound { FakeSpeaker }
+import ./helpers/squares { Sketch, build }
+import ./helpers/steps { choose_song, set_up, throw_and_land }
 import ./solo { Spot, Throw }
 import ./speaker { Speaker }
 import ./vector { Vector }

@@ -1,8 +1,8 @@
 import test_tabs { BoundingBox, BrowserTab, css, open_blank_tab, open_tab, wait }
-import ./helpers {
-  FakeSpeaker, boing_end, choose_song, gauge, open_with_boing_sung, set_up, throw_and_land,
-  two_stalls_link,
-}
+import ./helpers/shown { boing_end, gauge }
+import ./helpers/sound { FakeSpeaker }
+import ./helpers/squares { two_stalls_link }
+import ./helpers/steps { choose_song, open_with_boing_sung, set_up, throw_and_land }
 import ./speaker { Speaker }
 
 with test_tabs, Speaker = FakeSpeaker {}

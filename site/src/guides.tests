@@ -1,8 +1,10 @@
 import test_tabs { BrowserTab, css, open_tab, role, wait }
 import ./flight { Aim }
-import ./helpers {
-  FakeSpeaker, choose_song, gauge_at, keep_as, open_with_boing_sung, set_up, throw_and_land,
-  throw_and_wait, two_stalls, two_stalls_link,
+import ./helpers/shown { gauge_at }
+import ./helpers/sound { FakeSpeaker }
+import ./helpers/squares { two_stalls, two_stalls_link }
+import ./helpers/steps {
+  choose_song, keep_as, open_with_boing_sung, set_up, throw_and_land, throw_and_wait,
 }
 import ./speaker { Speaker }
 

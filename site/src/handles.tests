@@ -1,8 +1,8 @@
 import test_tabs { BrowserTab, css, open_tab, role, wait }
-import ./helpers {
-  FakeSpeaker, drawn_awnings, open_workshop, point_to, readings, refusals, set_up, untouched,
-  usual_drawn,
-}
+import ./helpers/shown { drawn_awnings, readings, refusals, untouched }
+import ./helpers/sound { FakeSpeaker }
+import ./helpers/squares { usual_drawn }
+import ./helpers/steps { open_workshop, point_to, set_up }
 import ./speaker { Speaker }
 
 with test_tabs, Speaker = FakeSpeaker {}

@@ -1,4 +1,4 @@
-import ./helpers { held }
+import ./helpers/sound { held }
 
 fn phrase() -> List<Note> { held(:chest, 50) + held(:head, 50) }
 

@@ -1,8 +1,12 @@
 import test_tabs { BrowserTab, css, open_tab, wait }
-import ./helpers {
-  FakeSpeaker, choose_song, chosen, drawn_awnings, keep_as, kept_titles, open_with_kept_song,
-  open_with_two_stalls, open_workshop, readings, refusals, score, set_up, stars_on, throw_and_land,
-  two_stalls_drawn, two_stalls_link, untouched, usual_drawn, voices,
+import ./helpers/shown {
+  chosen, drawn_awnings, kept_titles, readings, refusals, score, stars_on, untouched, voices,
+}
+import ./helpers/sound { FakeSpeaker }
+import ./helpers/squares { two_stalls_drawn, two_stalls_link, usual_drawn }
+import ./helpers/steps {
+  choose_song, keep_as, open_with_kept_song, open_with_two_stalls, open_workshop, set_up,
+  throw_and_land,
 }
 import ./speaker { Speaker }
 

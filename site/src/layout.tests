@@ -1,4 +1,4 @@
-import ./helpers { Sketch, build }
+import ./helpers/squares { Sketch, build }
 
 const stall = Span(60, 20, 100, 20)
 

@@ -1,8 +1,7 @@
 import test_tabs { BrowserTab, css, open_tab, wait }
-import ./helpers {
-  FakeSpeaker, choose_song, chosen, point_to, readings, score, set_up, stars_on, throw_and_wait,
-  untouched, voices,
-}
+import ./helpers/shown { chosen, readings, score, stars_on, untouched, voices }
+import ./helpers/sound { FakeSpeaker }
+import ./helpers/steps { choose_song, point_to, set_up, throw_and_wait }
 import ./speaker { Speaker }
 import ./songs { Song }
 

@@ -1,7 +1,9 @@
 import test_tabs { BrowserTab, css, open_blank_tab, open_tab, wait }
-import ./helpers {
-  FakeSpeaker, boing_end, boing_start, choose_song, chosen, gauge, gauge_at, open_with_boing_sung,
-  open_with_kept_song, open_with_two_stalls, score, set_up, throw_and_land, throw_and_wait, voices,
+import ./helpers/shown { boing_end, boing_start, chosen, gauge, gauge_at, score, voices }
+import ./helpers/sound { FakeSpeaker }
+import ./helpers/steps {
+  choose_song, open_with_boing_sung, open_with_kept_song, open_with_two_stalls, set_up,
+  throw_and_land, throw_and_wait,
 }
 import ./speaker { Speaker }
 

@@ -6,7 +6,8 @@ import sha256
 import test_tabs { css, open_blank_tab, open_tab }
 import ./curve { Note }
 import ./flight { Aim }
-import ./helpers { FakeSpeaker, set_up, throw_and_wait }
+import ./helpers/sound { FakeSpeaker }
+import ./helpers/steps { set_up, throw_and_wait }
 import ./judging
 import ./solo { Solo, Spot, Throw }
 import ./songs { Song }

@@ -1,4 +1,4 @@
-import ./helpers { held }
+import ./helpers/sound { held }
 import ./solo { Solo, Throw }
 import ./songs { Song }
 

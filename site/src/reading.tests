@@ -1,4 +1,4 @@
-import ./helpers { Sketch, build }
+import ./helpers/squares { Sketch, build }
 import ./solo { Throw }
 import ./songs { Song }
 

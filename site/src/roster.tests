@@ -1,5 +1,7 @@
 import test_tabs { css, open_tab, wait }
-import ./helpers { FakeSpeaker, choose_song, set_up, stars_on, throw_and_wait }
+import ./helpers/shown { stars_on }
+import ./helpers/sound { FakeSpeaker }
+import ./helpers/steps { choose_song, set_up, throw_and_wait }
 import ./speaker { Speaker }
 
 with test_tabs, Speaker = FakeSpeaker {}

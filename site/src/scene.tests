@@ -1,5 +1,7 @@
 import test_tabs { BrowserTab, css, open_tab, role, wait }
-import ./helpers { FakeSpeaker, choose_song, point_to, readings, set_up, throw_and_wait, untouched }
+import ./helpers/shown { readings, untouched }
+import ./helpers/sound { FakeSpeaker }
+import ./helpers/steps { choose_song, point_to, set_up, throw_and_wait }
 import ./speaker { Speaker }
 
 with test_tabs, Speaker = FakeSpeaker {}

@@ -2,10 +2,10 @@ import tasks
 import test_tabs { css, open_tab, wait }
 import ./copier { Copier }
 import ./flight { Angle }
-import ./helpers {
-  FakeSpeaker, choose_song, chosen, drawn_awnings, on_balcony, open_workshop, score, set_up,
-  throw_and_wait, two_stalls_drawn, two_stalls_link, voices,
-}
+import ./helpers/shown { chosen, drawn_awnings, score, voices }
+import ./helpers/sound { FakeSpeaker }
+import ./helpers/squares { on_balcony, two_stalls_drawn, two_stalls_link }
+import ./helpers/steps { choose_song, open_workshop, set_up, throw_and_wait }
 import ./speaker { Speaker }
 
 with test_tabs, Speaker = FakeSpeaker {}

@@ -1,6 +1,8 @@
 import test_tabs { BrowserTab, css, open_tab, role }
-import ./helpers {
-  FakeSpeaker, choose_song, chosen, keep_as, open_workshop, set_up, throw_and_land, throw_and_wait,
+import ./helpers/shown { chosen }
+import ./helpers/sound { FakeSpeaker }
+import ./helpers/steps {
+  choose_song, keep_as, open_workshop, set_up, throw_and_land, throw_and_wait,
 }
 import ./speaker { Speaker }
 

@@ -1,5 +1,5 @@
 import ./flight { Aim, Angle, Speed }
-import ./helpers { Sketch, build, two_stalls, two_stalls_throw }
+import ./helpers/squares { Sketch, build, two_stalls, two_stalls_throw }
 import ./layout
 import ./songs
 

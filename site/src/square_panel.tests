@@ -1,8 +1,10 @@
 import test_tabs { css, open_tab, wait }
-import ./helpers {
-  FakeSpeaker, choose_song, chosen, drawn_awnings, on_balcony, open_workshop, move_awning,
-  open_with_one_stall, open_with_two_stalls, refusals, two_stalls, two_stalls_drawn,
-  two_stalls_throw, readings, score, set_up, throw_and_wait, untouched, usual_drawn, voices,
+import ./helpers/shown { chosen, drawn_awnings, readings, refusals, score, untouched, voices }
+import ./helpers/sound { FakeSpeaker }
+import ./helpers/squares { on_balcony, two_stalls, two_stalls_drawn, two_stalls_throw, usual_drawn }
+import ./helpers/steps {
+  choose_song, move_awning, open_with_one_stall, open_with_two_stalls, open_workshop, set_up,
+  throw_and_wait,
 }
 import ./solo { Solo }
 import ./speaker { Speaker }

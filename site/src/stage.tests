@@ -1,6 +1,7 @@
 import test_tabs { css, open_tab, wait }
 import ./dare
-import ./helpers { FakeSpeaker, choose_song, pitch_at, set_up }
+import ./helpers/sound { FakeSpeaker, pitch_at }
+import ./helpers/steps { choose_song, set_up }
 import ./songs { Song }
 
 with test_tabs, Speaker = FakeSpeaker {}

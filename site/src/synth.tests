@@ -1,4 +1,4 @@
-import ./helpers { held, pitch_at }
+import ./helpers/sound { held, pitch_at }
 import ./solo { Solo, Throw }
 import ./songs { Song }
 
