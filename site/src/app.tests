@@ -1,14 +1,15 @@
 import test_tabs { css, open_tab, role, wait }
-import ./helpers/steps { open_with_kept_song, open_workshop }
+import ./helpers/shown { chosen }
+import ./helpers/steps { choose_song, open_with_kept_song, open_workshop }
 
 with test_tabs
 
 test "each song puts the thrower on its own perch" {
   tab = open_tab("/")
-  expect tab.texts(css("h2")).first() == "First Flight"
+  expect chosen(tab) == "First Flight"
   expect tab.attribute(css(".thrower"), "transform") == "translate(88 392) scale(1 1)"
-  tab.click(css("[role=tab]", text: "Hiccup"))
-  expect tab.texts(css("h2")).first() == "Hiccup"
+  choose_song(tab, "Hiccup")
+  expect chosen(tab) == "Hiccup"
   expect tab.attribute(css(".thrower"), "transform") == "translate(880 104) scale(-1 1)"
 }
 

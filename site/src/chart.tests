@@ -32,12 +32,12 @@ test "moving the listener previews the same flight, and leaves the solo and its 
   tab = open_tab("/")
   set_up(tab, 41, 166, 200, 20)
   throw_and_wait(tab)
-  (solo, score) = (points(tab, ".solo .in-head"), tab.texts(css(".score")))
+  (solo, scored) = (points(tab, ".solo .in-head"), tab.texts(css(".score")))
   expect tab.count(css(".plot .preview")) == 0
 
   set_up(tab, 41, 166, 90, 70)
   expect points(tab, ".preview .in-head") == points(tab, ".phrase .in-head")
-  expect points(tab, ".solo .in-head") == solo and tab.texts(css(".score")) == score
+  expect points(tab, ".solo .in-head") == solo and tab.texts(css(".score")) == scored
 
   // A new aim has to be thrown to be heard.
   tab.type("Angle", "42")

@@ -1,5 +1,5 @@
 import test_tabs { css, open_tab, role, wait }
-import ./helpers/shown { readings, untouched }
+import ./helpers/shown { readings, score, untouched }
 import ./helpers/sound { FakeSpeaker }
 import ./helpers/steps { keep_as, open_workshop, point_to, set_up, throw_and_land, throw_and_wait }
 import ./speaker { Speaker }
@@ -13,7 +13,7 @@ test "a song can be heard, thrown and replayed from the keyboard, even from a sl
   set_up(tab, 41, 166, 90, 70)
   tab.press_in("Speed", "t")
   wait(3s)
-  expect tab.texts(css(".score strong")) == ["100% match"]
+  expect score(tab) == "100% match"
   tab.press("c")
   expect tab.is_enabled("Stop the choir")
   tab.press("escape")
@@ -65,7 +65,7 @@ test "changing songs during a drag leaves both as they were" {
   tab.pointer_down()
   tab.press_in(css("[role=tab]", text: "First Flight"), "right")
   tab.pointer_up()
-  expect readings(tab) == ["40°", "6.0 m/s", "18.5 m", "8.0 m"] and tab.count(css(".trail")) == 0
+  expect readings(tab) == untouched and tab.count(css(".trail")) == 0
   tab.press_in(css("[role=tab]", text: "Boing"), "left")
   expect readings(tab) == ["41°", "16.6 m/s", "20.0 m", "2.0 m"]
 }

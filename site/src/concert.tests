@@ -1,8 +1,9 @@
-import json
 import test_tabs { BrowserTab, css, open_tab, role, wait }
 import ./choir { Entry }
+import ./helpers/shown { score, voices }
 import ./helpers/sound { FakeSpeaker }
 import ./helpers/steps { set_up }
+import ./helpers/stored { store_choir }
 import ./register { Register }
 import ./solo { Spot, Throw }
 import ./songs { Song }
@@ -15,13 +16,13 @@ with test_tabs, Speaker = FakeSpeaker {}
 fn open_with_duet() -> BrowserTab {
   entries = [Song.boing, Song.hiccup].map(song => Entry { song: :given(song), throw: song.model })
   tab = open_tab("/")
-  tab.store(:local, "choir", "\{\"entries\":{json.encode(entries)}}")
+  store_choir(tab, entries)
   tab
 }
 
 test "an empty choir says how to join, and can't be asked to sing" {
   tab = open_tab("/")
-  expect tab.texts(css(".voices")) == ["0 voices"] and tab.has_text(css(".choir"), "80% or more")
+  expect voices(tab) == "0 voices" and tab.has_text(css(".choir"), "80% or more")
   expect tab.is_disabled("Together") and tab.is_disabled("In a round")
 }
 
@@ -32,12 +33,12 @@ test "the choir lists each singer's score as it was given, with the best first" 
     set_up(tab, 41, 166, across, 70)
     tab.click("Throw")
     wait(3s)
-    given.extend(tab.texts(css(".score strong")).map(score => score.replace(" match", "")))
+    given.push((score(tab) else panic("it has landed")).replace(" match", ""))
   }
 
   expect given[0] != "100%"
   expect tab.texts(css(".scores")) == ["100% · {given[0]}"]
-  expect tab.texts(css(".voices")) == ["2 voices"]
+  expect voices(tab) == "2 voices"
 }
 
 test "together, every singer flies at once and sings the solo that was scored" {
@@ -72,7 +73,7 @@ test "a section that's resting doesn't sing" {
   tab = open_with_duet()
   tab.click("Boing sings")
   tab.click("Together")
-  expect tab.texts(css(".voices")) == ["1 voice"]
+  expect voices(tab) == "1 voice"
   expect Speaker.playing.map(track => track.samples) == [synth.render(Song.hiccup.phrase().notes)]
   tab.click("Hiccup sings")
   expect Speaker.playing.is_empty() and tab.is_disabled("Together")
@@ -143,7 +144,7 @@ test "a full choir of the eight songs is played as loud as it always was" {
   }))
 
   tab = open_tab("/")
-  tab.store(:local, "choir", "\{\"entries\":{json.encode(entries)}}")
+  store_choir(tab, entries)
   tab.click("Together")
   expect Speaker.playing.size == 24 and Speaker.gain == 1.0 / F64(24).sqrt()
 }

@@ -49,10 +49,13 @@ test "on a dare, the gauge reads a stopped throw's end, in the dare's own wind" 
   expect gauge(tab) == "5.98 s, 8.83 m/s, Chest, 1.67 m/s short of Head"
 }
 
-// The chart and the panels, measured from the top of the page.
-fn places(tab: BrowserTab) -> List<BoundingBox> {
+const chart_and_panels = ".plot, .panel"
+const chart_and_gauge = ".plot, .instruments"
+
+// They're measured from the top of the page, however it's scrolled.
+fn places(tab: BrowserTab, selector: Str) -> List<BoundingBox> {
   top = tab.bounding_box(css(".page")).y
-  tab.bounding_boxes(css(".plot, .panel")).map(box => BoundingBox { ..box, y: box.y - top })
+  tab.bounding_boxes(css(selector)).map(box => BoundingBox { ..box, y: box.y - top })
 }
 
 test "nothing shifts as the gauge and the slider come and go" {
@@ -63,10 +66,10 @@ test "nothing shifts as the gauge and the slider come and go" {
   // The first throw of all takes away the instructions.
   throw_and_land(tab)
   choose_song(tab, "Boing")
-  before = places(tab)
+  before = places(tab, chart_and_panels)
   for key in ["t", "escape", "h", "escape"] {
     tab.press(key)
-    expect places(tab) == before and (gauge(tab) is none) == (key == "h")
+    expect places(tab, chart_and_panels) == before and (gauge(tab) is none) == (key == "h")
   }
 
   // Here the panels below grow with what's sung, so this measures just the chart's.
@@ -86,29 +89,23 @@ fn open_at(width: Int, has_touch: Bool) -> BrowserTab {
   tab
 }
 
-// The chart and the gauge's place, measured from the top of the page.
-fn chart_in(tab: BrowserTab) -> List<BoundingBox> {
-  top = tab.bounding_box(css(".page")).y
-  tab.bounding_boxes(css(".plot, .instruments")).map(box => BoundingBox { ..box, y: box.y - top })
-}
-
 test "on a touch screen, the workshop's chart holds still at a throw and at a change of wind" {
   tab = open_at(390, true)
   tab.click("Write a song")
-  before = chart_in(tab)
+  before = places(tab, chart_and_gauge)
   throw_and_land(tab)
-  expect chart_in(tab) == before and gauge(tab) is not none
+  expect places(tab, chart_and_gauge) == before and gauge(tab) is not none
   tab.type("Wind", "3 m/s to the right")
-  expect chart_in(tab) == before and gauge(tab) is none
+  expect places(tab, chart_and_gauge) == before and gauge(tab) is none
 }
 
 test "the chart holds still at a song's first throw, where its buttons barely fit" {
   (width, has_touch) = each((320, true), (861, false))
   tab = open_at(width, has_touch)
   choose_song(tab, "Boing")
-  before = chart_in(tab)
+  before = places(tab, chart_and_gauge)
   throw_and_land(tab)
-  expect chart_in(tab) == before
+  expect places(tab, chart_and_gauge) == before
 }
 
 test "in any window, the longest reading and the slider fit their panel, clear of each other" {

@@ -1,6 +1,6 @@
 import test_tabs { BrowserTab, css, open_tab, role, wait }
 import ./flight { Aim }
-import ./helpers/shown { gauge_at }
+import ./helpers/shown { gauge_at, place_of }
 import ./helpers/sound { FakeSpeaker }
 import ./helpers/squares { two_stalls, two_stalls_link }
 import ./helpers/steps {
@@ -43,11 +43,7 @@ test "the instructions go after the first throw" {
 }
 
 // How far across the square the marker points, in meters.
-fn marked_across(tab: BrowserTab) -> F64 {
-  frame = tab.bounding_box(role(:img, "The square"))
-  pointer = tab.bounding_box(css(".marker .pointer"))
-  24.0 * (pointer.x + pointer.width / 2.0 - frame.x) / frame.width
-}
+fn marked_across(tab: BrowserTab) -> F64 { place_of(tab, css(".marker .pointer")).0 }
 
 // Whether the marker's height is big enough to read, and wholly in the picture at its top.
 fn is_legible(tab: BrowserTab) -> Bool {
@@ -139,9 +135,8 @@ test "on a phone, a marker can be read from side to side, and is clear of the wi
 
 // Where the middle of the dot is, in meters across and up.
 fn dotted(tab: BrowserTab) -> (F64, F64) {
-  (frame, dot) = (tab.bounding_box(role(:img, "The square")), tab.bounding_box(css(".moment-dot")))
-  (across, down) = (dot.x + dot.width / 2.0 - frame.x, dot.y + dot.height / 2.0 - frame.y)
-  ((24.0 * across / frame.width).round_to(1), (12.0 - 24.0 * down / frame.width).round_to(1))
+  (across, up) = place_of(tab, css(".moment-dot"))
+  (across.round_to(1), up.round_to(1))
 }
 
 test "a dot marks the moment that's looked back at, and is on the awning at a bounce" {

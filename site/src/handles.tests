@@ -1,8 +1,8 @@
 import test_tabs { BrowserTab, css, open_tab, role, wait }
-import ./helpers/shown { drawn_awnings, readings, refusals, untouched }
+import ./helpers/shown { drawn_awnings, place_of, readings, refusals, untouched }
 import ./helpers/sound { FakeSpeaker }
 import ./helpers/squares { usual_drawn }
-import ./helpers/steps { open_workshop, point_to, set_up }
+import ./helpers/steps { open_workshop, point_to, set_up, throw_and_land }
 import ./speaker { Speaker }
 
 with test_tabs, Speaker = FakeSpeaker {}
@@ -18,8 +18,7 @@ fn pull(tab: BrowserTab, from: (F64, F64), to: (F64, F64)) {
 
 fn open_after_throw() -> BrowserTab {
   tab = open_workshop()
-  tab.click("Throw")
-  tab.press("escape")
+  throw_and_land(tab)
   tab
 }
 
@@ -84,10 +83,8 @@ test "elsewhere in the workshop a drag aims, and in a song it aims even from an 
 test "each handle is drawn on its own part of the awning" {
   tab = open_workshop()
   tab.resize(each(320, 1280), 700)
-  (frame, knob) =
-    (tab.bounding_box(role(:img, "The square")), tab.bounding_box("Awning 5, right end"))
-  expect ((knob.x + knob.width / 2.0 - frame.x) * 24.0 / frame.width).is_near(23.4, 0.1)
-  expect ((knob.y + knob.height / 2.0 - frame.y) * 24.0 / frame.width).is_near(12.0 - 5.7, 0.1)
+  (across, up) = place_of(tab, "Awning 5, right end")
+  expect across.is_near(23.4, 0.1) and up.is_near(5.7, 0.1)
 }
 
 test "the keyboard alone moves an awning, whole or by an end, and is told of a limit" {

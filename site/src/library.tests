@@ -7,14 +7,10 @@ import ./helpers/squares { two_stalls_drawn, two_stalls_link }
 import ./helpers/steps {
   choose_song, keep_as, open_with_kept_song, open_workshop, set_up, throw_and_land,
 }
+import ./helpers/stored { boing_singer, key_of, save_of, storage_of }
 import ./speaker { Speaker }
 
 with test_tabs, Speaker = FakeSpeaker {}
-
-// The key of the first song that was kept.
-fn first_key(tab: BrowserTab) -> Text {
-  tab.stored_keys(:local).filter(key => key.starts_with("kept/")).min() else panic("none is kept")
-}
 
 fn keep_lob(tab: BrowserTab, title: Str) {
   tab.click("Write a song")
@@ -50,7 +46,7 @@ test "a song that can't be read is reported, costs no other, and comes back with
   set_time_limit(120s)
   tab = open_with_kept_song()
   keep_lob(tab, "Lob")
-  key = first_key(tab)
+  key = key_of(tab, "Two Stalls")
   sound = tab.stored(:local, key) else panic("it's stored")
   damaged = each(sound[..40], sound.replace(`"up":50`, `"up":90`), sound.replace("Two Stalls", ""))
   tab.store(:local, key, damaged)
@@ -73,11 +69,6 @@ fn delete_song(tab: BrowserTab, title: Str) {
   choose_song(tab, title)
   tab.click("Delete this song")
   tab.click("Delete")
-}
-
-// All that's stored, by key.
-fn storage_of(tab: BrowserTab) -> Map<Text, Text?> {
-  Map.of(tab.stored_keys(:local), key => (key, tab.stored(:local, key)))
 }
 
 test "a deleted song takes its singers, and carries on as a dare in each tab that's on it" {
@@ -141,7 +132,7 @@ test "a ninth song is refused until one is deleted" {
 test "a tab that missed a deletion stores nothing more for that song" {
   tab = open_tab("/")
   keep_lob(tab, "Lob")
-  tab.store(:local, first_key(tab), none, is_heard: false)
+  tab.store(:local, key_of(tab, "Lob"), none, is_heard: false)
   stored = storage_of(tab)
   if each(true, false) { throw_and_land(tab) } else { tab.type("Angle", "10") }
   expect chosen(tab) == "A Dare" and storage_of(tab) == stored
@@ -242,11 +233,6 @@ test "however a song goes, it's added as a dare, and all that was listed stays a
   }
 }
 
-fn key_of(tab: BrowserTab, title: Str) -> Text {
-  tab.stored_keys(:local).first_where(key => (tab.stored(:local, key) else "").contains(title))
-    else panic("it's kept")
-}
-
 test "a song that's deleted while a dart is in the air leaves the choir at once" {
   first = open_with_kept_song()
   second = open_tab("/")
@@ -288,15 +274,14 @@ test "deleting a song takes its damaged singer, and leaves another song's" {
   keep_as(tab, "Mine")
   set_up(tab, 0, 50, 120, 60)
   throw_and_land(tab)
-  lullaby =
-    `{"song":"lullaby","throw":{"aim":{"angle":0,"speed":50},"listener":{"across":120,"up":60}}}`
+  lullaby = boing_singer.replace("boing", "lullaby")
   sound = tab.stored(:local, "choir") else panic("it has a singer")
   tab.store(:local, "choir", sound.replace(`"angle":0`, `"angle":900`).replace("]", ",{lullaby}]"))
   tab.visit("/")
   expect tab.texts(css(".unread")) == ["2 saved singers couldn't be read."]
   delete_song(tab, "Mine")
   expect tab.texts(css(".unread")) == ["1 saved singer couldn't be read."]
-  expect tab.stored(:local, "choir") == "\{\"entries\":[{lullaby}]}"
+  expect tab.stored(:local, "choir") == save_of([lullaby])
 }
 
 test "deleting a song leaves a save that can't be read as it is" {

@@ -1,7 +1,7 @@
 import test_tabs { BrowserTab, css, open_tab, wait }
 import ./helpers/shown { chosen, readings, score, stars_on, untouched, voices }
 import ./helpers/sound { FakeSpeaker }
-import ./helpers/steps { choose_song, point_to, set_up, throw_and_wait }
+import ./helpers/steps { choose_song, open_with_boing_sung, point_to, set_up, throw_and_wait }
 import ./speaker { Speaker }
 import ./songs { Song }
 
@@ -9,18 +9,15 @@ with test_tabs, Speaker = FakeSpeaker {}
 
 const boing_sliders: List<Text> = ["-20°", "9.1 m/s", "11.0 m", "5.0 m"]
 
-// Throws Boing for 97%, and then moves the angle.
-fn open_with_boing() -> BrowserTab {
-  tab = open_tab("/")
-  choose_song(tab, "Boing")
-  set_up(tab, -26, 91, 110, 50)
-  throw_and_wait(tab)
+// The throw is 97%, and then the angle is moved.
+fn open_with_boing_reaimed() -> BrowserTab {
+  tab = open_with_boing_sung(across: 110, up: 50)
   tab.type("Angle", "-20")
   tab
 }
 
 test "a reload brings back the chosen song, its sliders and its last throw, in silence" {
-  tab = open_with_boing()
+  tab = open_with_boing_reaimed()
   lines = [css(".trail .in-head polyline"), css("g.solo polyline.in-head")]
   (screen, drawn) = (tab.screen(), lines.map(line => tab.attribute(line, "points")))
   tab.click("Hint")
@@ -52,7 +49,7 @@ test "every song comes back with its own perch and wind, even if its dart hadn't
 }
 
 test "nothing that's done at a dare is remembered" {
-  tab = open_with_boing()
+  tab = open_with_boing_reaimed()
   tab.visit("/?dare=boing.-25.90.125.40")
   expect chosen(tab) == "A Dare" and readings(tab) == untouched
   set_up(tab, -25, 90, 125, 40)
@@ -83,7 +80,7 @@ test "two tabs leave each other alone, and a third has the changes of both" {
 }
 
 test "a setup that can't be read starts as new, with no notice, and costs nothing else" {
-  tab = open_with_boing()
+  tab = open_with_boing_reaimed()
   choose_song(tab, "Hiccup")
   tab.type("Angle", "20")
   text = tab.stored(:local, "setup/boing") else panic("Boing has a setup")
@@ -108,7 +105,7 @@ test "a chosen song that this page doesn't have gives way to the first" {
 }
 
 test "a drag is remembered when it's let go, and not when it's called off" {
-  tab = open_with_boing()
+  tab = open_with_boing_reaimed()
   point_to(tab, 11.0, 6.0)
   tab.pointer_down()
   point_to(tab, 13.0, 5.0)
@@ -158,7 +155,7 @@ test "with no room to store anything, the game plays without a word and keeps it
 }
 
 test "a good throw that comes back seats nobody, and doesn't blame singers who aren't there" {
-  tab = open_with_boing()
+  tab = open_with_boing_reaimed()
   tab.store(:local, "choir", none)
   tab.reload()
   tab.type("Angle", "-26")

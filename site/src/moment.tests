@@ -5,6 +5,7 @@ import ./helpers/steps {
   choose_song, open_with_boing_sung, open_with_kept_song, open_with_two_stalls, set_up,
   throw_and_land, throw_and_wait,
 }
+import ./helpers/stored { key_of, storage_of }
 import ./speaker { Speaker }
 
 with test_tabs, Speaker = FakeSpeaker {}
@@ -14,10 +15,6 @@ fn can_look_back(tab: BrowserTab) -> Bool {
   sliders = tab.count(css("[aria-label=Moment]"))
   expect tab.count(css(".moment-line")) == sliders and tab.count(css(".moment-dot")) == sliders
   sliders == 1
-}
-
-fn all_stored(tab: BrowserTab) -> List<(Text, Text?)> {
-  tab.stored_keys(:local).map(key => (key, tab.stored(:local, key)))
 }
 
 test "Boing can be looked back at, from the hand to either side of its bounce" {
@@ -53,9 +50,9 @@ test "with the wind behind it, the dart's airspeed is less than it was thrown at
 test "looking back reads the throw that was made, and plays and stores nothing" {
   tab = open_with_boing_sung()
   set_up(tab, -26, 150, 60, 90)
-  (stored, plays) = (all_stored(tab), Speaker.play.calls.size)
+  (stored, plays) = (storage_of(tab), Speaker.play.calls.size)
   expect gauge_at(tab, 0.0) == boing_start
-  expect all_stored(tab) == stored and Speaker.play.calls.size == plays
+  expect storage_of(tab) == stored and Speaker.play.calls.size == plays
   expect score(tab) == "100% match" and voices(tab) == "1 voice"
 
   tab.click(each("Hear the phrase", "Together"))
@@ -134,8 +131,7 @@ test "the keyboard keeps its place when the slider goes and comes back" {
 test "a kept song that another tab deletes carries on as a dare, at the same moment" {
   tab = open_with_kept_song()
   before = gauge_at(tab, 1.16)
-  key = tab.stored_keys(:local).first_where(it => it.starts_with("kept/")) else panic("it's kept")
-  tab.store(:local, key, none)
+  tab.store(:local, key_of(tab, "Two Stalls"), none)
   expect chosen(tab) == "A Dare" and gauge(tab) == before
   expect before == "1.16 s, 10.02 m/s, Chest, 0.48 m/s short of Head"
 }

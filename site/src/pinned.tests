@@ -6,6 +6,7 @@ import sha256
 import test_tabs { css, open_blank_tab, open_tab }
 import ./curve { Note }
 import ./flight { Aim }
+import ./helpers/shown { score }
 import ./helpers/sound { FakeSpeaker }
 import ./helpers/steps { set_up, throw_and_wait }
 import ./judging
@@ -54,10 +55,10 @@ fn scores_of(song: Song) -> Text {
 
   hurried =
     [-8, -4, 4, 8].map(by => Throw { aim: Aim { ..aim, speed: aim.speed + by }, listener: spot })
-  (moved + hurried).map(throw => score(song, throw)).join(" ")
+  (moved + hurried).map(throw => percent_for(song, throw)).join(" ")
 }
 
-fn score(song: Song, throw: Throw) -> Text {
+fn percent_for(song: Song, throw: Throw) -> Text {
   match judging.judge(song.phrase().notes, Solo(song.layout(), throw).notes) {
     :out_of_order => "-"
     :matched(percent) => "{percent}"
@@ -137,9 +138,9 @@ test "an old dare's link still asks for the same phrase" with test_tabs, Speaker
   expect tab.texts(css(".wanted .chip")) == ["Chest", "Head", "Squeak", "Head", "Chest", "Head"]
   set_up(tab, -73, 58, 75, 75)
   throw_and_wait(tab)
-  expect tab.texts(css(".score strong")) == ["96% match"]
+  expect score(tab) == "96% match"
   tab.visit("/?dare=boing.-26.91.130.40")
   set_up(tab, -26, 91, 110, 50)
   throw_and_wait(tab)
-  expect tab.texts(css(".score strong")) == ["97% match"]
+  expect score(tab) == "97% match"
 }

@@ -1,4 +1,5 @@
 import test_tabs { css, open_tab, wait }
+import ./helpers/shown { chosen, score }
 import ./helpers/sound { FakeSpeaker }
 import ./helpers/steps { choose_song, set_up, throw_and_wait }
 import ./speaker { Speaker }
@@ -14,7 +15,7 @@ test "the model throw gets full marks, once it has landed" {
   expect tab.texts(css(".sung .chip")) == ["Squeak"] and tab.count(css(".score")) == 0
   wait(3s)
   expect tab.texts(css(".sung .chip")) == ["Squeak", "Head"]
-  expect tab.texts(css(".score strong")) == ["100% match"]
+  expect score(tab) == "100% match"
   expect tab.attribute(css(".score .stars"), "aria-label") == "3 stars"
   expect tab.count(css(".score .earned")) == 3
 }
@@ -24,7 +25,7 @@ test "the wrong registers are no match, and are listed" {
   set_up(tab, 56, 79, 90, 70)
   throw_and_wait(tab)
   expect tab.texts(css(".sung .chip")) == ["Chest", "Hum", "Chest"]
-  expect tab.texts(css(".score strong")) == ["No match"] and tab.count(css(".score .earned")) == 0
+  expect score(tab) == "No match" and tab.count(css(".score .earned")) == 0
 }
 
 test "the coach speaks about the throw that was made, and not the one that's being set up" {
@@ -41,11 +42,11 @@ test "a good throw offers the next song, except after the last" {
   set_up(tab, 41, 166, 90, 70)
   throw_and_wait(tab)
   tab.click("Next song")
-  expect tab.texts(css("h2")).first() == "Boing"
+  expect chosen(tab) == "Boing"
   choose_song(tab, "Encore")
   set_up(tab, -73, 58, 75, 75)
   throw_and_wait(tab)
-  expect tab.texts(css(".score strong")) == ["100% match"] and not tab.is_visible("Next song")
+  expect score(tab) == "100% match" and not tab.is_visible("Next song")
 }
 
 test "the coach doesn't ask for more speed when a bounce gave too much" {
@@ -65,7 +66,7 @@ test "the coach doesn't move a listener who's already in the best place" {
   // With this aim, the timing alone costs 8%.
   set_up(tab, -8, 80, 115, 80)
   throw_and_wait(tab)
-  expect tab.texts(css(".score strong")) == ["92% match"]
+  expect score(tab) == "92% match"
   expect tab.has_text(css(".outcome p"), "Adjust your aim a little.")
 }
 

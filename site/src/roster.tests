@@ -1,7 +1,8 @@
 import test_tabs { css, open_tab, wait }
-import ./helpers/shown { stars_on }
+import ./helpers/shown { score, stars_on, voices }
 import ./helpers/sound { FakeSpeaker }
 import ./helpers/steps { choose_song, set_up, throw_and_wait }
+import ./helpers/stored { boing_singer, save_of }
 import ./speaker { Speaker }
 
 with test_tabs, Speaker = FakeSpeaker {}
@@ -49,21 +50,18 @@ test "a save that's damaged doesn't stop the game" {
   expect stars_on(tab, "First Flight") == "3 stars"
 }
 
-const boing =
-  `{"song":"boing","throw":{"aim":{"angle":-26,"speed":91},"listener":{"across":130,"up":40}}}`
-
 test "a singer that can't be read is reported, and neither it nor a good one is lost" {
   tab = open_tab("/")
-  stranger = boing.replace("boing", "lullaby")
-  tab.store(:local, "choir", "\{\"entries\":[{stranger},{boing}]}")
+  stranger = boing_singer.replace("boing", "lullaby")
+  tab.store(:local, "choir", save_of([stranger, boing_singer]))
   tab.reload()
-  expect tab.texts(css(".voices")) == ["1 voice"] and stars_on(tab, "Boing") == "3 stars"
+  expect voices(tab) == "1 voice" and stars_on(tab, "Boing") == "3 stars"
   expect tab.texts(css(".unread")) == ["1 saved singer couldn't be read."]
 
   set_up(tab, 41, 166, 90, 70)
   throw_and_wait(tab)
   tab.reload()
-  expect tab.texts(css(".voices")) == ["2 voices"]
+  expect voices(tab) == "2 voices"
   expect stars_on(tab, "First Flight") == "3 stars" and stars_on(tab, "Boing") == "3 stars"
   expect (tab.stored(:local, "choir") else "").contains(stranger)
 }
@@ -71,14 +69,14 @@ test "a singer that can't be read is reported, and neither it nor a good one is 
 test "a save that can't be read at all is reported, and set aside by the next throw" {
   tab = open_tab("/")
   expect tab.count(css(".unread")) == 0
-  cut_short = "\{\"entries\":[{boing}"
+  cut_short = "\{\"entries\":[{boing_singer}"
   tab.store(:local, "choir", cut_short)
   tab.reload()
   expect tab.texts(css(".unread")) == ["Your saved choir couldn't be read."]
 
   set_up(tab, 41, 166, 90, 70)
   throw_and_wait(tab)
-  expect tab.texts(css(".voices")) == ["1 voice"] and tab.count(css(".unread")) == 0
+  expect voices(tab) == "1 voice" and tab.count(css(".unread")) == 0
   expect tab.stored(:local, "choir.unread") == cut_short
 }
 
@@ -87,7 +85,7 @@ test "with no room to save, a throw still flies and is scored" {
   tab.set_storage_full(true)
   set_up(tab, 41, 166, 90, 70)
   throw_and_wait(tab)
-  expect tab.texts(css(".score strong")) == ["100% match"]
+  expect score(tab) == "100% match"
   expect stars_on(tab, "First Flight") == "3 stars"
 }
 
@@ -99,13 +97,13 @@ test "a fourth throw that ties is told so, and only the first three are saved" {
     set_up(tab, -26, 91, across, 40)
     tab.click("Throw")
     wait(3s)
-    expect tab.texts(css(".score strong")) == ["100% match"]
+    expect score(tab) == "100% match"
     rewards.extend(tab.texts(css(".outcome footer > span")))
   }
 
   expect rewards == ["In the choir", "In the choir", "In the choir", "The choir has three as good"]
-  seated = ["131", "129", "132"].map(across => boing.replace("130", across))
-  expect tab.stored(:local, "choir") == "\{\"entries\":[{seated.join(",")}]}"
+  seated = ["131", "129", "132"].map(across => boing_singer.replace("130", across))
+  expect tab.stored(:local, "choir") == save_of(seated)
 
   // It's still about the throw that was made, when one of the singers is set up again.
   tab.type("Listener across", "131")
@@ -114,19 +112,19 @@ test "a fourth throw that ties is told so, and only the first three are saved" {
 
 test "the singers stay in sight while another throw, or one at a dare, is in the air" {
   tab = open_tab(each("/", "/?dare=hiccup.10.100.50.50"))
-  tab.store(:local, "choir", "\{\"entries\":[{boing}]}")
+  tab.store(:local, "choir", save_of([boing_singer]))
   tab.click("Throw")
   wait(100ms)
   expect tab.is_visible("Listening…")
-  expect tab.texts(css(".voices")) == ["1 voice"] and stars_on(tab, "Boing") == "3 stars"
+  expect voices(tab) == "1 voice" and stars_on(tab, "Boing") == "3 stars"
 }
 
 test "a saved singer who earns no seat on this page is reported, and outlasts a throw" {
   tab = open_tab("/")
 
   // A page with another Boing could have written this, and so could one lost minus sign.
-  stranger = boing.replace("-26", "26")
-  tab.store(:local, "choir", "\{\"entries\":[{stranger}]}")
+  stranger = boing_singer.replace("-26", "26")
+  tab.store(:local, "choir", save_of([stranger]))
   tab.click("Throw")
   tab.reload()
   expect (tab.stored(:local, "choir") else "").contains(stranger)
@@ -135,6 +133,6 @@ test "a saved singer who earns no seat on this page is reported, and outlasts a 
 
 test "a save whose list of entries has gone isn't taken for an empty choir" {
   tab = open_tab("/")
-  tab.store(:local, "choir", "\{\"entrees\":[{boing}]}")
+  tab.store(:local, "choir", "\{\"entrees\":[{boing_singer}]}")
   expect tab.texts(css(".unread")) == ["Your saved choir couldn't be read."]
 }

@@ -1,12 +1,10 @@
+import ./helpers/stored { boing_singer, save_of }
 import ./solo { Across, Spot, Throw }
 import ./songs { Song }
 
-const boing =
-  `{"song":"boing","throw":{"aim":{"angle":-26,"speed":91},"listener":{"across":130,"up":40}}}`
-
 test "a singer is saved as its song and its throw" {
   saved = Saved { entries: [Entry { song: :given(:boing), throw: Song.boing.model }] }
-  expect write(saved) == "\{\"entries\":[{boing}]}"
+  expect write(saved) == save_of([boing_singer])
 }
 
 test "a save reads back as the same entries" (entries: List<Entry>) {
@@ -15,28 +13,29 @@ test "a save reads back as the same entries" (entries: List<Entry>) {
 
 test "a bad entry costs no other, wherever it is, and is written back as it was" {
   bad = each(
-    boing.replace("boing", "lullaby"),
-    boing.replace("-26", "900"),
-    boing.replace("-26", `"steep"`),
-    boing.replace(`"speed":91`, `"speed":91,"speed":92`),
+    boing_singer.replace("boing", "lullaby"),
+    boing_singer.replace("-26", "900"),
+    boing_singer.replace("-26", `"steep"`),
+    boing_singer.replace(`"speed":91`, `"speed":91,"speed":92`),
     `{"song":"boing"}`,
     "null",
     "7",
   )
 
-  listed = each("{bad},{boing},{boing}", "{boing},{bad},{boing}", "{boing},{boing},{bad}")
-  saved = read("\{\"entries\":[{listed}]}") else panic("the whole save was refused")
+  var singers: List<Text> = List.filled(2, boing_singer)
+  singers.insert(each(0, 1, 2), bad)
+  saved = read(save_of(singers)) else panic("the whole save was refused")
   expect saved.entries == List.filled(2, Entry { song: :given(:boing), throw: Song.boing.model })
   expect saved.unread.size == 1
-  expect write(saved) == "\{\"entries\":[{boing},{boing},{bad}]}"
+  expect write(saved) == save_of([boing_singer, boing_singer, bad])
 }
 
 test "a text with no list of entries isn't a save" {
-  expect read(each("", "[]", `{}`, `{"entries":7}`, "\{\"entries\":[{boing}")) is none
+  expect read(each("", "[]", `{}`, `{"entries":7}`, "\{\"entries\":[{boing_singer}")) is none
 }
 
 test "whichever character is damaged, the save is refused or still has its singer after a miss" {
-  sound = "\{\"entries\":[{boing}]}"
+  sound = save_of([boing_singer])
   at = each(0..sound.size)
   var saved = read(sound[..at] + each("", "1", "-", "]", `"`) + sound[at + 1..]) else return
   before = write(saved)

@@ -22,29 +22,29 @@ test "a dare's link makes the throw that was made into a friend's phrase" {
   expect link.starts_with("http") and link.ends_with("/?dare=headwind.22.36.60.50")
 
   theirs = open_tab("/?dare=headwind.22.36.60.50", browser: "friend")
-  expect theirs.texts(css("h2")).first() == "A Dare"
+  expect chosen(theirs) == "A Dare"
   expect theirs.texts(css(".wanted .chip")) == mine.texts(css(".sung .chip"))
   expect theirs.texts(css(".wind")) == ["Wind 4 m/s to the left"]
   set_up(theirs, 22, 36, 60, 50)
   throw_and_wait(theirs)
-  expect theirs.texts(css(".score strong")) == ["100% match"]
+  expect score(theirs) == "100% match"
 }
 
 test "a dare is practiced apart from its song, and seats nobody in the choir" {
   tab = open_tab("/?dare=boing.-26.91.130.40")
   set_up(tab, -26, 91, 130, 40)
   throw_and_wait(tab)
-  expect tab.texts(css(".voices")) == ["0 voices"] and tab.count(css(".outcome footer")) == 0
+  expect voices(tab) == "0 voices" and tab.count(css(".outcome footer")) == 0
   choose_song(tab, "Boing")
   expect tab.count(css(".score")) == 0
   choose_song(tab, "A Dare")
-  expect tab.texts(css(".score strong")) == ["100% match"]
+  expect score(tab) == "100% match"
 }
 
 test "a broken dare says so, and opens the first song" {
   tab = open_tab("/?dare=boing.-26")
   expect tab.is_visible("The dare in this link couldn't be read. Ask for it again.")
-  expect tab.texts(css("h2")).first() == "First Flight" and tab.count(css("[role=tab]")) == 8
+  expect chosen(tab) == "First Flight" and tab.count(css("[role=tab]")) == 8
 }
 
 test "a dare that's sent back keeps its perch and its wind" {

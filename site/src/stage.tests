@@ -1,5 +1,6 @@
 import test_tabs { css, open_tab, wait }
 import ./dare
+import ./helpers/shown { score }
 import ./helpers/sound { FakeSpeaker, pitch_at }
 import ./helpers/steps { choose_song, set_up }
 import ./songs { Song }
@@ -76,7 +77,7 @@ test "the dart keeps up with its sound when frames are few" {
   wait(2s)
   expect tab.is_visible("Listening…")
   wait(900ms)
-  expect tab.texts(css(".score strong")) == ["100% match"]
+  expect score(tab) == "100% match"
 }
 
 test "muting in another tab silences this one" {

@@ -1,9 +1,15 @@
 // Reading back what the page shows.
-import test_tabs { BrowserTab, css }
+import test_tabs { BrowserTab, css, role }
 
 pub fn chosen(tab: BrowserTab) -> Text { tab.texts(css("h2"))[0] }
-pub fn score(tab: BrowserTab) -> Text? { tab.texts(css(".score strong")).first() }
-pub fn voices(tab: BrowserTab) -> Text { tab.texts(css(".voices"))[0] }
+pub fn voices(tab: BrowserTab) -> Text { only_text(tab, ".voices") else panic("it's always shown") }
+pub fn score(tab: BrowserTab) -> Text? { only_text(tab, ".score strong") }
+
+fn only_text(tab: BrowserTab, selector: Str) -> Text? {
+  texts = tab.texts(css(selector))
+  expect texts.size <= 1
+  texts.first()
+}
 
 pub fn stars_on(tab: BrowserTab, title: Str) -> Text {
   position = tab.texts(css("[role=tab]")).find(title) else panic("there's no such song")
@@ -46,3 +52,10 @@ pub fn gauge_at(tab: BrowserTab, seconds: F64) -> Text? {
 
 pub const boing_start = "0.00 s, 9.10 m/s, Chest, 1.40 m/s short of Head"
 pub const boing_end = "2.40 s, 10.82 m/s, Head, 3.68 m/s short of Squeak"
+
+// Where the middle of an element is in the square, in meters across and up.
+pub fn place_of(tab: BrowserTab, target: Str) -> (F64, F64) {
+  (frame, box) = (tab.bounding_box(role(:img, "The square")), tab.bounding_box(target))
+  (across, down) = (box.x + box.width / 2.0 - frame.x, box.y + box.height / 2.0 - frame.y)
+  (24.0 * across / frame.width, 12.0 - 24.0 * down / frame.width)
+}

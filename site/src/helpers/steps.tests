@@ -45,11 +45,11 @@ pub fn keep_as(tab: BrowserTab, title: Str) {
   tab.click("Keep")
 }
 
-// On Boing, after a throw of 100%.
-pub fn open_with_boing_sung() -> BrowserTab {
+// On Boing, after a throw with its own aim. From the phrase's own spot, that's 100%.
+pub fn open_with_boing_sung(across: Int = 130, up: Int = 40) -> BrowserTab {
   tab = open_tab("/")
   choose_song(tab, "Boing")
-  set_up(tab, -26, 91, 130, 40)
+  set_up(tab, -26, 91, across, up)
   throw_and_wait(tab)
   tab
 }
