@@ -2,15 +2,14 @@
 """Checks from screenshots of the built page that what looks solid is what darts bounce on."""
 import itertools
 import math
-import os
 import random
 import sys
 import unittest
 
 sys.dont_write_bytecode = True
-from support.chromium import Browser
+from support.chromium import BrowserTest
 from support.pixels import Screen
-from support.recording import USUAL_SQUARE
+from support.songs import USUAL_SQUARE
 
 SQUARE = "[aria-label='The square']"
 ALL_BUT_THE_SQUARE = ".trail, .dart, .ring, .arrow, .listener, .thrower, .instructions, .moment-dot, .marker"
@@ -59,11 +58,10 @@ def link_to(awnings):
     return "?dare=barrel_0" + "".join("_" + "-".join(map(str, awning)) for awning in awnings) + ".40.60.185.80"
 
 
-class Awnings(unittest.TestCase):
+class Awnings(BrowserTest):
     @classmethod
     def setUpClass(cls):
-        cls.browser = Browser(os.environ["SITE"])
-        cls.addClassCleanup(cls.browser.close)
+        super().setUpClass()
         cls.bare = {}
         for width in [390, 1280]:
             with Screen(cls.browser, width, link_to([])) as screen:

@@ -1,19 +1,13 @@
 #!/usr/bin/env python3
 """Dares a friend on the built page, in a Chromium that really refuses the clipboard."""
-import os
 import sys
 import unittest
 
 sys.dont_write_bytecode = True
-from support.chromium import Browser, Tab
+from support.chromium import BrowserTest, Tab
 
 
-class Clipboard(unittest.TestCase):
-    @classmethod
-    def setUpClass(cls):
-        cls.browser = Browser(os.environ["SITE"])
-        cls.addClassCleanup(cls.browser.close)
-
+class Clipboard(BrowserTest):
     def assert_selects_the_link(self, tab):
         self.addCleanup(tab.close)
         tab.click("There and Back")

@@ -1,13 +1,13 @@
 #!/usr/bin/env python3
 """Records the loudest choirs that kept songs can make, on the built page."""
 import itertools
-import os
 import sys
 import unittest
 
 sys.dont_write_bytecode = True
-from support.chromium import Browser
-from support.recording import SONGS, USUAL_SQUARE, recorded_tab, singer
+from support.chromium import BrowserTest
+from support.recording import recorded_tab
+from support.songs import SONGS, USUAL_SQUARE, singer
 
 TUNNEL = [(left, up, left + 50, up) for left in (35, 95, 155) for up in (17, 27)]
 
@@ -25,12 +25,7 @@ def copies(perch, wind, awnings, angle, speed, across, up):
     return songs, [{"song": song["id"], "throw": throw} for song in songs for throw in throws]
 
 
-class Clipping(unittest.TestCase):
-    @classmethod
-    def setUpClass(cls):
-        cls.browser = Browser(os.environ["SITE"])
-        cls.addClassCleanup(cls.browser.close)
-
+class Clipping(BrowserTest):
     def test_a_choir_with_eight_kept_songs_does_not_clip_even_if_they_are_all_alike(self):
         eight = [singer(title, moved_by) for title in SONGS for moved_by in (-1, 0, 1)]
         phrases = {

@@ -1,12 +1,11 @@
 #!/usr/bin/env python3
 """Checks from screenshots of the built page that it can be read in a high-contrast theme."""
 import math
-import os
 import sys
 import unittest
 
 sys.dont_write_bytecode = True
-from support.chromium import Browser
+from support.chromium import BrowserTest
 from support.pixels import Screen
 
 THEMES = ["light", "dark"]
@@ -16,12 +15,7 @@ CHART = "[aria-label='Pitch chart']"
 WORDLESS = "div:empty, span:empty"
 
 
-class Contrast(unittest.TestCase):
-    @classmethod
-    def setUpClass(cls):
-        cls.browser = Browser(os.environ["SITE"])
-        cls.addClassCleanup(cls.browser.close)
-
+class Contrast(BrowserTest):
     def stars_in(self, screen, frame):
         """How many of each three look earned. All have to be seen, and those are filled in."""
         painted = screen.painted(".stars", frame)

@@ -1,14 +1,14 @@
 #!/usr/bin/env python3
 """Records what the built page sends to the loudspeakers, and compares it with what the page draws."""
 import itertools
-import os
 import statistics
 import sys
 import unittest
 
 sys.dont_write_bytecode = True
-from support.chromium import Browser
-from support.recording import SONGS, recorded_tab, singer
+from support.chromium import BrowserTest
+from support.recording import recorded_tab
+from support.songs import SONGS, singer
 
 CENTS = {"F4": 6500, "C5": 7200, "F5": 7700, "A5": 8100}
 
@@ -20,12 +20,7 @@ SILENT = 0.001
 AUDIBLE = 0.05
 
 
-class Sound(unittest.TestCase):
-    @classmethod
-    def setUpClass(cls):
-        cls.browser = Browser(os.environ["SITE"])
-        cls.addClassCleanup(cls.browser.close)
-
+class Sound(BrowserTest):
     def open(self, choir=(), has_echoes=True):
         """The audio's clock is already at 1 s, so that a sound which ignores it comes out wrong."""
         self.tab = recorded_tab(self.browser, choir)

@@ -1,11 +1,10 @@
 #!/usr/bin/env python3
 """Checks on the built page, scroll bars and all, that a last throw moves neither chart nor gauge."""
-import os
 import sys
 import unittest
 
 sys.dont_write_bytecode = True
-from support.chromium import Browser
+from support.chromium import BrowserTest
 from support.pixels import Screen
 
 # In the tall ones, the page may need its scroll bar only some of the time.
@@ -23,12 +22,7 @@ def places(screen):
     return found
 
 
-class Stillness(unittest.TestCase):
-    @classmethod
-    def setUpClass(cls):
-        cls.browser = Browser(os.environ["SITE"])
-        cls.addClassCleanup(cls.browser.close)
-
+class Stillness(BrowserTest):
     def assert_holds_still(self, piece, steps):
         for has_touch in [False, True]:
             with Screen(self.browser, 1280) as screen:

@@ -9,6 +9,7 @@ import subprocess
 import tempfile
 import threading
 import time
+import unittest
 
 PATIENCE_SECONDS = 60
 
@@ -72,6 +73,15 @@ class Browser:
             self.unread += more
         message, self.unread = self.unread.split(b"\0", 1)
         return json.loads(message)
+
+
+class BrowserTest(unittest.TestCase):
+    """Its tests share one `browser`, which has the site that `stet test --scripts` has built."""
+
+    @classmethod
+    def setUpClass(cls):
+        cls.browser = Browser(os.environ["SITE"])
+        cls.addClassCleanup(cls.browser.close)
 
 
 class Tab:
