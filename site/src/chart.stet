@@ -11,7 +11,7 @@ import ./sharing { DareButton, UncopiedLink }
 import ./stage
 import ./throwing
 
-live span = Plot.of(charted_parts())
+live scale = Plot.of(charted_parts())
 
 fn charted_parts() -> List<Part> {
   if concert.is_on { return stage.parts }
@@ -33,7 +33,7 @@ pub view Chart() {
     </header>
     <UncopiedLink/>
     <div class="plot">
-      <Axes span={@span}/>
+      <Axes scale={@scale}/>
       <svg
         viewBox="0 0 100 100"
         preserveAspectRatio="none"
@@ -44,15 +44,15 @@ pub view Chart() {
       </svg>
       if not concert.is_on {
         if game.phrase is some(phrase) {
-          <Bounces kind="phrase" notes={phrase.notes} span={@span}/>
+          <Bounces kind="phrase" notes={phrase.notes} scale={@scale}/>
         }
-        <Bounces kind="solo" notes={game.notes_sung} span={@span}/>
+        <Bounces kind="solo" notes={game.notes_sung} scale={@scale}/>
       }
       if stage.show is not none {
-        <div class="playhead" style.left="{min(@span.x(stage.playhead), 100.0)}%"></div>
+        <div class="playhead" style.left="{min(@scale.x(stage.playhead), 100.0)}%"></div>
       }
       if moment.looked_at is some(reading) {
-        <div class="moment-line" style.left="{@span.x(F64(reading.tick))}%"></div>
+        <div class="moment-line" style.left="{@scale.x(F64(reading.tick))}%"></div>
       }
     </div>
     <Instruments/>
@@ -74,12 +74,12 @@ view Legend() {
 
 view PracticeCurves() {
   if game.phrase is some(phrase) {
-    <Curve class="phrase" notes={phrase.notes} span={@span}/>
+    <Curve class="phrase" notes={phrase.notes} scale={@scale}/>
   }
   if throwing.has_moved_listener {
-    <Curve class="preview" notes={throwing.rehearsal.notes} span={@span}/>
+    <Curve class="preview" notes={throwing.rehearsal.notes} scale={@scale}/>
   }
-  <Curve class="solo" notes={game.notes_sung} span={@span}/>
+  <Curve class="solo" notes={game.notes_sung} scale={@scale}/>
 }
 
 // These are drawn whole from the start, as a score for the playhead to run along.
@@ -87,40 +87,43 @@ view ChoirCurves() {
   for i, singer in stage.parts key i {
     <Curve
       class="solo chorister"
-      transform="translate({@span.x(F64(singer.entrance))} 0)"
+      transform="translate({@scale.x(F64(singer.entrance))} 0)"
       notes={singer.solo.notes}
-      span={@span}
+      scale={@scale}
     />
   }
 }
 
-view Axes(span: Plot) {
-  for register in span.registers() {
-    <div class="level in-{register.name}" style.top="{span.y(register.cents)}%">
+view Axes(scale: Plot) {
+  for register in scale.registers() {
+    <div class="level in-{register.name}" style.top="{scale.y(register.cents)}%">
       <span>{register.label} <small>" {register.note}"</small></span>
     </div>
   }
-  for second in span.marked_seconds() {
-    <div class="second" style.left="{span.x(F64(second * ticks_per_second))}%">
+  for second in scale.marked_seconds() {
+    <div class="second" style.left="{scale.x(F64(second * ticks_per_second))}%">
       <span>"{second} s"</span>
     </div>
   }
 }
 
-view Curve(notes: [Note], span: Plot, ...g) {
+view Curve(notes: [Note], scale: Plot, ...g) {
   <g ...>
     for stretch in curve.stretches(notes) key stretch.from {
       if stretch.from > 0 {
         (before, after) = (notes[stretch.from - 1].cents, notes[stretch.from].cents)
-        <path class="crack" d="M {span.x(F64(stretch.from))} {span.y(before)} V {span.y(after)}"/>
+        <path
+          class="crack"
+          d="M {scale.x(F64(stretch.from))} {scale.y(before)} V {scale.y(after)}"
+        />
       }
-      <polyline class="in-{stretch.register.name}" points={span.line(notes, stretch)}/>
+      <polyline class="in-{stretch.register.name}" points={scale.line(notes, stretch)}/>
     }
   </g>
 }
 
-view Bounces(kind: Literal, notes: [Note], span: Plot) {
+view Bounces(kind: Literal, notes: [Note], scale: Plot) {
   for tick in plot.bounces(notes) {
-    <div class="bounce of-{kind}" style.left="{span.x(F64(tick))}%"></div>
+    <div class="bounce of-{kind}" style.left="{scale.x(F64(tick))}%"></div>
   }
 }

@@ -47,16 +47,14 @@ pub fn handle_near(spans: [Span], point: Vector, reach: F64) -> Grasp? {
   found
 }
 
-// The cloth between the handles moves the whole awning too. This is half of the least gap between
+// The rail between the handles moves the whole awning too. This is half of the least gap between
 // two, in meters.
-const cloth_reach = 0.5
+const rail_reach = 0.5
 
-pub fn cloth_near(spans: [Span], point: Vector) -> Grasp? {
+pub fn rail_near(spans: [Span], point: Vector) -> Grasp? {
   index = try spans
     .map(span => span.awning())
-    .find_where(
-      it => it.left.x <= point.x <= it.right.x and it.clearance(point).abs() < cloth_reach
-    )
+    .find_where(it => it.left.x <= point.x <= it.right.x and it.clearance(point).abs() < rail_reach)
 
   Grasp { index, handle: :whole }
 }

@@ -6,9 +6,8 @@ import ./concert
 import ./game
 import ./grasp { Grasp }
 import ./layout { Span }
-import ./picture
+import ./picture { meters_per_pixel, position_of }
 import ./solo { Spot }
-import ./square
 import ./throwing
 import ./vector { Vector }
 
@@ -39,7 +38,7 @@ fn hold_at(event: PointerEvent) -> Hold {
   if grasp.handle_near(spans, point, 10.0 * pixel) is some(held) { return :moving(held, point) }
   if is_on_balloon(event) { return :carrying(throwing.throw.listener.position() - point) }
   reach = if event.touch { 22.0 } else { 14.0 }
-  held = grasp.handle_near(spans, point, reach * pixel) else grasp.cloth_near(spans, point)
+  held = grasp.handle_near(spans, point, reach * pixel) else grasp.rail_near(spans, point)
   :moving(held else return :aiming, point)
 }
 
@@ -78,13 +77,6 @@ task call_off_on_blur {
     await Window.wait_for(["blur"])
     call_off()
   }
-}
-
-fn meters_per_pixel(event: PointerEvent) -> F64 { square.width / max(event.width, 1.0) }
-
-fn position_of(event: PointerEvent) -> Vector {
-  scale = meters_per_pixel(event)
-  Vector { x: event.x * scale, y: square.height - event.y * scale }
 }
 
 // On a small screen, the balloon can be taken from a little further off than it's drawn.

@@ -22,7 +22,7 @@ fn open_after_throw() -> BrowserTab {
   tab
 }
 
-test "a drag moves an awning by its middle, its cloth or either end, and clears the last throw" {
+test "a drag moves an awning by its middle, its rail or either end, and clears the last throw" {
   set_time_limit(120s)
   tab = open_after_throw()
   (from, to, moved) = each(

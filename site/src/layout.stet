@@ -7,7 +7,7 @@ import ./vector { Vector }
 // In meters a second toward the right.
 pub type Wind = Int where -4 <= it <= 4
 
-// An awning's end, and an awning. These may be anywhere, until they're put in a Layout.
+// An awning's end, and its rail from end to end. These may be anywhere, until they're in a Layout.
 pub data Peg is Json { across: Int, up: Int }
 pub data Span is Json { left: Peg, right: Peg }
 
@@ -172,12 +172,12 @@ fn Span.height_of(self, peg: Peg) -> Int {
     - (@right.up - @left.up) * (peg.across - @left.across)
 }
 
-// Whether any of the cloth is less than a meter from the peg.
+// Whether any of the rail is less than a meter from the peg.
 fn Span.is_near(self, peg: Peg) -> Bool {
   (to_left, to_right) = (squared_gap(@left, peg), squared_gap(@right, peg))
   length = squared_gap(@left, @right)
 
-  // The peg is beside the cloth unless their triangle has a blunt corner at one of its ends.
+  // The peg is beside the rail unless their triangle has a blunt corner at one of its ends.
   is_beside = (to_left - to_right).abs() < length
   if is_beside { @height_of(peg).pow(2) < 100 * length } else { min(to_left, to_right) < 100 }
 }

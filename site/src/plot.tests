@@ -20,13 +20,13 @@ test "a stretch's line has a point for each note, and holds the last" {
   notes = held(:chest, 1) + held(:head, 1, bend: 100) + held(:head, 1, bend: -200)
 
   // This chart runs from 8100 cents down to 6900.
-  span = Plot { ticks: 50, lowest: :chest, highest: :head }
-  line = span.line(notes, Stretch { register: :head, from: 1, to: 3 })
+  scale = Plot { ticks: 50, lowest: :chest, highest: :head }
+  line = scale.line(notes, Stretch { register: :head, from: 1, to: 3 })
   expect line == "2,25 4,50 6,50"
 }
 
 test "every solo fits on the chart" (song: Song, throw: Throw) {
   solo = Solo(song.layout(), throw)
-  span = Plot.of([Part { solo: song.phrase() }, Part { solo }])
-  expect solo.notes.all(note => 0.0 <= span.y(note.cents) <= 100.0)
+  scale = Plot.of([Part { solo: song.phrase() }, Part { solo }])
+  expect solo.notes.all(note => 0.0 <= scale.y(note.cents) <= 100.0)
 }

@@ -78,17 +78,17 @@ view Pane(x: F64, y: F64, is_lit: Bool) {
 
 // A string of little flags, which sags in a parabola.
 view Bunting(left: F64, right: F64, top: F64) {
-  span = right - left
-  count = (span / 22.0).to_int_clamped(1, 99)
+  length = right - left
+  count = (length / 22.0).to_int_clamped(1, 99)
 
-  <path class="string" d="M {left} {top} q {span / 2.0} {span / 6.0} {span} 0"/>
+  <path class="string" d="M {left} {top} q {length / 2.0} {length / 6.0} {length} 0"/>
   for i in 1..count {
     along = F64(i) / F64(count)
-    y = top + span / 3.0 * along * (1.0 - along)
+    y = top + length / 3.0 * along * (1.0 - along)
     <path
       class="flag"
       class.pale={i % 2 == 0}
-      d="M {left + span * along - 5.0} {y} h 10 l -5 11 Z"
+      d="M {left + length * along - 5.0} {y} h 10 l -5 11 Z"
     />
   }
 }

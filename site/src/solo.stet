@@ -75,8 +75,6 @@ pub proof fn listener_never_changes_register(first: Solo, second: Solo, tick: Si
   if tick > 0 { listener_never_changes_register(first, second, tick - 1) }
 }
 
-pub fn Solo.seconds(self) -> F64 { curve.seconds(@notes.size) }
-
 // The very speed that chose that tick's register.
 pub fn Solo.airspeed_at(self, tick: Size) -> Airspeed {
   motion_of(@path[tick], @layout.wind, @throw.listener.position()).airspeed

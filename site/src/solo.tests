@@ -101,7 +101,7 @@ test "an awning gives way in the direction that the dart was going" (song: Song,
   for tick, dart in solo.path {
     index = dart.bounce else continue
 
-    // The cloth gives the dart a push, and is pushed the other way.
+    // The rail gives the dart a push, and the cloth is pushed the other way.
     pushed_up = dart.velocity.dot(layout.usual.awnings()[index].normal()) > 0.0
     expect (solo.sag_at(index, F64(tick)) > 0.0) == pushed_up
   }

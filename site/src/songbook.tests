@@ -40,9 +40,9 @@ test "a character of several bytes or code points counts once" {
 
 test "a solo has to last a second and change register" {
   expect Songbook {}.refusal_of(from_barrel(20, 90)) == :one_register
-  expect from_barrel(-60, 50).seconds().to_fixed(1) == "0.4"
+  expect curve.seconds(from_barrel(-60, 50).notes.size).to_fixed(1) == "0.4"
   expect Songbook {}.refusal_of(from_barrel(-60, 50)) == :too_brief
-  expect lob.seconds().to_fixed(1) == "1.5" and Songbook {}.refusal_of(lob) is none
+  expect curve.seconds(lob.notes.size).to_fixed(1) == "1.5" and Songbook {}.refusal_of(lob) is none
 }
 
 test "a ninth song is refused" {

@@ -20,7 +20,7 @@ table route_for(song: Song) -> List<Register> {
 test "each phrase is short, and goes through the registers that it was written for" {
   song = each(Song.all)
   expect curve.route(song.phrase().notes) == route_for(song)
-  expect 2.0 <= song.phrase().seconds() <= 5.5
+  expect 2.0 <= curve.seconds(song.phrase().notes.size) <= 5.5
 }
 
 test "each phrase can be sung in full" {

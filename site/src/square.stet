@@ -4,18 +4,18 @@ import ./vector { Vector }
 pub const width = 24.0
 pub const height = 12.0
 
-// An awning in meters, as a dart meets it.
+// An awning's rail, which is the line that darts bounce on, in meters.
 pub data Awning { left: Vector, right: Vector }
 
 pub fn Awning.length(self) -> F64 { (@right - @left).length() }
 
-// The direction straight out from the top of the cloth, with a length of 1.
+// The direction straight out from the top of the rail, with a length of 1.
 pub fn Awning.normal(self) -> Vector { (@right - @left).turned() / @length() }
 
-// How far above the cloth a point is, or below it if that's negative.
+// How far above the rail a point is, or below it if that's negative.
 pub fn Awning.clearance(self, point: Vector) -> F64 { (point - @left).dot(@normal()) }
 
-// If the way from `from` to `to` meets the cloth, this is how far along it does, from 0 to 1.
+// If the way from `from` to `to` meets the rail, this is how far along it does, from 0 to 1.
 pub fn Awning.crossing(self, from: Vector, to: Vector) -> F64? {
   (before, after) = (@clearance(from), @clearance(to))
   if (before > 0.0) == (after > 0.0) { return none }

@@ -12,7 +12,3 @@ pub fn Vector.dot(self, other: Vector) -> F64 { @x * other.x + @y * other.y }
 
 // The same length, a quarter turn counterclockwise.
 pub fn Vector.turned(self) -> Vector { Vector { x: -@y, y: @x } }
-
-pub fn Vector.limited_to(self, length: F64) -> Vector {
-  if @length() <= length { self } else { self * (length / @length()) }
-}
