@@ -123,7 +123,7 @@ view Curve(notes: [Note], scale: Plot, ...g) {
 }
 
 view Bounces(kind: Literal, notes: [Note], scale: Plot) {
-  for tick in plot.bounces(notes) {
+  for tick in curve.bounces(notes) {
     <div class="bounce of-{kind}" style.left="{scale.x(F64(tick))}%"></div>
   }
 }

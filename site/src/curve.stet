@@ -108,3 +108,13 @@ pub fn stretches(notes: [Note]) -> List<Stretch> {
 
   found
 }
+
+// The ticks at which the dart has just bounced.
+pub fn bounces(notes: [Note]) -> List<Int> {
+  var ticks = List<Int>()
+  for tick, note in notes {
+    if note.is_bounce { ticks.push(tick) }
+  }
+
+  ticks
+}

@@ -2,7 +2,6 @@
 import ./curve
 import ./flight { Dart }
 import ./picture { line_through, point, x, y }
-import ./plot
 import ./register { Register }
 import ./solo { Solo }
 
@@ -40,7 +39,7 @@ pub view Trail(solo: Solo, playhead: F64, ...g) {
         if stretch.from > 0 { <circle cx={x(start)} cy={y(start)} r="5"/> }
       </g>
     }
-    for tick in plot.bounces(solo.notes) {
+    for tick in curve.bounces(solo.notes) {
       if tick < @sung { <Burst solo={solo} tick={tick}/> }
     }
   </g>
@@ -48,13 +47,12 @@ pub view Trail(solo: Solo, playhead: F64, ...g) {
 
 // It's on the side that was hit. Without it, a glancing bounce would look like a near miss.
 view Burst(solo: Solo, tick: Int) {
-  dart = solo.path[tick]
-  awning = solo.layout.spans[dart.bounce else return].awning()
-  away = awning.normal() * (if awning.clearance(dart.position) > 0.0 { 1.0 } else { -1.0 })
+  hit = solo.hit_at(tick) else return
+  away = hit.awning.normal() * hit.side
 
   <path
     class="burst"
-    transform="translate({point(dart.position)}) rotate({-away.degrees().round()})"
+    transform="translate({point(solo.path[tick].position)}) rotate({-away.degrees().round()})"
     d="M 8 0 H 26 M 7 5 L 20 15 M 7 -5 L 20 -15"
   />
 }
@@ -63,7 +61,7 @@ view Burst(solo: Solo, tick: Int) {
 pub view Flier(solo: Solo, playhead: F64) {
   dart = solo.dart_at(playhead) else return
 
-  <FoamDart dart={dart} register={solo.notes[playhead.floor().to_int_clamped(0)].register}/>
+  <FoamDart dart={dart} register={solo.register_at(playhead)}/>
 }
 
 pub view Rings(solo: Solo, playhead: F64) {

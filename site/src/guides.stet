@@ -33,8 +33,7 @@ pub view Markers() {
     playhead = part.progress(stage.playhead)
     dart = part.solo.dart_at(playhead) else continue
     if dart.position.y <= square.height { continue }
-    register = part.solo.notes[part.solo.ticks_sung(playhead) - 1].register
-    <Marker position={dart.position} register={register}/>
+    <Marker position={dart.position} register={part.solo.register_at(playhead)}/>
   }
   if moment.looked_at is some(reading) {
     if reading.position.y > square.height {

@@ -12,7 +12,7 @@ fn read_last_throw() -> Reading? {
   solo = try game.last
   match stage.show {
     none => Reading(solo, game.moment else (solo.notes.size - 1))
-    some(:throw) => Reading(solo, solo.ticks_sung(stage.playhead) - 1)
+    some(:throw) => Reading(solo, solo.tick_at(stage.playhead))
     some(:phrase) | some(:choir) => none
   }
 }

@@ -59,12 +59,3 @@ pub fn Plot.line(self, notes: [Note], stretch: Stretch) -> Text {
 
   points.join(" ")
 }
-
-pub fn bounces(notes: [Note]) -> List<Int> {
-  var ticks = List<Int>()
-  for tick, note in notes {
-    if note.is_bounce { ticks.push(tick) }
-  }
-
-  ticks
-}

@@ -18,14 +18,3 @@ p { margin: 0; font-size: 0.8125rem; line-height: 1.4 }
 footer { display: flex; align-items: center; justify-content: space-between; margin-top: 4px; font-size: 0.875rem }
 .next { display: inline-flex; align-items: center; gap: 4px }
 strong { font-family: var(--font-heading) }
-
-.stars { display: inline-flex; color: #4b4680 }
-.stars span { display: flex }
-.stars :global(svg) { width: 1em; height: 1em; fill: currentColor }
-.earned { color: var(--gold) }
-
-/* Forced colors make them all alike, so those that aren't earned are hollow. */
-@media (forced-colors: active) {
-  .stars, .earned { color: inherit }
-  .stars span:not(.earned) :global(svg) { fill: none }
-}

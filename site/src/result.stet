@@ -13,6 +13,7 @@ import ./register { Register }
 import ./roster
 import ./solo { Solo }
 import ./songbook { SongId }
+import ./stars { Stars }
 
 pub view Result() {
   <section class="panel">
@@ -96,12 +97,4 @@ view Reward(song: SongId) {
       </button>
     }
   </footer>
-}
-
-pub view Stars(count: Int) {
-  <span class="stars" role="img" aria-label={count.with_noun("star", "stars")}>
-    for i in 0..3 {
-      <span class.earned={i < count}><Icon name={icons.star}/></span>
-    }
-  </span>
 }

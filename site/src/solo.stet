@@ -4,6 +4,7 @@ import ./curve { Loudness, Motion, Note }
 import ./flight { Aim, Dart }
 import ./layout { Layout }
 import ./register { Airspeed, Register }
+import ./square { Awning }
 import ./vector { Vector }
 
 // The listener is placed in tenths of a meter, and stays in sight.
@@ -85,6 +86,11 @@ pub fn Solo.ticks_sung(self, playhead: F64) -> Int {
   (playhead.floor() + 1.0).to_int_clamped(0, @notes.size)
 }
 
+// The tick that's being sung at `playhead`, once the flight has begun.
+pub fn Solo.tick_at(self, playhead: F64) -> Size { @ticks_sung(playhead) - 1 }
+
+pub fn Solo.register_at(self, playhead: F64) -> Register { @notes[@tick_at(playhead)].register }
+
 // The dart at `playhead`, which may be between two ticks. It's none before and after the flight.
 pub fn Solo.dart_at(self, playhead: F64) -> Dart? {
   tick = try playhead.floor().to_int(0, @path.size - 1)
@@ -96,6 +102,16 @@ pub fn Solo.dart_at(self, playhead: F64) -> Dart? {
   }
 }
 
+// `side` is 1 for the awning's top, and -1 for its underside.
+pub data Hit { awning: Awning, side: F64 }
+
+// What the dart has just bounced off at `tick`, if anything.
+pub fn Solo.hit_at(self, tick: Size) -> Hit? {
+  dart = @path[tick]
+  awning = @layout.spans[try dart.bounce].awning()
+  Hit { awning, side: if awning.clearance(dart.position) > 0.0 { 1.0 } else { -1.0 } }
+}
+
 // An awning wobbles for this many ticks after it's hit. That's only for show, and doesn't change
 // the flight.
 const wobble_ticks = 30
@@ -105,15 +121,10 @@ const wobble_ticks = 30
 pub fn Solo.sag_at(self, awning: Int, playhead: F64) -> F64 {
   now = playhead.floor().to_int_clamped(-1)
   for tick in reverse max(now - wobble_ticks + 1, 0)..min(now + 1, @path.size) {
-    if @path[tick].bounce != awning { continue }
-    age = playhead - F64(tick)
-    depth = if @layout.spans[awning].awning().clearance(@path[tick].position) > 0.0 {
-      0.4
-    } else {
-      -0.4
+    if @path[tick].bounce == awning and @hit_at(tick) is some(hit) {
+      age = playhead - F64(tick)
+      return 0.4 * hit.side * (1.0 - age / F64(wobble_ticks)).powi(2) * (age * 0.6).cos()
     }
-
-    return depth * (1.0 - age / F64(wobble_ticks)).powi(2) * (age * 0.6).cos()
   }
 
   0.0

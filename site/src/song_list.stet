@@ -4,8 +4,8 @@ import widgets/tabs
 import ./commands
 import ./game
 import ./repertoire
-import ./result { Stars }
 import ./roster
+import ./stars { Stars }
 
 pub view SongList() {
   task follow_choice {
