@@ -44,6 +44,9 @@ body {
 
 .panel { background: var(--panel); border: 1px solid var(--edge); border-radius: 14px; padding: 12px 14px }
 
+/* Words that lie over the picture. */
+.caption { position: absolute; margin: 0; padding: 5px 14px; border-radius: 99px; background: #14132bcc; font-size: 0.8125rem; pointer-events: none; white-space: nowrap }
+
 /* What comes and goes above the chart keeps its room, so that the chart holds still. */
 .absent { visibility: hidden }
 

@@ -7,15 +7,18 @@ import ./darts { Flier, FoamDart, Rings, Trail }
 import ./figures { Listener, Thrower }
 import ./game
 import ./grip
-import ./guides { Gusts, Hints, Instructions, Markers, WindSign }
 import ./handles { Handles, Outline }
+import ./hints { Hints }
+import ./instructions { Instructions }
 import ./layout { Span }
+import ./markers { Markers }
 import ./part { spans_at }
 import ./picture { line_through, point }
 import ./scenery { Scenery }
 import ./square { Perch }
 import ./stage
 import ./throwing
+import ./wind { Gusts, WindSign }
 
 // How much of the coming flight is shown while aiming.
 const previewed_ticks = 30

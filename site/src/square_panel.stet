@@ -6,6 +6,7 @@ import ./game
 import ./layout { Fault, Layout, Peg, Span }
 import ./square { Perch }
 import ./vector { Vector }
+import ./wind { words_for }
 
 pub view SquarePanel() {
   <section class="panel" aria-label="Your square">
@@ -119,9 +120,4 @@ view EndFields(name: Str, edit point: Vector) {
     <label>"{name} across" <input type="number" step="0.1" required value={edit @point.x}/></label>
     <label>"{name} up" <input type="number" step="0.1" required value={edit @point.y}/></label>
   </div>
-}
-
-fn words_for(wind: Int) -> Text {
-  if wind == 0 { return "none" }
-  "{wind.abs()} m/s to the {if wind < 0 { "left" } else { "right" }}"
 }
