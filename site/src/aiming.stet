@@ -10,8 +10,8 @@ pub fn aim_at(perch: Perch, point: Vector) -> Aim {
   offset = point - perch.hand()
   forward = Vector { x: offset.x * perch.facing, y: offset.y }
   Aim {
-    angle: forward.degrees().round().to_int_clamped(-80, 85),
-    speed: (forward.length() / lead * 10.0).round().to_int_clamped(30, 180),
+    angle: flight.angles.nearest(forward.degrees()),
+    speed: flight.speeds.nearest(forward.length() / lead * 10.0),
   }
 }
 

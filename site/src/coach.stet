@@ -1,6 +1,6 @@
 // One sentence about what to change next, from the biggest difference between solo and phrase.
 import ./curve { Note, Stretch }
-import ./flight { Aim, Speed }
+import ./flight { Aim, Speed, speeds }
 import ./judging
 import ./register { Register }
 import ./solo { Solo, Spot, Throw }
@@ -20,8 +20,8 @@ pub fn advise(phrase: Solo, solo: Solo) -> Text {
 
 // Whether any speed would, at the solo's angle. A wind can rule out the lowest or the highest.
 fn can_start_in(register: Register, solo: Solo) -> Bool {
-  not first_register(solo, 30).is_above(register)
-    and not register.is_above(first_register(solo, 180))
+  not first_register(solo, speeds.low).is_above(register)
+    and not register.is_above(first_register(solo, speeds.high))
 }
 
 fn first_register(solo: Solo, speed: Speed) -> Register {

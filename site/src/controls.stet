@@ -1,5 +1,6 @@
 // The throw as four sliders, for fine changes and for the keyboard.
 import icons { Icon }
+import ./bounds { Bounds }
 import ./flight { Aim }
 import ./game
 import ./solo { Spot }
@@ -13,32 +14,28 @@ pub view Controls() {
     <Slider
       label="Angle"
       reading="{aim.angle}°"
-      low={-80}
-      high={85}
+      bounds={flight.angles}
       number={aim.angle}
       on.slide={throwing.set_aim(Aim { ..aim, angle: value })}
     />
     <Slider
       label="Speed"
       reading="{tenths(aim.speed)} m/s"
-      low={30}
-      high={180}
+      bounds={flight.speeds}
       number={aim.speed}
       on.slide={throwing.set_aim(Aim { ..aim, speed: value })}
     />
     <Slider
       label="Listener across"
       reading="{tenths(spot.across)} m"
-      low={10}
-      high={230}
+      bounds={solo.places_across}
       number={spot.across}
       on.slide={throwing.place_listener(Spot { ..spot, across: value })}
     />
     <Slider
       label="Listener up"
       reading="{tenths(spot.up)} m"
-      low={8}
-      high={100}
+      bounds={solo.places_up}
       number={spot.up}
       on.slide={throwing.place_listener(Spot { ..spot, up: value })}
     />
@@ -53,17 +50,17 @@ pub view Controls() {
 
 fn tenths(number: Int) -> Text { (F64(number) / 10.0).to_fixed(1) }
 
-view Slider(label: Str, reading: Str, low: Int, high: Int, number: Int, on.slide: Int) {
+view Slider(label: Str, reading: Str, bounds: Bounds, number: Int, on.slide: Int) {
   <div class="slider">
     <span aria-hidden="true">{label}</span>
     <input
       type="range"
       aria-label={label}
       aria-valuetext={reading}
-      min={low}
-      max={high}
+      min={bounds.low}
+      max={bounds.high}
       value={number}
-      on.input={on.slide(value.clamp(low, high))}
+      on.input={on.slide(value.clamp(bounds.low, bounds.high))}
     />
     <span class="reading" aria-hidden="true">{reading}</span>
   </div>

@@ -1,5 +1,6 @@
 // How the dart flies. Nothing here is random, so the same throw always gives the same flight.
 import json { Json }
+import ./bounds { Bounds }
 import ./curve { ticks_per_second }
 import ./square { Awning, Perch }
 import ./vector { Vector }
@@ -19,9 +20,13 @@ const kick = 3.0
 
 // In degrees above the level.
 pub type Angle = Int where -80 <= it <= 85
+pub const angles = Bounds { low: -80, high: 85 }
+claim every number: Int { angles.has(number) == (Angle.of(number) is not none) }
 
 // In tenths of a meter a second.
 pub type Speed = Int where 30 <= it <= 180
+pub const speeds = Bounds { low: 30, high: 180 }
+claim every number: Int { speeds.has(number) == (Speed.of(number) is not none) }
 
 pub data Aim is Json { angle: Angle, speed: Speed }
 

@@ -1,11 +1,14 @@
 // A square's perch, wind and awnings, and the limits that they keep to. It's measured in whole
 // tenths of a meter, so a limit that's only just met is met exactly.
 import json { Json }
+import ./bounds { Bounds }
 import ./square { Awning, Perch }
 import ./vector { Vector }
 
 // In meters a second toward the right.
 pub type Wind = Int where -4 <= it <= 4
+pub const winds = Bounds { low: -4, high: 4 }
+claim every number: Int { winds.has(number) == (Wind.of(number) is not none) }
 
 // An awning's end, and its rail from end to end. These may be anywhere, until they're in a Layout.
 pub data Peg is Json { across: Int, up: Int }

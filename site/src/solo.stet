@@ -1,5 +1,6 @@
 // A throw, and the solo that it sings to its listener.
 import json { Json }
+import ./bounds { Bounds }
 import ./curve { Loudness, Motion, Note }
 import ./flight { Aim, Dart }
 import ./layout { Layout }
@@ -9,17 +10,19 @@ import ./vector { Vector }
 
 // The listener is placed in tenths of a meter, and stays in sight.
 pub type Across = Int where 10 <= it <= 230
+pub const places_across = Bounds { low: 10, high: 230 }
+claim every number: Int { places_across.has(number) == (Across.of(number) is not none) }
+
 pub type Up = Int where 8 <= it <= 100
+pub const places_up = Bounds { low: 8, high: 100 }
+claim every number: Int { places_up.has(number) == (Up.of(number) is not none) }
 
 pub data Spot is Json { across: Across, up: Up }
 
 pub fn Spot.position(self) -> Vector { Vector { x: F64(@across), y: F64(@up) } / 10.0 }
 
 pub fn Spot.nearest(point: Vector) -> Spot {
-  Spot {
-    across: (point.x * 10.0).round().to_int_clamped(10, 230),
-    up: (point.y * 10.0).round().to_int_clamped(8, 100),
-  }
+  Spot { across: places_across.nearest(point.x * 10.0), up: places_up.nearest(point.y * 10.0) }
 }
 
 // All that the player chooses.

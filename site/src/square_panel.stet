@@ -3,7 +3,7 @@ import icons { Icon }
 import widgets/dialog
 import ./commands
 import ./game
-import ./layout { Fault, Layout, Peg, Span }
+import ./layout { Fault, Layout, Peg, Span, winds }
 import ./square { Perch }
 import ./vector { Vector }
 import ./wind { words_for }
@@ -32,7 +32,7 @@ pub view SquarePanel() {
           value={game.layout.wind}
           on.change={commands.rebuild(Layout { ..game.layout, wind: value })}
         >
-          for wind in -4..=4 { <option value={wind}>{words_for(wind)}</option> }
+          for wind in winds.low..=winds.high { <option value={wind}>{words_for(wind)}</option> }
         </select>
       </label>
     </div>
