@@ -17,6 +17,15 @@
   --chest: #8be68b;
   --head: #ffd257;
   --squeak: #ff82b8;
+
+  /* The picture's width over its height, which picture.stet gives as 960 and 500. */
+  --picture-shape: 1.92;
+
+  /* A marker's label has this top and height, and whatever would cover it steps down below it. */
+  --marker-top: 10px;
+  --marker-height: 1.125rem;
+  --below-marker: calc(var(--marker-top) + var(--marker-height) + 3px);
+
   background: var(--night);
 
   /* Otherwise the square would change size whenever the panels outgrew the window. */
@@ -44,6 +53,9 @@ body {
 
 .panel { background: var(--panel); border: 1px solid var(--edge); border-radius: 14px; padding: 12px 14px }
 
+/* This is a class, since the dialogs that come with Stet keep their own headings. */
+.heading { margin: 0; font-family: var(--font-heading); font-size: 1.1rem }
+
 /* Words that lie over the picture. */
 .caption { position: absolute; margin: 0; padding: 5px 14px; border-radius: 99px; background: #14132bcc; font-size: 0.8125rem; pointer-events: none; white-space: nowrap }
 
@@ -52,16 +64,8 @@ body {
 
 .refusal { margin: 0; color: #ffb3a7; font-size: 0.8125rem }
 
-.songs { width: max-content; overflow: visible; border: 0; box-shadow: none; gap: 18px }
-.songs [role=tab] { flex-direction: column; gap: 1px; padding-block: 2px 5px; white-space: nowrap }
-.songs .stars { font-size: 0.625rem }
-
-/* A hollow star has to be larger, to be told from a solid one. */
-@media (forced-colors: active) {
-  .songs .stars { font-size: 0.875rem }
-}
-
-/* The square sticks to the top here, so a control that gets the focus has to come into view below it. */
+/* The square sticks to the top here, so a control that gets the focus has to come into view below
+   its picture, and below the first instructions. */
 @media (max-width: 860px) and (orientation: portrait) {
-  :root { scroll-padding-top: calc(52vw + 5.5rem) }
+  :root { scroll-padding-top: calc(100vw / var(--picture-shape) + 5.5rem) }
 }

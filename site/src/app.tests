@@ -51,6 +51,17 @@ test "on a phone that's held sideways, a finger can scroll past the square" {
   expect square.height < 390.0 - 44.0
 }
 
+test "the styles have the picture's own shape, so it takes just the height that they leave it" {
+  tab = open_tab("/")
+  for (width, height, rest) in [(844, 390, 90.0), (1920, 1080, 355.0)] {
+    tab.resize(width, height)
+    expect tab.bounding_box(role(:img, "The square")).height.is_near(F64(height) - rest, 0.5)
+  }
+
+  panel = tab.bounding_box(css(".stage .panel"))
+  expect panel.y + panel.height <= 1080.0
+}
+
 test "going back from the sliders by keyboard doesn't hide the focus under the square" {
   tab = open_tab("/")
   tab.resize(800, 900)

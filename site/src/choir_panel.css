@@ -1,6 +1,5 @@
 .choir { display: flex; flex: 1; flex-direction: column; gap: 6px; padding-block: 10px }
 header { display: flex; align-items: baseline; justify-content: space-between }
-h2 { margin: 0; font-family: var(--font-heading); font-size: 1.1rem }
 p, .voices { margin: 0; color: var(--faint); font-size: 0.8125rem }
 
 ul { display: grid; grid-template-columns: repeat(2, minmax(0, 1fr)); gap: 3px 4px; margin: 0; padding: 0; list-style: none }

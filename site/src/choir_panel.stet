@@ -15,7 +15,7 @@ pub view ChoirPanel() {
 
   <section class="panel choir">
     <header>
-      <h2>"The choir"</h2>
+      <h2 class="heading">"The choir"</h2>
       <span class="voices">{concert.performers.size.with_noun("voice", "voices")}</span>
     </header>
     if @seated.is_empty() {

@@ -1,7 +1,7 @@
 .help { width: min(620px, 100vw - 24px); max-width: none; color: var(--cream) }
 .help > :global(*) { margin-block: 0 }
 header { display: flex; align-items: center; justify-content: space-between }
-h2 { margin: 0; font-family: var(--font-heading); font-size: 1.4rem }
+.heading { font-size: 1.4rem }
 .help h3 { margin: 14px 0 2px; color: var(--gold); font-size: 0.95rem }
 p { font-size: 0.875rem }
 

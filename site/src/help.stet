@@ -10,7 +10,7 @@ const fastest = 1800
 pub view Help(on.close) {
   <dialog.Dialog class="help" aria-label="How to play" on.close={on.close()}>
     <header>
-      <h2>"How to play"</h2>
+      <h2 class="heading">"How to play"</h2>
       <button class="small" on.click={on.close()}>"Close"</button>
     </header>
     <h3>"Airspeed chooses the register"</h3>

@@ -38,7 +38,7 @@ view TitleDialog(phrase: Solo, on.close) {
 
   <dialog.Dialog aria-label="Your new song" on.close={on.close()}>
     <form on.submit={keep()}>
-      <h2>"Your new song"</h2>
+      <h2 class="heading">"Your new song"</h2>
       <label>
         "Title"
         <input autofocus autocomplete="off" aria-describedby="why-unkept" value={edit @title}/>

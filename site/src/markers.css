@@ -2,7 +2,7 @@
 .marker { position: absolute; inset: 0 0 auto; pointer-events: none }
 .marker span { position: absolute; left: clamp(0px, var(--across) - var(--wide) / 2, 100% - var(--wide)); width: var(--wide); background: var(--voice) }
 .pointer { --wide: 8px; top: 4px; height: 9px; clip-path: polygon(50% 0, 100% 66%, 100% 100%, 0 100%, 0 66%) }
-.height { --wide: 3.2em; top: 10px; border-radius: 4px; color: var(--night); font-size: 0.8125rem; font-weight: 700; line-height: 1.125rem; text-align: center; white-space: nowrap }
+.height { --wide: 3.2em; top: var(--marker-top); border-radius: 4px; color: var(--night); font-size: 0.8125rem; font-weight: 700; line-height: var(--marker-height); text-align: center; white-space: nowrap }
 
 /* This stops short of the edges too, and is over the workshop's handles, since darts bounce there.
    It's hollow, to show which side of an awning the trail is on. */

@@ -1,5 +1,5 @@
 header { display: flex; align-items: center; justify-content: space-between; margin-inline-end: -6px }
-h2 { margin: 0; font-family: var(--font-heading); font-size: 1.25rem; overflow-wrap: anywhere }
+.heading { font-size: 1.25rem; overflow-wrap: anywhere }
 
 dl { display: block; margin: 0; font-size: 0.75rem }
 dt { color: var(--faint); line-height: 20px }

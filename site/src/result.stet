@@ -18,7 +18,7 @@ import ./stars { Stars }
 pub view Result() {
   <section class="panel">
     <header>
-      <h2>{game.current.title()}</h2>
+      <h2 class="heading">{game.current.title()}</h2>
       if game.phrase is not none {
         <button class="ghost small" on.click={game.next_hint()}>
           <Icon name={icons.lightbulb}/>{game.hint.offer}

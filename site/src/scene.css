@@ -1,5 +1,5 @@
 /* A finger on the square can't scroll, so the square fits in a short window, below the songs. */
-.scene { position: relative; align-self: center; width: min(100%, max(300px, (100svh - 90px) * 1.92)); border-radius: 14px; overflow: hidden }
+.scene { position: relative; align-self: center; width: min(100%, max(300px, (100svh - 90px) * var(--picture-shape))); border-radius: 14px; overflow: hidden }
 .picture { position: relative }
 svg { display: block; width: 100%; cursor: crosshair; touch-action: none; user-select: none }
 svg :global(.listener), .arranged :global(:is(.rail, .cloth, .stripes, .scallops)) { cursor: grab }

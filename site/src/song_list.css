@@ -11,6 +11,15 @@
     radial-gradient(farthest-side at right, #f6b94d80, transparent) right / 12px 100% no-repeat;
 }
 
+.songs { width: max-content; overflow: visible; border: 0; box-shadow: none; gap: 18px }
+.songs :global([role=tab]) { flex-direction: column; gap: 1px; padding-block: 2px 5px; white-space: nowrap }
+.songs :global(.stars) { font-size: 0.625rem }
+
+/* A hollow star has to be larger, to be told from a solid one. */
+@media (forced-colors: active) {
+  .songs :global(.stars) { font-size: 0.875rem }
+}
+
 .name { max-width: min(14em, 45vw); overflow: hidden; text-overflow: ellipsis }
 .write { flex: none; flex-direction: column; gap: 1px; padding: 3px 8px; color: var(--gold); font-size: 0.8125rem; line-height: 1.3 }
 

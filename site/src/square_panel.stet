@@ -11,7 +11,7 @@ import ./wind { words_for }
 pub view SquarePanel() {
   <section class="panel" aria-label="Your square">
     <header>
-      <h2>"Your square"</h2>
+      <h2 class="heading">"Your square"</h2>
       <button class="ghost small" on.click={commands.rebuild(layout.usual)}>
         <Icon name={icons.rotate_ccw}/>"The usual square"
       </button>
@@ -103,7 +103,7 @@ view MoveDialog(index: Size, on.close) {
 
   <dialog.Dialog aria-label="Awning {index + 1}" on.close={on.close()}>
     <form on.submit={move()}>
-      <h2>"Awning {index + 1}, in meters"</h2>
+      <h2 class="heading">"Awning {index + 1}, in meters"</h2>
       <EndFields name="Left end" point={edit @left}/>
       <EndFields name="Right end" point={edit @right}/>
       if @refusal is some(fault) { <p class="refusal" role="alert">{fault.reason}</p> }

@@ -10,5 +10,5 @@
   .wind { top: 4px; bottom: auto; font-size: 0.6875rem }
 
   /* The sign steps down out of a marker's way. */
-  :global(.marker) ~ .wind { top: calc(13px + 1.125rem) }
+  :global(.marker) ~ .wind { top: var(--below-marker) }
 }
