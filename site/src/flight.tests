@@ -1,7 +1,7 @@
 import ./helpers/squares { Sketch, build }
 import ./layout { Layout, Span }
 
-const usual = layout.usual.awnings()
+const usual = layout.usual().awnings()
 
 type Wind = Int where -6 <= it <= 6
 

@@ -20,16 +20,18 @@ pub type Spans = List<Span> where fault_in(it) is none
 pub data Layout is Json { perch: Perch, wind: Wind, spans: Spans }
 
 // The workshop starts with this, and the eight songs have its awnings.
-pub const usual = Layout {
-  perch: :barrel,
-  wind: 0,
-  spans: [
-    Span(48, 33, 82, 25),
-    Span(102, 24, 138, 24),
-    Span(158, 25, 192, 33),
-    Span(124, 69, 154, 62),
-    Span(206, 39, 234, 57),
-  ],
+pub fn usual() -> Layout {
+  Layout {
+    perch: :barrel,
+    wind: 0,
+    spans: [
+      Span(48, 33, 82, 25),
+      Span(102, 24, 138, 24),
+      Span(158, 25, 192, 33),
+      Span(124, 69, 154, 62),
+      Span(206, 39, 234, 57),
+    ],
+  }
 }
 
 pub table Fault | reason: Str {

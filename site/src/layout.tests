@@ -25,8 +25,8 @@ test fault_beside_stall {
 }
 
 test "the usual awnings are exactly where they've always been, in meters" {
-  expect usual.perch == :barrel and usual.wind == 0
-  expect usual.awnings().map(it => (it.left.x, it.left.y, it.right.x, it.right.y)) == [
+  expect usual().perch == :barrel and usual().wind == 0
+  expect usual().awnings().map(it => (it.left.x, it.left.y, it.right.x, it.right.y)) == [
     (4.8, 3.3, 8.2, 2.5),
     (10.2, 2.4, 13.8, 2.4),
     (15.8, 2.5, 19.2, 3.3),
@@ -36,7 +36,7 @@ test "the usual awnings are exactly where they've always been, in meters" {
 }
 
 test "awnings can be added to an empty square until there are six" {
-  var layout = usual.with_spans([])
+  var layout = usual().with_spans([])
   for _ in 0..6 { layout = layout.with_another_span() }
   expect layout.spans.size == 6 and layout.spans[0] == Span(35, 50, 55, 50)
   expect layout.with_another_span() fails Fault.too_many

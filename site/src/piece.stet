@@ -37,7 +37,7 @@ pub fn Piece.layout(self) -> Layout {
     :song(song) => song.layout()
     :kept(song) => song.square
     :dare(dare, _) => dare.layout()
-    :workshop => layout.usual
+    :workshop => layout.usual()
   }
 }
 

@@ -12,7 +12,7 @@ test "a new throw or a new square ends looking back, and the sliders and the hin
   if each(true, false) {
     _ = practice.make_throw(Song.boing.model)
   } else {
-    practice.rebuild(layout.usual)
+    practice.rebuild(layout.usual())
   }
 
   expect practice.moment is none and practice.throw == Song.hiccup.model and practice.hint == :path

@@ -1,7 +1,7 @@
 import ./songs { Song }
 import ./square { Perch }
 
-const balcony = Layout { ..layout.usual, perch: :balcony }
+const balcony = Layout { ..layout.usual(), perch: :balcony }
 const level = Aim { angle: 0, speed: 120 }
 
 fn heard_from(across: Across, up: Up) -> Solo {
@@ -102,7 +102,7 @@ test "an awning gives way in the direction that the dart was going" (song: Song,
     index = dart.bounce else continue
 
     // The rail gives the dart a push, and the cloth is pushed the other way.
-    pushed_up = dart.velocity.dot(layout.usual.awnings()[index].normal()) > 0.0
+    pushed_up = dart.velocity.dot(layout.usual().awnings()[index].normal()) > 0.0
     expect (solo.sag_at(index, F64(tick)) > 0.0) == pushed_up
   }
 }

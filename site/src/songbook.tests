@@ -4,7 +4,7 @@ import ./layout
 import ./songs
 
 fn from_barrel(angle: Angle, speed: Speed) -> Solo {
-  Solo(layout.usual, Throw { ..songs.first_throw, aim: Aim { angle, speed } })
+  Solo(layout.usual(), Throw { ..songs.first_throw, aim: Aim { angle, speed } })
 }
 
 const lob = from_barrel(40, 60)

@@ -25,7 +25,7 @@ fn throw(angle: Angle, speed: Speed, across: Across, up: Up) -> Throw {
 // What the player starts each song with.
 pub const first_throw = throw(40, 60, 185, 80)
 
-pub fn Song.layout(self) -> Layout { Layout { ..layout.usual, perch: @perch, wind: @wind } }
+pub fn Song.layout(self) -> Layout { Layout { ..layout.usual(), perch: @perch, wind: @wind } }
 
 pub fn Song.phrase(self) -> Solo { Solo(@layout(), @model) }
 

@@ -12,7 +12,7 @@ pub view SquarePanel() {
   <section class="panel" aria-label="Your square">
     <header>
       <h2 class="heading">"Your square"</h2>
-      <button class="ghost small" on.click={commands.rebuild(layout.usual)}>
+      <button class="ghost small" on.click={commands.rebuild(layout.usual())}>
         <Icon name={icons.rotate_ccw}/>"The usual square"
       </button>
     </header>
