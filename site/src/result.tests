@@ -77,3 +77,22 @@ test "the coach doesn't ask for a gentler throw than the gentlest" {
   expect tab.texts(css(".outcome p"))
     == ["The phrase starts in Hum, so in this wind throw more steeply."]
 }
+
+test "the first song is won just as README.md shows" {
+  tab = open_tab("/")
+  tab.click("Hear the phrase")
+  throw_and_wait(tab)
+  expect score(tab) == "No match"
+  expect tab.texts(css(".outcome p")) == ["The phrase starts in Squeak, so throw harder."]
+  tab.type("Angle", "41")
+  tab.type("Speed", "166")
+  throw_and_wait(tab)
+  expect score(tab) == "52% match"
+  tab.type("Listener across", "90")
+  tab.type("Listener up", "70")
+  throw_and_wait(tab)
+  expect score(tab) == "100% match" and tab.count(css(".score .earned")) == 3
+  expect tab.is_visible("In the choir")
+  tab.click("Next song")
+  expect chosen(tab) == "Boing"
+}
