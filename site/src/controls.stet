@@ -2,7 +2,6 @@
 import icons { Icon }
 import ./bounds { Bounds }
 import ./flight { Aim }
-import ./game
 import ./solo { Spot }
 import ./throwing
 

@@ -49,7 +49,7 @@ pub view Scene() {
       >
         <Scenery/>
         for i, span in @spans key i { <Canopy span={span} sag={sag_of(span)}/> }
-        if concert.is_on { <Concert/> } else { <Practice/> }
+        if concert.is_on { <Concert/> } else { <Soloist/> }
         // These come last, so that a dart that only just misses one doesn't cut through it.
         for i, span in @spans key i { <Rail span={span}/> }
       </svg>
@@ -93,7 +93,7 @@ view Concert() {
   }
 }
 
-view Practice() {
+view Soloist() {
   live flying = if game.is_flying { game.last?.dart_at(stage.playhead) } else { none }
 
   if game.layout.wind != 0 { <Gusts wind={game.layout.wind}/> }
